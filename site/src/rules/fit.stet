@@ -1,0 +1,87 @@
+// Whether one block can be sewn into a quilt of one block size.
+import ./inches { Length }
+
+pub data Dimensions { width: Length, height: Length }
+pub data Block { maker: Text, size: Dimensions, has_points: Bool }
+
+// How much larger than a pile's size a block may be, in eighths of an inch. There's no allowance
+// for being smaller.
+pub type Allowance = Int where 0 <= it < 800
+
+// A block that's over by no more than `tolerance` is eased into its seams as it is. Past that it's
+// trimmed, by no more than `most_trim` off its width and off its height.
+pub data Limits { tolerance: Allowance = 1, most_trim: Allowance = 8 }
+
+// A trim is the eighths to take off in all, from the width and the height as they were measured.
+pub type Finish = as_is | trim(width: Int, height: Int)
+
+// `by` is the larger of the two differences from the pile's size.
+pub type Fit = fits(Finish) | too_small(by: Int) | too_big(by: Int) | would_lose_points(by: Int)
+
+// Whether this is at least as large as `other`, either as it lies or after a quarter turn.
+pub spec fn Dimensions.covers(self, other: Dimensions) -> Bool {
+  (@width >= other.width and @height >= other.height)
+    or (@width >= other.height and @height >= other.width)
+}
+
+// Whether a piece measures `wanted`, one way round or the other, or at most `slack` more.
+spec fn measures(width: Int, height: Int, wanted: Dimensions, slack: Int) -> Bool {
+  (0 <= width - wanted.width <= slack and 0 <= height - wanted.height <= slack)
+    or (0 <= width - wanted.height <= slack and 0 <= height - wanted.width <= slack)
+}
+
+// Whether these limits let the block be sewn in at this size.
+pub spec fn is_usable(block: Block, wanted: Dimensions, limits: Limits) -> Bool {
+  measures(block.size.width, block.size.height, wanted, limits.tolerance)
+    or (not block.has_points
+      and measures(block.size.width, block.size.height, wanted, limits.most_trim))
+}
+
+// What the person who sews the quilt relies on, whatever the limits were: the block is large
+// enough, its points are safe, and cutting off what it says leaves exactly the size that's wanted.
+pub spec fn is_sound(block: Block, wanted: Dimensions, finish: Finish) -> Bool {
+  block.size.covers(wanted) and match finish {
+    :as_is => true
+    :trim(width, height) => not block.has_points
+      and width >= 0
+      and height >= 0
+      and measures(block.size.width - width, block.size.height - height, wanted, 0)
+  }
+}
+
+// This size, turned if need be so that its long side lies the same way as the other's.
+pub fn Dimensions.turned_like(self, other: Dimensions) -> Dimensions {
+  (long, short) = (max(@width, @height), min(@width, @height))
+  if other.width >= other.height {
+    Dimensions { width: long, height: short }
+  } else {
+    Dimensions { width: short, height: long }
+  }
+}
+
+pub fn judge(block: Block, wanted: Dimensions, limits: Limits) -> Fit {
+  claim (result is :fits(_)) == is_usable(block, wanted, limits)
+  claim if result is :fits(finish) { is_sound(block, wanted, finish) }
+
+  // Nothing is cut that could be sewn as it is, and no more is cut than the limit.
+  claim (result is :fits(:as_is))
+    == measures(block.size.width, block.size.height, wanted, limits.tolerance)
+  claim if result is :fits(:trim(width, height)) { 0 < max(width, height) <= limits.most_trim }
+
+  // A refusal gives the true reason.
+  claim (result is :too_small(_)) == not block.size.covers(wanted)
+  claim if result is :would_lose_points(_) {
+    block.has_points and measures(block.size.width, block.size.height, wanted, limits.most_trim)
+  }
+
+  target = wanted.turned_like(block.size)
+  extra_width = block.size.width - target.width
+  extra_height = block.size.height - target.height
+  (least, most) = (min(extra_width, extra_height), max(extra_width, extra_height))
+
+  if least < 0 { return :too_small(-least) }
+  if most <= limits.tolerance { return :fits(:as_is) }
+  if most > limits.most_trim { return :too_big(most) }
+  if block.has_points { return :would_lose_points(most) }
+  :fits(:trim(extra_width, extra_height))
+}
