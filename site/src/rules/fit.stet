@@ -59,6 +59,12 @@ pub fn Dimensions.turned_like(self, other: Dimensions) -> Dimensions {
   }
 }
 
+// How far apart two sizes are, on the side where they differ more.
+pub fn Dimensions.distance(self, other: Dimensions) -> Int {
+  turned = other.turned_like(self)
+  max((@width - turned.width).abs(), (@height - turned.height).abs())
+}
+
 pub fn judge(block: Block, wanted: Dimensions, limits: Limits) -> Fit {
   claim (result is :fits(_)) == is_usable(block, wanted, limits)
   claim if result is :fits(finish) { is_sound(block, wanted, finish) }

@@ -1,0 +1,105 @@
+// Everything on the sorting table: the piles, and each block that has been handed in.
+import json { Json }
+import ./fit { Block, Finish, Limits, is_sound, is_usable, judge }
+import ./pile { Pile }
+
+pub data Placement { pile_id: Int, finish: Finish }
+
+// A block that has no placement is in the spare basket.
+pub data Entry { block: Block, placement: Placement? }
+
+pub fn Entry.is_in(self, pile_id: Int) -> Bool {
+  @placement is some(placement) and placement.pile_id == pile_id
+}
+
+// Other files can't write these fields, so the claims hold whatever the page does. They're also
+// checked when a saved day is loaded. The entries are in the order that they were handed in.
+pub type Day {
+  pub readonly piles: Map<Int, Pile> = Map(),
+  pub readonly entries: List<Entry> = [],
+  pub readonly limits: Limits = Limits {},
+  next_pile_id: Int = 1,
+}
+  // No block is in a pile that it's too small for, and none with points is to be trimmed.
+  claim every entry in @entries {
+    if entry.placement is some(placement) {
+      @piles.get(placement.pile_id) is some(pile)
+        and is_sound(entry.block, pile.block_size, placement.finish)
+    }
+  }
+  // No pile has more blocks than its quilt can use.
+  // allow(slow-guard): A table has only a handful of piles.
+  claim every id, pile in @piles { @entries.count(entry => entry.is_in(id)) <= pile.capacity() }
+  claim every id, _ in @piles { id < @next_pile_id }
+
+pub Day is Json
+
+pub fn Day.new() -> Day { Day {} }
+
+pub fn Day.pile(self, id: Int) -> read Pile { @piles.get(id) else panic("no pile has this id") }
+
+pub fn Day.count_in(self, pile_id: Int) -> Int { @entries.count(entry => entry.is_in(pile_id)) }
+
+pub fn Day.still_needed(self, pile_id: Int) -> Int {
+  claim result >= 0
+
+  @pile(pile_id).capacity() - @count_in(pile_id)
+}
+
+pub spec fn Day.can_take(self, pile_id: Int, block: Block) -> Bool {
+  @piles.get(pile_id) is some(pile)
+    and @count_in(pile_id) < pile.capacity()
+    and is_usable(block, pile.block_size, @limits)
+}
+
+// Where a block would go now. Of the piles that can take it, that's the one nearest to its size,
+// or the earliest of those, so that one quilt is finished before its twin is begun.
+pub fn Day.find_place(self, block: Block) -> Placement? {
+  claim (result is none) == (every id, _ in @piles { not @can_take(id, block) })
+  claim if result is some(found) {
+    @can_take(found.pile_id, block)
+      and judge(block, @pile(found.pile_id).block_size, @limits) == :fits(found.finish)
+  }
+
+  claim if result is some(found) {
+    every id, other in @piles {
+      if @can_take(id, block) {
+        block.size.distance(@pile(found.pile_id).block_size)
+          <= block.size.distance(other.block_size)
+      }
+    }
+  }
+
+  open = @piles.keys()
+    .filter(id => judge(block, @pile(id).block_size, @limits) is :fits(_) and @still_needed(id) > 0)
+  pile_id = try open.min_by(id => block.size.distance(@pile(id).block_size))
+  :fits(finish) =
+    judge(block, @pile(pile_id).block_size, @limits) else panic("it fits every open pile")
+  Placement { pile_id, finish }
+}
+
+pub fn Day.hand_in(edit self, block: Block) {
+  claim never panics
+  claim @entries == old @entries + [Entry { block, placement: old @find_place(block) }]
+  claim identical(@piles, old @piles) and @limits == old @limits
+
+  placement = @find_place(block)
+  @entries.push(Entry { block, placement })
+}
+
+// Removes the last block, and returns it.
+pub fn Day.undo(edit self) -> Entry? {
+  claim (result is none) == old @entries.is_empty()
+  claim if result is some(last) { @entries + [last] == old @entries } else { @entries.is_empty() }
+  claim identical(@piles, old @piles) and @limits == old @limits
+
+  @entries.pop()
+}
+
+pub fn Day.add_pile(edit self, pile: Pile) {
+  claim @entries == old @entries and @piles.size == old @piles.size + 1
+  claim every id, other in old @piles { @piles.get(id) == other }
+
+  @piles[@next_pile_id] = pile
+  @next_pile_id += 1
+}
