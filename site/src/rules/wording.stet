@@ -1,0 +1,46 @@
+// The sentences that the page says about blocks.
+import ./day { Day, Entry }
+import ./fit { Block, Dimensions, Finish }
+import ./inches
+import ./spares
+
+pub fn length(eighths: Int) -> Text { "{inches.show(eighths)}”" }
+
+pub fn dimensions(size: Dimensions) -> Text { "{inches.show(size.width)} × {length(size.height)}" }
+
+pub fn block(block: Block) -> Text {
+  points = if block.has_points { ", with points" } else { "" }
+  "{block.maker}, {dimensions(block.size)}{points}"
+}
+
+pub fn finish(finish: Finish) -> Text {
+  match finish {
+    :as_is => "No trimming"
+    :trim(width, 0) => "Trim {length(width)} off width"
+    :trim(0, height) => "Trim {length(height)} off height"
+    :trim(width, height) => "Trim {length(width)} off width, {length(height)} off height"
+  }
+}
+
+pub fn destination(day: Day, entry: Entry) -> Text {
+  placement = entry.placement else return "Spare basket"
+  day.pile(placement.pile_id).name
+}
+
+// How to trim a block that's in a pile, or why it's in the spare basket.
+pub fn advice(day: Day, entry: Entry) -> Text {
+  placement = entry.placement else return reason(day, entry.block)
+  finish(placement.finish)
+}
+
+fn reason(day: Day, spare: Block) -> Text {
+  if day.find_place(spare) is some(place) { return "Now fits {day.pile(place.pile_id).name}" }
+  miss = spares.nearest_miss(day, spare) else return "There are no piles yet"
+  name = day.pile(miss.pile_id).name
+  match miss.fit {
+    :fits(_) => "{name} is full"
+    :too_small(by) => "{length(by)} too small for {name}"
+    :too_big(by) => "{length(by)} too big for {name}, which is too much to trim"
+    :would_lose_points(by) => "{length(by)} too big for {name}, and trimming would cut its points"
+  }
+}

@@ -1,0 +1,37 @@
+import ./samples { day_with_piles, pile_of_two, plain, pointed }
+
+fn answer(edit day: Day, handed_in: Block) -> Text {
+  day.hand_in(handed_in)
+  entry = day.entries[day.entries.size - 1]
+  "{destination(day, entry)}: {advice(day, entry)}"
+}
+
+test "a trim names only the sides that need it" {
+  var day = day_with_piles([52, 100])
+  expect answer(edit day, plain(103, 102)) == "Pile 100: Trim ⅜” off width, ¼” off height"
+  expect answer(edit day, plain(100, 108)) == "Pile 100: Trim 1” off height"
+  expect answer(edit day, plain(56, 52)) == "Pile 52: Trim ½” off width"
+  expect answer(edit day, pointed(53, 52)) == "Pile 52: No trimming"
+}
+
+test "a misfit is compared with the pile that's nearest its size" {
+  var day = day_with_piles([52, 100])
+  expect answer(edit day, plain(98, 100)) == "Spare basket: ¼” too small for Pile 100"
+  expect answer(edit day, plain(62, 60))
+    == "Spare basket: 1¼” too big for Pile 52, which is too much to trim"
+}
+
+test "points are the reason if the block would have been trimmed without them" {
+  var day = day_with_piles([100, 96])
+  expect answer(edit day, pointed(99, 99))
+    == "Spare basket: ⅜” too big for Pile 96, and trimming would cut its points"
+}
+
+test "a reason follows the piles as they change" {
+  var day = day_with_piles([])
+  expect answer(edit day, plain(100, 100)) == "Spare basket: There are no piles yet"
+  day.add_pile(pile_of_two(100))
+  expect advice(day, day.entries[0]) == "Now fits Pile 100"
+  for _ in 0..2 { day.hand_in(plain(100, 100)) }
+  expect advice(day, day.entries[0]) == "Pile 100 is full"
+}
