@@ -1,0 +1,44 @@
+// What the volunteer has typed so far, and the block that it stands for.
+import unicode
+import ./fit { Block, Dimensions }
+import ./inches
+
+// `points` is none until the points key has been tapped.
+pub data Draft { maker: Text = "", width: Text = "", height: Text = "", points: Bool? = none }
+
+pub type Field = maker | width | height
+
+// The first field that's missing or can't be read.
+pub data Incomplete { field: Field }
+
+// With nothing typed, Enter repeats the last block.
+pub fn Draft.is_repeat(self) -> Bool {
+  unicode.trim(@maker).is_empty() and @width.is_blank() and @height.is_blank()
+}
+
+// The first tap always means "has points", even on a repeat of a block that had them. Otherwise
+// someone who taps the key for each star in a stack would have every other star trimmed.
+pub fn Draft.tap_points(edit self) { @points = @points != true }
+
+// A blank name stands for the last maker. Measurements are only ever repeated together with the
+// maker, so a new person's block can't be sorted without being measured.
+pub fn Draft.to_block(self, last: Block?) -> Block {
+  claim if succeeds and @points == true { result.has_points }
+  claim if @is_repeat() and last is some(before) {
+    succeeds and result == Block { ..before, has_points: @points else before.has_points }
+  }
+
+  claim if succeeds and not @is_repeat() {
+    inches.read(@width) == result.size.width and inches.read(@height) == result.size.height
+  }
+
+  if @is_repeat() and last is some(before) {
+    return Block { ..before, has_points: @points else before.has_points }
+  }
+
+  var maker: Text = unicode.trim(@maker)
+  if maker.is_empty() { maker = last?.maker else fail Incomplete { field: :maker } }
+  width = inches.read(@width) else fail Incomplete { field: :width }
+  height = inches.read(@height) else fail Incomplete { field: :height }
+  Block { maker, size: Dimensions { width, height }, has_points: @points else false }
+}

@@ -1,0 +1,26 @@
+import ./samples { plain, pointed }
+
+test "an empty draft repeats the last block, points and all" {
+  expect Draft {}.to_block(pointed(100, 101)) == pointed(100, 101)
+  expect Draft {}.to_block(none) fails Incomplete { field: :maker }
+}
+
+test "new measurements keep the maker, but not the points" {
+  expect Draft { width: "12 3", height: "12" }.to_block(pointed(100, 100)) == plain(99, 96)
+}
+
+test "a measurement is never borrowed for a block that's partly typed" {
+  last = plain(100, 100)
+  expect Draft { maker: "Bea" }.to_block(last) fails Incomplete { field: :width }
+  expect Draft { width: "12" }.to_block(last) fails Incomplete { field: :height }
+  expect Draft { height: "12" }.to_block(last) fails Incomplete { field: :width }
+}
+
+test "one tap marks points whatever came before, and a second unmarks them" {
+  last = each(plain(100, 100), pointed(100, 100))
+  var draft = Draft {}
+  draft.tap_points()
+  expect draft.to_block(last) == pointed(100, 100)
+  draft.tap_points()
+  expect draft.to_block(last) == plain(100, 100)
+}
