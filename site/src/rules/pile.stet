@@ -1,5 +1,6 @@
 // A pile of blocks, which will become one quilt.
 import ./fit { Dimensions }
+import ./inches { Length }
 
 // The color that marks a pile on the table.
 pub type Dye = indigo | marigold | poppy | fern | plum | teal | rose | walnut
@@ -10,3 +11,17 @@ pub type Span = Int where 1 <= it <= 20, "Give a number from 1 to 20."
 pub data Pile { name: Text, dye: Dye, block_size: Dimensions, across: Span, down: Span }
 
 pub fn Pile.capacity(self) -> Int { @across * @down }
+
+// These are the usual sizes of donated blocks, seam allowances included. Marigold catches the many
+// that were meant to be 12½ inches and came out a little short.
+pub const starting_piles: List<Pile> = [
+  of_squares("Indigo", :indigo, 100, 4, 5),
+  of_squares("Marigold", :marigold, 96, 4, 5),
+  of_squares("Poppy", :poppy, 84, 4, 5),
+  of_squares("Fern", :fern, 76, 4, 4),
+  of_squares("Plum", :plum, 52, 5, 6),
+]
+
+fn of_squares(name: Str, dye: Dye, side: Length, across: Span, down: Span) -> Pile {
+  Pile { name, dye, block_size: Dimensions { width: side, height: side }, across, down }
+}

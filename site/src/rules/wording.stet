@@ -1,5 +1,5 @@
 // The sentences that the page says about blocks.
-import ./day { Day, Entry }
+import ./day { Day, Entry, Placement }
 import ./fit { Block, Dimensions, Finish }
 import ./inches
 import ./spares
@@ -31,6 +31,15 @@ pub fn destination(day: Day, entry: Entry) -> Text {
 pub fn advice(day: Day, entry: Entry) -> Text {
   placement = entry.placement else return reason(day, entry.block)
   finish(placement.finish)
+}
+
+pub fn progress(day: Day, placement: Placement) -> Text {
+  size = dimensions(day.pile(placement.pile_id).block_size)
+  sewing = if placement.finish == :as_is { "Sews in as {size}." } else { "Cut it to {size}." }
+  match day.still_needed(placement.pile_id) {
+    0 => "{sewing} That completes the quilt!"
+    needed => "{sewing} This quilt needs {needed} more."
+  }
 }
 
 fn reason(day: Day, spare: Block) -> Text {

@@ -1,0 +1,44 @@
+// The answer for the last block, in letters that can be read from across the table.
+import ./rules/day { Entry }
+import ./rules/wording
+import ./store
+
+pub view Answer() {
+  <section role="status" aria-label="Answer">
+    if store.day.entries.last() is some(entry) {
+      // The key makes the answer settle in afresh when a repeat would otherwise look the same.
+      <Sorted key={store.day.entries.size} entry={entry} number={store.day.entries.size}/>
+    } else {
+      <Welcome/>
+    }
+  </section>
+}
+
+view Welcome() {
+  <div class="answer dye-indigo">
+    <div class="words">
+      <p class="about">"Ruler ready?"</p>
+      <h2 class="long">"First block, please"</h2>
+      <p class="advice">"Type the maker, width and height below."</p>
+      <p class="more">"Its pile and its trim will show here."</p>
+    </div>
+  </div>
+}
+
+view Sorted(entry: Entry, number: Int) {
+  live dye = entry.placement.map(place => store.day.pile(place.pile_id).dye)
+  live destination = wording.destination(store.day, entry)
+
+  <div class="answer dye-{@dye?.name else "wicker"}">
+    <div class="words">
+      <p class="about"><b>"No. {number}"</b> " {wording.block(entry.block)}"</p>
+      <h2 class.long={@destination.char_count() > 12}>{@destination}</h2>
+      <p class="advice" class.reason={entry.placement is none}>
+        {wording.advice(store.day, entry)}
+      </p>
+      if entry.placement is some(placement) {
+        <p class="more">{wording.progress(store.day, placement)}</p>
+      }
+    </div>
+  </div>
+}

@@ -1,0 +1,44 @@
+.entry {
+  display: grid;
+  grid-template-columns: minmax(0, 1.7fr) minmax(0, 1fr) minmax(0, 1fr) 13.5rem 13.5rem;
+  align-items: end;
+  gap: 0.4rem 0.75rem;
+  max-width: none;
+}
+
+label { font-size: 1.1rem; font-weight: 700; gap: 0.2rem; }
+
+.entry :global(input:not([type="checkbox"])), .points, button {
+  width: 100%;
+  height: 3.75rem;
+  margin: 0;
+  border: 2px solid var(--ink);
+  border-radius: var(--radius);
+}
+
+.entry :global(input:not([type="checkbox"])) { background: white; font-size: 1.9rem; font-weight: 700; }
+.entry :global(input::placeholder) { color: #6b6459; font-weight: 400; opacity: 1; }
+.entry :global(input[aria-invalid="true"]) { border-color: var(--alarm); outline-color: var(--alarm); }
+
+.length { position: relative; }
+.reading { position: absolute; inset: -0.35rem 0.2rem auto auto; font-size: 1.45rem; font-weight: 700; }
+
+.points, button { display: flex; align-items: center; gap: 0.6rem; padding: 0 0.9rem; font-size: 1.15rem; font-weight: 700; white-space: nowrap; }
+.points { background: white; cursor: pointer; }
+.points input { flex: none; width: 1.3rem; height: 1.3rem; margin: 0; }
+.points.repeated { background: #fff3c4; border-style: dashed; }
+.points:has(:checked) { background: #ffdb58; }
+kbd { margin-inline-start: auto; }
+
+.hint { grid-column: 1 / -1; margin: 0; font-size: 1.1rem; color: var(--soft-ink); }
+.problem { color: var(--alarm); font-weight: 700; }
+
+@media (width < 60rem) {
+  .entry { grid-template-columns: repeat(2, minmax(0, 1fr)); row-gap: 0.6rem; }
+  .maker { grid-column: 1 / -1; }
+  .hint { min-height: 3lh; }
+}
+
+@media (width < 32rem) {
+  kbd { display: none; }
+}

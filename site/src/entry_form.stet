@@ -1,0 +1,105 @@
+// The row of fields in which a block is typed.
+import ./rules/draft { Field }
+import ./rules/inches { Length }
+import ./rules/wording
+import ./store
+import ./typing
+
+// The block whose measurements Enter would repeat just now.
+live repeated = if typing.draft.is_repeat() { store.last_block } else { none }
+
+pub view EntryForm() {
+  <form class="entry" aria-label="Next block" autocomplete="off" on.submit={typing.enter(none)}>
+    <MakerField/>
+    <LengthField
+      field={:width}
+      label="Width"
+      text={typing.draft.width}
+      last={@repeated?.size.width}
+    />
+    <LengthField
+      field={:height}
+      label="Height"
+      text={typing.draft.height}
+      last={@repeated?.size.height}
+    />
+    <PointsField/>
+    <button class="primary">
+      if @repeated is none { "Sort it" } else { "Same again" }
+      <kbd aria-hidden="true">"Enter"</kbd>
+    </button>
+    <Hint/>
+  </form>
+}
+
+view MakerField() {
+  <label class="maker">
+    "Maker"
+    <input
+      id="maker"
+      autofocus
+      autocapitalize="words"
+      spellcheck="false"
+      placeholder={store.last_block?.maker}
+      aria-invalid={typing.stuck_at == :maker}
+      value={typing.draft.maker}
+      on.input={typing.set_text(:maker, value)}
+      on.keydown={press_in(:maker, event)}
+    />
+  </label>
+}
+
+view LengthField(field: Field, label: Str, text: Str, last: Length?) {
+  <div class="length">
+    <label>
+      {label}
+      <input
+        id={field.name}
+        placeholder={last.map(eighths => inches.show(eighths))}
+        aria-invalid={typing.stuck_at == field}
+        value={text}
+        on.input={typing.set_text(field, value)}
+        on.keydown={press_in(field, event)}
+      />
+    </label>
+    if inches.read(text) is some(eighths) { <span class="reading">{wording.length(eighths)}</span> }
+  </div>
+}
+
+view PointsField() {
+  live is_repeated = typing.draft.points is none and @repeated?.has_points == true
+
+  <label class="points" class.repeated={@is_repeated}>
+    <input
+      type="checkbox"
+      checked={typing.draft.points == true}
+      on.change={typing.tap_points()}
+      on.keydown={press_in(none, event)}
+    />
+    if @is_repeated { "Points again" } else { "Has points" }
+  </label>
+}
+
+view Hint() {
+  if typing.stuck_at is some(field) {
+    <p class="hint problem" role="alert">
+      if field == :maker {
+        "Type the maker’s name first."
+      } else {
+        "Type the {field.name} as inches, a space, then eighths from 0 to 7. So 12 3 is 12⅜”."
+      }
+    </p>
+  } else if @repeated is not none {
+    <p class="hint">"Type the next name, or press Enter for another just like it."</p>
+  } else {
+    <p class="hint">"Inches, a space, then eighths: " <b>"12 3"</b> " is 12⅜”. Enter moves on."</p>
+  }
+}
+
+fn press_in(field: Field?, event: KeyEvent) {
+  if event.key != "Enter" { return }
+  event.prevent_default()
+
+  // A key that's held down would otherwise hand in a stack of blocks that don't exist.
+  if not event.repeat { typing.enter(field) }
+}

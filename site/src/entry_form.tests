@@ -1,0 +1,71 @@
+import test_tabs { css, open_tab, role }
+import ./volunteer { answer, keys }
+
+with test_tabs
+
+test "a block is typed and sorted without touching the mouse" {
+  tab = open_tab("/")
+  keys(tab, "Ann\n12 7\n12 6")
+  expect tab.texts(css(".reading")) == ["12⅞”", "12¾”"]
+  expect tab.count(role(:alert)) == 0
+  keys(tab, "\n")
+  expect answer(tab) == [
+    "No. 1 Ann, 12⅞ × 12¾”",
+    "Indigo",
+    "Trim ⅜” off width, ¼” off height",
+    "Cut it to 12½ × 12½”. This quilt needs 19 more.",
+  ]
+  expect tab.is_focused("Maker") and tab.value("Maker") == "" and tab.value("Width") == ""
+}
+
+test "Enter repeats the block that the empty fields show, even after a reload" {
+  tab = open_tab("/")
+  keys(tab, "Ann\n12\n12 1\n\n")
+  tab.reload()
+  expect ["Maker", "Width", "Height"].map(name => tab.attribute(name, "placeholder") else "")
+    == ["Ann", "12", "12⅛"]
+  keys(tab, "\n")
+  tab.click("Same again")
+  expect answer(tab) == [
+    "No. 4 Ann, 12 × 12⅛”",
+    "Marigold",
+    "No trimming",
+    "Sews in as 12 × 12”. This quilt needs 16 more.",
+  ]
+}
+
+test "holding Enter down hands in just one block" {
+  tab = open_tab("/")
+  keys(tab, "Ann\n12\n12")
+  tab.key_down("enter")
+  for _ in 0..3 { tab.key_repeat("enter") }
+  tab.key_up("enter")
+  expect answer(tab)[0] == "No. 1 Ann, 12 × 12”"
+}
+
+test "a misfit goes to the spare basket, with its reason" {
+  tab = open_tab("/")
+  keys(tab, "Ann\n11 7\n12\n")
+  expect answer(tab)[1..] == ["Spare basket", "⅛” too small for Marigold"]
+  keys(tab, "Bea\n13\n13")
+  tab.click("Has points")
+  keys(tab, "\n")
+  expect answer(tab) == [
+    "No. 2 Bea, 13 × 13”, with points",
+    "Spare basket",
+    "½” too big for Indigo, and trimming would cut its points",
+  ]
+}
+
+test "a field that's missing or unreadable stops the block, and takes the cursor" {
+  tab = open_tab("/")
+  keys(tab, "\n")
+  expect tab.texts(role(:alert)) == ["Type the maker’s name first."]
+  keys(tab, "Ann\n12 9\n")
+  expect tab.has_text(role(:alert), "Type the width") and tab.is_focused("Width")
+  tab.type("Width", "12")
+  expect tab.count(role(:alert)) == 0
+  keys(tab, "\n\n")
+  expect tab.has_text(role(:alert), "Type the height") and tab.is_focused("Height")
+  expect answer(tab)[1] == "First block, please"
+}
