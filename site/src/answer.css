@@ -34,7 +34,7 @@ h2.long { font-size: calc(6.6 * var(--letter)); }
 }
 
 @media (width < 40rem) {
-  .answer { --letter: 1.75vw; min-height: 13.5rem; }
+  .answer { --letter: 1.75vw; min-height: 15.5rem; padding-block: 0.9rem; }
   h2 { font-size: 12vw; }
   h2.long { font-size: 9vw; }
 }

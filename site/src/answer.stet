@@ -1,4 +1,5 @@
 // The answer for the last block, in letters that can be read from across the table.
+import ./cutting_mat { CuttingMat }
 import ./rules/day { Entry }
 import ./rules/wording
 import ./store
@@ -40,5 +41,6 @@ view Sorted(entry: Entry, number: Int) {
         <p class="more">{wording.progress(store.day, placement)}</p>
       }
     </div>
+    <CuttingMat entry={entry}/>
   </div>
 }

@@ -1,5 +1,6 @@
 import ./answer { Answer }
 import ./entry_form { EntryForm }
+import ./piles { Piles }
 
 view Page() {
   <div class="page light">
@@ -7,6 +8,7 @@ view Page() {
     <main class="sorting">
       <Answer/>
       <EntryForm/>
+      <Piles/>
     </main>
   </div>
 }

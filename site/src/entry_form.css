@@ -12,6 +12,7 @@ label { font-size: 1.1rem; font-weight: 700; gap: 0.2rem; }
   width: 100%;
   height: 3.75rem;
   margin: 0;
+  align-self: end;
   border: 2px solid var(--ink);
   border-radius: var(--radius);
 }
@@ -21,7 +22,7 @@ label { font-size: 1.1rem; font-weight: 700; gap: 0.2rem; }
 .entry :global(input[aria-invalid="true"]) { border-color: var(--alarm); outline-color: var(--alarm); }
 
 .length { position: relative; }
-.reading { position: absolute; inset: -0.35rem 0.2rem auto auto; font-size: 1.45rem; font-weight: 700; }
+.reading { position: absolute; inset: -0.4rem auto auto 4.2rem; color: var(--primary-text); font-size: 1.45rem; font-weight: 700; }
 
 .points, button { display: flex; align-items: center; gap: 0.6rem; padding: 0 0.9rem; font-size: 1.15rem; font-weight: 700; white-space: nowrap; }
 .points { background: white; cursor: pointer; }

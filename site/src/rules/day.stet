@@ -40,6 +40,10 @@ pub fn Day.pile(self, id: Int) -> read Pile { @piles.get(id) else panic("no pile
 
 pub fn Day.count_in(self, pile_id: Int) -> Int { @entries.count(entry => entry.is_in(pile_id)) }
 
+pub fn Day.blocks_in(self, pile_id: Int) -> List<Block> {
+  @entries.filter(entry => entry.is_in(pile_id)).map(entry => entry.block)
+}
+
 pub fn Day.still_needed(self, pile_id: Int) -> Int {
   claim result >= 0
 

@@ -15,6 +15,11 @@ pub data Limits { tolerance: Allowance = 1, most_trim: Allowance = 8 }
 // A trim is the eighths to take off in all, from the width and the height as they were measured.
 pub type Finish = as_is | trim(width: Int, height: Int)
 
+// What comes off the width, and off the height.
+pub fn Finish.amounts(self) -> (Int, Int) {
+  if self is :trim(width, height) { (width, height) } else { (0, 0) }
+}
+
 // `by` is the larger of the two differences from the pile's size.
 pub type Fit = fits(Finish) | too_small(by: Int) | too_big(by: Int) | would_lose_points(by: Int)
 

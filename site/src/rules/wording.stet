@@ -8,6 +8,11 @@ pub fn length(eighths: Int) -> Text { "{inches.show(eighths)}”" }
 
 pub fn dimensions(size: Dimensions) -> Text { "{inches.show(size.width)} × {length(size.height)}" }
 
+// Quilters name a square block by one side.
+pub fn block_size(size: Dimensions) -> Text {
+  if size.width == size.height { length(size.width) } else { dimensions(size) }
+}
+
 pub fn block(block: Block) -> Text {
   points = if block.has_points { ", with points" } else { "" }
   "{block.maker}, {dimensions(block.size)}{points}"

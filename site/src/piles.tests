@@ -1,0 +1,39 @@
+import test_tabs { css, open_tab }
+import ./volunteer { answer, keys }
+
+with test_tabs
+
+test "each pile counts and draws its own blocks, and no spares" {
+  tab = open_tab("/")
+  keys(tab, "Ann\n12 4\n12 4\n\n\nBea\n3\n3\nCy\n6 4\n6 4")
+  tab.click("Has points")
+  keys(tab, "\n")
+  expect tab.texts(css(".pile")) == [
+    "Indigo 12½” needs 17 of 20",
+    "Marigold 12” needs 20 of 20",
+    "Poppy 10½” needs 20 of 20",
+    "Fern 9½” needs 16 of 16",
+    "Plum 6½” needs 29 of 30",
+  ]
+  expect tab.count(css(".pile.dye-indigo .patch")) == 3
+  expect tab.count(css(".pile.dye-indigo .gap")) == 17
+  expect tab.count(css(".pile .pointed")) == 1 and tab.count(css(".pile.dye-plum .pointed")) == 1
+  expect tab.texts(css(".latest h3")) == ["Plum"]
+}
+
+test "a quilt is completed by its last block, and the next is a spare" {
+  tab = open_tab("/")
+  keys(tab, "Ann\n9 4\n9 4" + "\n".repeat(16))
+  expect answer(tab)[3] == "Sews in as 9½ × 9½”. That completes the quilt!"
+  expect tab.texts(css(".dye-fern .needs")) == ["✓ Ready to sew"]
+  keys(tab, "\n")
+  expect answer(tab)[1..] == ["Spare basket", "Fern is full"]
+}
+
+test "the picture has a strip for each side that's trimmed" {
+  tab = open_tab("/")
+  keys(tab, "Ann\n12 7\n12 6\n")
+  expect tab.texts(css(".off-width")) == ["⅜”"] and tab.texts(css(".off-height")) == ["¼”"]
+  keys(tab, "Ann\n12 4\n13\n")
+  expect tab.count(css(".off-width")) == 0 and tab.texts(css(".off-height")) == ["½”"]
+}
