@@ -6,7 +6,9 @@ import ./store
 
 pub view Answer() {
   <section role="status" aria-label="Answer">
-    if store.day.entries.last() is some(entry) {
+    if store.undone is some(entry) {
+      <Undone key={store.day.entries.size} entry={entry} number={store.day.entries.size + 1}/>
+    } else if store.day.entries.last() is some(entry) {
       // The key makes the answer settle in afresh when a repeat would otherwise look the same.
       <Sorted key={store.day.entries.size} entry={entry} number={store.day.entries.size}/>
     } else {
@@ -22,6 +24,23 @@ view Welcome() {
       <h2 class="long">"First block, please"</h2>
       <p class="advice">"Type the maker, width and height below."</p>
       <p class="more">"Its pile and its trim will show here."</p>
+    </div>
+  </div>
+}
+
+view Undone(entry: Entry, number: Int) {
+  place = if entry.placement is none {
+    "the spare basket"
+  } else {
+    wording.destination(store.day, entry)
+  }
+
+  <div class="answer dye-wicker">
+    <div class="words">
+      <p class="about"><b>"No. {number}"</b> " {wording.block(entry.block)}"</p>
+      <h2>"Undone"</h2>
+      <p class="advice">"Take it back out of {place}"</p>
+      <p class="more">"Enter sorts it again, or you can type its right size."</p>
     </div>
   </div>
 }

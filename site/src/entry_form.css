@@ -29,17 +29,20 @@ label { font-size: 1.1rem; font-weight: 700; gap: 0.2rem; }
 .points input { flex: none; width: 1.3rem; height: 1.3rem; margin: 0; }
 .points.repeated { background: #fff3c4; border-style: dashed; }
 .points:has(:checked) { background: #ffdb58; }
-kbd { margin-inline-start: auto; }
+kbd, .keys { margin-inline-start: auto; }
+.points kbd { padding-inline: 0.45em; border-color: currentColor; color: inherit; font-size: 1.15rem; }
+.undo { height: 2.5rem; border-width: 1px; font-size: 1.05rem; }
 
-.hint { grid-column: 1 / -1; margin: 0; font-size: 1.1rem; color: var(--soft-ink); }
+.hint { grid-column: 1 / -2; align-self: center; margin: 0; font-size: 1.1rem; color: var(--soft-ink); }
 .problem { color: var(--alarm); font-weight: 700; }
 
 @media (width < 60rem) {
   .entry { grid-template-columns: repeat(2, minmax(0, 1fr)); row-gap: 0.6rem; }
   .maker { grid-column: 1 / -1; }
-  .hint { min-height: 3lh; }
+  .hint, .undo { grid-column: 1 / -1; }
+  .hint { min-height: 2lh; }
 }
 
 @media (width < 32rem) {
-  kbd { display: none; }
+  kbd, .keys { display: none; }
 }

@@ -1,4 +1,6 @@
 // The row of fields in which a block is typed.
+import icons { Icon }
+import widgets/shortcuts
 import ./rules/draft { Field }
 import ./rules/inches { Length }
 import ./rules/wording
@@ -11,24 +13,15 @@ live repeated = if typing.draft.is_repeat() { store.last_block } else { none }
 pub view EntryForm() {
   <form class="entry" aria-label="Next block" autocomplete="off" on.submit={typing.enter(none)}>
     <MakerField/>
-    <LengthField
-      field={:width}
-      label="Width"
-      text={typing.draft.width}
-      last={@repeated?.size.width}
-    />
-    <LengthField
-      field={:height}
-      label="Height"
-      text={typing.draft.height}
-      last={@repeated?.size.height}
-    />
+    <LengthField field={:width} label="Width" last={@repeated?.size.width}/>
+    <LengthField field={:height} label="Height" last={@repeated?.size.height}/>
     <PointsField/>
     <button class="primary">
       if @repeated is none { "Sort it" } else { "Same again" }
       <kbd aria-hidden="true">"Enter"</kbd>
     </button>
     <Hint/>
+    <UndoButton/>
   </form>
 }
 
@@ -44,12 +37,15 @@ view MakerField() {
       aria-invalid={typing.stuck_at == :maker}
       value={typing.draft.maker}
       on.input={typing.set_text(:maker, value)}
+      on.focus={typing.note_cursor(:maker)}
       on.keydown={press_in(:maker, event)}
     />
   </label>
 }
 
-view LengthField(field: Field, label: Str, text: Str, last: Length?) {
+view LengthField(field: Field, label: Str, last: Length?) {
+  text = typing.draft.text(field)
+
   <div class="length">
     <label>
       {label}
@@ -59,6 +55,7 @@ view LengthField(field: Field, label: Str, text: Str, last: Length?) {
         aria-invalid={typing.stuck_at == field}
         value={text}
         on.input={typing.set_text(field, value)}
+        on.focus={typing.note_cursor(field)}
         on.keydown={press_in(field, event)}
       />
     </label>
@@ -77,7 +74,23 @@ view PointsField() {
       on.keydown={press_in(none, event)}
     />
     if @is_repeated { "Points again" } else { "Has points" }
+    <kbd aria-hidden="true">"+"</kbd>
   </label>
+}
+
+view UndoButton() {
+  <button
+    type="button"
+    class="undo"
+    disabled={store.day.entries.is_empty()}
+    on.click={typing.undo()}
+  >
+    <Icon name={icons.undo_2}/>
+    "Undo"
+    if typing.draft.is_repeat() {
+      <span class="keys" aria-hidden="true"><shortcuts.KeyCaps keys="mod+z"/></span>
+    }
+  </button>
 }
 
 view Hint() {
@@ -90,16 +103,26 @@ view Hint() {
       }
     </p>
   } else if @repeated is not none {
-    <p class="hint">"Type the next name, or press Enter for another just like it."</p>
+    <p class="hint">
+      <b>"Enter"</b>
+      " for another just like it, a "
+      <b>"number"</b>
+      " for the same maker’s next size, or the next "
+      <b>"name"</b> "."
+    </p>
   } else {
     <p class="hint">"Inches, a space, then eighths: " <b>"12 3"</b> " is 12⅜”. Enter moves on."</p>
   }
 }
 
 fn press_in(field: Field?, event: KeyEvent) {
-  if event.key != "Enter" { return }
+  marks_points = field is some(typed_in)
+    and typing.is_points_key(typed_in, event.key)
+    and not (event.ctrl or event.meta)
+  if event.key != "Enter" and not marks_points { return }
   event.prevent_default()
 
   // A key that's held down would otherwise hand in a stack of blocks that don't exist.
-  if not event.repeat { typing.enter(field) }
+  if event.repeat { return }
+  if marks_points { typing.tap_points() } else { typing.enter(field) }
 }

@@ -1,17 +1,25 @@
 // The day, which is saved in the browser after each change. Other files change it only through
 // the functions here.
 import storage
-import ./rules/day { Day }
+import ./rules/day { Day, Entry }
 import ./rules/fit { Block }
 import ./rules/pile
 
 // The :unsent area outlasts a browser that's killed, as it may be when a battery runs out.
-live saved = storage.slot("day", starting_day(), area: :unsent)
+live saved = storage.slot("day", starting_day(), area: :unsent, on.outside_change: @undone = none)
 
 pub live day = @saved.value
 
-// The block that Enter repeats.
-pub live last_block = @day.entries.last()?.block
+// What Undo has just removed, until the day changes again.
+pub var undone: Entry? = none
+
+// The block that Enter repeats. After an undo it's the one that was removed, so that it can be
+// corrected without being credited to the person before.
+pub live last_block: Block? = if @undone is some(entry) {
+  entry.block
+} else {
+  @day.entries.last()?.block
+}
 
 fn starting_day() -> Day {
   var fresh = Day()
@@ -19,4 +27,15 @@ fn starting_day() -> Day {
   fresh
 }
 
-pub fn hand_in(block: Block) { @saved.change(it => it.hand_in(block)) }
+fn change(make_change: pure fn(edit Day)) {
+  @undone = none
+  @saved.change(make_change)
+}
+
+pub fn hand_in(block: Block) { change(it => it.hand_in(block)) }
+
+// Does nothing if another tab has got ahead of this one, whose last block then isn't the last.
+pub fn undo() {
+  shown = copy @day.entries
+  @undone = @saved.change(it => if it.entries == shown { it.undo() } else { none })
+}

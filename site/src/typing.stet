@@ -7,15 +7,47 @@ pub var draft = Draft {}
 // The field that stopped the last Enter, until something more is typed.
 pub var stuck_at: Field? = none
 
+// The field that last had the cursor.
+var cursor = Field.maker
+
+pub fn note_cursor(field: Field) { @cursor = field }
+
 pub fn focus(field: Field) { Window.focus(field.name) }
 
 pub fn set_text(field: Field, text: Str) {
   @stuck_at = none
   match field {
+    :maker if begins_new_size(text) => {
+      @draft.width = text
+      focus(:width)
+    }
     :maker => @draft.maker = text
     :width => @draft.width = text
     :height => @draft.height = text
   }
+}
+
+// A digit in place of a name begins the width of another block from the last maker.
+fn begins_new_size(text: Str) -> Bool {
+  text.size == 1 and text[0].is_digit() and @draft.is_repeat() and store.last_block is not none
+}
+
+// Takes a character that was typed while no field had the cursor.
+pub fn resume(character: Str) {
+  field = @cursor
+  focus(field)
+  if is_points_key(field, character) { return tap_points() }
+  set_text(field, "{@draft.text(field)}{character}")
+}
+
+// P marks points too, except where it could be part of a name.
+pub fn is_points_key(field: Field, key: Str) -> Bool {
+  field != :maker and key.lower_ascii() == "p"
+}
+
+pub fn undo() {
+  store.undo()
+  focus(@cursor)
 }
 
 pub fn tap_points() { @draft.tap_points() }

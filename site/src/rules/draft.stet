@@ -11,6 +11,14 @@ pub type Field = maker | width | height
 // The first field that's missing or can't be read.
 pub data Incomplete { field: Field }
 
+pub fn Draft.text(self, field: Field) -> Str {
+  match field {
+    :maker => @maker
+    :width => @width
+    :height => @height
+  }
+}
+
 // With nothing typed, Enter repeats the last block.
 pub fn Draft.is_repeat(self) -> Bool {
   unicode.trim(@maker).is_empty() and @width.is_blank() and @height.is_blank()

@@ -1,0 +1,50 @@
+// The keys that work anywhere on the sorting screen.
+import widgets/shortcuts { Command }
+import ./store
+import ./typing
+
+pub type Shortcut = points | undo | clear
+
+pub const commands: List<Command<Shortcut>> = [
+  Command { id: Shortcut.points, label: "Mark points, or unmark them", keys: "plus" },
+  Command { id: Shortcut.points, label: "The same, without Shift", keys: "=" },
+  Command {
+    id: Shortcut.undo,
+    label: "Undo the last block, while nothing is typed",
+    keys: "mod+z",
+  },
+  Command { id: Shortcut.clear, label: "Clear what’s typed", keys: "escape" },
+]
+
+// While something is typed, Ctrl+Z is left to undo the typing.
+live available = commands.filter(command => command.id != :undo or typing.draft.is_repeat())
+
+var listener = shortcuts.Listener()
+
+pub fn press(event: KeyEvent) {
+  // The cursor is nearly always in a field, and no name or length has these keys in it. A plus
+  // sign is the same key whether or not this keyboard needs Shift for it.
+  key = KeyEvent { ..event, in_text_field: false, shift: event.shift and event.key != "+" }
+  shortcut = @listener.press(key, @available) else return catch_stray(event)
+  if event.repeat { return }
+
+  match shortcut {
+    :points => typing.tap_points()
+    :undo => typing.undo()
+    :clear => typing.start_over()
+  }
+}
+
+// A brush of the trackpad can take the cursor out of the fields, and a volunteer who's looking at
+// the ruler won't notice. So typing carries on where it left off.
+fn catch_stray(event: KeyEvent) {
+  if event.in_text_field or event.ctrl or event.meta or event.alt or event.repeat { return }
+
+  if event.key == "Enter" and event.target_is_self {
+    event.prevent_default()
+    typing.enter(none)
+  } else if event.key.char_count() == 1 and (event.key != " " or event.target_is_self) {
+    event.prevent_default()
+    typing.resume(event.key)
+  }
+}

@@ -1,0 +1,50 @@
+import test_tabs { css, open_tab }
+import ./volunteer { answer, keys }
+
+with test_tabs
+
+test "one key marks points, and isn't typed into the field" {
+  tab = open_tab("/")
+  key = each("+", "=", "p")
+  keys(tab, "Pippa\n13\n13{key}")
+  expect tab.is_checked("Has points") and tab.value("Height") == "13"
+  keys(tab, "\n")
+  expect answer(tab)[..2] == ["No. 1 Pippa, 13 × 13”, with points", "Spare basket"]
+}
+
+test "a stack of stars keeps its points, whether or not the key is tapped for each" {
+  tab = open_tab("/")
+  keys(tab, "Ann\n13\n13+\n\n+\n")
+  expect answer(tab)[0] == "No. 3 Ann, 13 × 13”, with points"
+  expect tab.count(css(".pile .patch")) == 0 and tab.is_visible("Points again")
+  keys(tab, "++\n")
+  expect answer(tab)[..2] == ["No. 4 Ann, 13 × 13”", "Indigo"]
+}
+
+test "a number in place of a name is the same maker's next size" {
+  tab = open_tab("/")
+  keys(tab, "Ann\n13\n13\n10 4")
+  expect tab.value("Maker") == "" and tab.value("Width") == "10 4"
+  keys(tab, "\n10 5\n")
+  expect answer(tab)[0] == "No. 2 Ann, 10½ × 10⅝”"
+  keys(tab, " 4-H Club\n12\n12\n")
+  expect answer(tab)[0] == "No. 3 4-H Club, 12 × 12”"
+}
+
+test "Escape clears a half-typed block" {
+  tab = open_tab("/")
+  keys(tab, "Ann\n13+")
+  tab.press("escape")
+  expect tab.value("Maker") == "" and tab.value("Width") == ""
+  expect tab.is_focused("Maker") and not tab.is_checked("Has points")
+}
+
+test "typing carries on after a stray click" {
+  tab = open_tab("/")
+  for typed in ["Ann\n12", " 4\n1", "3", "\n", "\n"] {
+    tab.click(css("h1"))
+    keys(tab, typed)
+  }
+
+  expect answer(tab)[0] == "No. 2 Ann, 12½ × 13”"
+}
