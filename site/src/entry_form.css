@@ -21,6 +21,8 @@ label { font-size: 1.1rem; font-weight: 700; gap: 0.2rem; }
 .entry :global(input::placeholder) { color: #6b6459; font-weight: 400; opacity: 1; }
 .entry :global(input[aria-invalid="true"]) { border-color: var(--alarm); outline-color: var(--alarm); }
 
+.suggestion { font-size: 1.5rem; }
+
 .length { position: relative; }
 .reading { position: absolute; inset: -0.4rem auto auto 4.2rem; color: var(--primary-text); font-size: 1.45rem; font-weight: 700; }
 

@@ -1,8 +1,10 @@
 // The row of fields in which a block is typed.
 import icons { Icon }
+import widgets/combobox
 import widgets/shortcuts
 import ./rules/draft { Field }
 import ./rules/inches { Length }
+import ./rules/makers
 import ./rules/wording
 import ./store
 import ./typing
@@ -25,21 +27,27 @@ pub view EntryForm() {
   </form>
 }
 
+// Someone who comes back with more blocks is suggested after a letter or two.
 view MakerField() {
-  <label class="maker">
+  <label class="maker" on.keydown={press_in(:maker, event)}>
     "Maker"
-    <input
+    <combobox.Combobox
       id="maker"
+      aria-label="Maker"
       autofocus
       autocapitalize="words"
       spellcheck="false"
       placeholder={store.last_block?.maker}
       aria-invalid={typing.stuck_at == :maker}
-      value={typing.draft.maker}
+      text={typing.draft.maker}
+      options={makers.completing(store.day.entries, typing.draft.maker)}
+      no_options=""
       on.input={typing.set_text(:maker, value)}
+      on.pick={typing.pick_maker(value)}
       on.focus={typing.note_cursor(:maker)}
-      on.keydown={press_in(:maker, event)}
-    />
+    >
+      view row(name) { <span class="suggestion">{name}</span> }
+    </combobox.Combobox>
   </label>
 }
 

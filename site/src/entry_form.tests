@@ -69,3 +69,14 @@ test "a field that's missing or unreadable stops the block, and takes the cursor
   expect tab.has_text(role(:alert), "Type the height") and tab.is_focused("Height")
   expect answer(tab)[1] == "First block, please"
 }
+
+test "an earlier maker is suggested once, and is only taken if they're picked" {
+  tab = open_tab("/")
+  keys(tab, "Annabel\n12\n12\nANNABEL\n12\n12\nJoan\n12\n12\nan")
+  expect tab.texts(role(:option)) == ["Annabel"]
+  tab.press("down")
+  keys(tab, "\n7\n7\n")
+  expect answer(tab)[0] == "No. 4 Annabel, 7 × 7”"
+  keys(tab, "Ann\n7\n7\n")
+  expect answer(tab)[0] == "No. 5 Ann, 7 × 7”"
+}

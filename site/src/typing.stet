@@ -27,6 +27,11 @@ pub fn set_text(field: Field, text: Str) {
   }
 }
 
+pub fn pick_maker(name: Str) {
+  @draft.maker = name
+  focus(:width)
+}
+
 // A digit in place of a name begins the width of another block from the last maker.
 fn begins_new_size(text: Str) -> Bool {
   text.size == 1 and text[0].is_digit() and @draft.is_repeat() and store.last_block is not none
