@@ -107,3 +107,51 @@ pub fn Day.add_pile(edit self, pile: Pile) {
   @piles[@next_pile_id] = pile
   @next_pile_id += 1
 }
+
+pub type PileRefusal = gone | has_blocks | too_few_places(blocks: Int)
+
+// A pile that has blocks keeps its size, since they may already have been cut to it.
+pub fn Day.change_pile(edit self, id: Int, changed: Pile) {
+  claim @entries == old @entries
+  claim if succeeds { @piles.get(id) == changed } else { identical(self, old self) }
+
+  pile = @piles.get(id) else fail PileRefusal.gone
+  count = @count_in(id)
+  if count > 0 and changed.block_size != pile.block_size { fail PileRefusal.has_blocks }
+  if count > changed.capacity() { fail PileRefusal.too_few_places(count) }
+  @piles[id] = changed
+}
+
+// Leaves a pile that has blocks where it is.
+pub fn Day.remove_empty_pile(edit self, id: Int) {
+  claim @entries == old @entries
+
+  if @entries.any(entry => entry.is_in(id)) { return }
+  @piles.retain((other, _) => other != id)
+}
+
+// New limits are for the blocks that are still to come.
+pub fn Day.set_limits(edit self, limits: Limits) {
+  claim identical(self, Day { ..old self, limits })
+
+  @limits = limits
+}
+
+// Moves a spare into a pile, if there's now one that can take it.
+pub fn Day.rescue(edit self, index: Int) {
+  claim @entries.size == old @entries.size
+  claim every at, before in old @entries {
+    if at == index and before.placement is none {
+      @entries[at] == Entry { ..before, placement: old @find_place(before.block) }
+    } else {
+      @entries[at] == before
+    }
+  }
+
+  entry = @entries.get(index) else return
+  if entry.placement is not none { return }
+  placement = @find_place(entry.block)
+  @entries[index].placement = placement
+}
+
+pub fn Day.clear_blocks(edit self) { @entries.clear() }

@@ -1,4 +1,4 @@
-import ./samples { day_with_piles, plain, pointed }
+import ./samples { day_with_piles, pile_of_two, plain, pointed }
 
 // The pile that each block is in, with 0 for the spare basket.
 fn pile_ids(day: Day) -> List<Int> { day.entries.map(entry => entry.placement?.pile_id else 0) }
@@ -35,4 +35,54 @@ test "a saved day reads back, unless it has been changed to break a rule" {
   expect json.try_decode<Day>(saved) == day
   expect json.try_decode<Day>(saved.replace("103", "99")) is none
   expect json.try_decode<Day>(saved.replace("false", "true")) is none
+}
+
+test "a pile with blocks can't be resized, shrunk below them or removed" {
+  var day = day_with_piles([100, 96, 52])
+  for _ in 0..2 { day.hand_in(plain(100, 100)) }
+  expect day.change_pile(1, pile_of_two(99)) fails :has_blocks
+  expect day.change_pile(1, Pile { ..pile_of_two(100), across: 1 }) fails :too_few_places(2)
+  day.change_pile(1, Pile { ..pile_of_two(100), name: "Renamed" })
+  day.change_pile(2, pile_of_two(99))
+  for id in [1, 2] { day.remove_empty_pile(id) }
+  expect day.piles.keys() == [1, 3]
+  expect day.change_pile(2, pile_of_two(99)) fails :gone
+}
+
+test "a spare is only moved when it's asked for, and only while there's room" {
+  var day = day_with_piles([100])
+  for _ in 0..3 { day.hand_in(pointed(102, 102)) }
+  day.set_limits(Limits { tolerance: 2 })
+  expect pile_ids(day) == [0, 0, 0]
+  for index in [2, 2, 0, 1, 7] { day.rescue(index) }
+  expect pile_ids(day) == [1, 0, 1]
+}
+
+type NearTwelve = Int where 94 <= it <= 110
+type Step = hand_in(width: NearTwelve, height: NearTwelve, has_points: Bool) | undo
+
+// The pile that a volunteer would pick by hand, given where the earlier blocks went.
+fn sort_by_hand(earlier: [Int], width: Int, height: Int, has_points: Bool) -> Int {
+  slack = if has_points { 1 } else { 8 }
+  for (id, side) in [(2, 100), (3, 100), (1, 96)] {
+    has_room = earlier.count(other => other == id) < 2
+    if has_room and min(width, height) >= side and max(width, height) <= side + slack { return id }
+  }
+
+  0
+}
+
+test "any run of blocks and undos is sorted as it would be by hand" (steps: List<Step>) {
+  var day = day_with_piles([96, 100, 100]), expected = List<Int>()
+  for step in steps {
+    if step is :hand_in(width, height, has_points) {
+      day.hand_in(Block { ..plain(width, height), has_points })
+      expected.push(sort_by_hand(expected, width, height, has_points))
+    } else {
+      _ = day.undo()
+      expected.pop()
+    }
+
+    expect pile_ids(day) == expected
+  }
 }
