@@ -32,3 +32,9 @@ body { background: var(--muslin); color: var(--ink); }
   --pale: color-mix(in oklab, var(--dye) 36%, white);
   --wash: color-mix(in oklab, var(--dye) 6%, white);
 }
+
+/* A white sheet on the table, for the screens other than the one for sorting. */
+.sheet { display: grid; grid-template-columns: minmax(0, 1fr); align-content: start; gap: 1rem; padding: clamp(1rem, 2vw, 1.5rem); border: 1px solid var(--seam); border-radius: 1rem; background: white; }
+.sheet h2 { margin: 0; font-size: 1.8rem; }
+.sheet p { margin: 0; }
+.sheet > header { display: flex; flex-wrap: wrap; align-items: center; justify-content: space-between; gap: 0.75rem; }

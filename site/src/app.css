@@ -4,3 +4,8 @@ header { display: flex; flex-wrap: wrap; align-items: center; gap: 0.5rem 1.5rem
 h1 { margin: 0 auto 0 0; font-size: 1.5rem; }
 
 .sorting { display: grid; grid-template-columns: minmax(0, 1fr); gap: 0.75rem; }
+
+header :global([role="tablist"]) { flex-wrap: wrap; gap: 0.25rem; margin: 0; padding: 0; border: 0; box-shadow: none; overflow: visible; }
+header :global([role="tab"]) { margin: 0; padding: 0.4rem 0.9rem; border: 0; border-radius: 2rem; box-shadow: none; color: var(--ink); font-size: 1.1rem; font-weight: 700; }
+header :global([role="tab"][aria-selected="true"]) { background: var(--ink); color: white; }
+main :global([role="tabpanel"]) { margin: 0; padding: 0; }

@@ -1,15 +1,52 @@
+import widgets/dialog
+import widgets/tabs
 import ./answer { Answer }
 import ./entry_form { EntryForm }
 import ./keyboard
 import ./piles { Piles }
+import ./setup { Setup }
+import ./store
+
+// The day's blocks are never cleared unless someone has been asked, and has said yes.
+claim before store.clear_blocks() { dialog.confirm returned true }
+
+table Screen | label: Str {
+  sorting    | "Sort"
+  setup      | "Set up"
+}
+
+var screen = Screen.sorting
+
+fn press(event: KeyEvent) {
+  if @screen == :sorting {
+    keyboard.press(event)
+  } else if event.key == "Escape" {
+    @screen = :sorting
+  }
+}
 
 view Page() {
-  <div class="page light" on.keydown={keyboard.press(event)}>
-    <header><h1>"Quilt Block Sorting Table"</h1></header>
-    <main class="sorting">
-      <Answer/>
-      <EntryForm/>
-      <Piles/>
+  <div class="page light" on.keydown={press(event)}>
+    <header>
+      <h1>"Quilt Block Sorting Table"</h1>
+      <tabs.Tabs
+        id="screens"
+        aria-label="Screens"
+        items={Screen.all}
+        selected={@screen}
+        on.select={@screen = value}
+      >
+        view label(screen) { {screen.label} }
+      </tabs.Tabs>
+    </header>
+    <main>
+      <tabs.Panel id="screens">
+        match @screen {
+          :sorting => <div class="sorting"><Answer/> <EntryForm/> <Piles/></div>
+          :setup => <Setup/>
+        }
+      </tabs.Panel>
     </main>
+    <dialog.ConfirmDialog/>
   </div>
 }

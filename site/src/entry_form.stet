@@ -13,7 +13,13 @@ import ./typing
 live repeated = if typing.draft.is_repeat() { store.last_block } else { none }
 
 pub view EntryForm() {
-  <form class="entry" aria-label="Next block" autocomplete="off" on.submit={typing.enter(none)}>
+  <form
+    class="entry"
+    aria-label="Next block"
+    autocomplete="off"
+    on.submit={typing.enter(none)}
+    on.keydown={keep_own_keys(event)}
+  >
     <MakerField/>
     <LengthField field={:width} label="Width" last={@repeated?.size.width}/>
     <LengthField field={:height} label="Height" last={@repeated?.size.height}/>
@@ -121,6 +127,11 @@ view Hint() {
   } else {
     <p class="hint">"Inches, a space, then eighths: " <b>"12 3"</b> " is 12⅜”. Enter moves on."</p>
   }
+}
+
+// Enter and Space work the form's buttons, so the page mustn't take them for stray typing.
+fn keep_own_keys(event: KeyEvent) {
+  if event.key is "Enter" | " " { event.stop_propagation() }
 }
 
 fn press_in(field: Field?, event: KeyEvent) {

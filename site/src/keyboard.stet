@@ -40,10 +40,10 @@ pub fn press(event: KeyEvent) {
 fn catch_stray(event: KeyEvent) {
   if event.in_text_field or event.ctrl or event.meta or event.alt or event.repeat { return }
 
-  if event.key == "Enter" and event.target_is_self {
+  if event.key == "Enter" {
     event.prevent_default()
     typing.enter(none)
-  } else if event.key.char_count() == 1 and (event.key != " " or event.target_is_self) {
+  } else if event.key.char_count() == 1 {
     event.prevent_default()
     typing.resume(event.key)
   }

@@ -41,8 +41,9 @@ test "Escape clears a half-typed block" {
 
 test "typing carries on after a stray click" {
   tab = open_tab("/")
+  target = css(each("h1", ".answer", ".piles", "[aria-selected=true]"))
   for typed in ["Ann\n12", " 4\n1", "3", "\n", "\n"] {
-    tab.click(css("h1"))
+    tab.click(target)
     keys(tab, typed)
   }
 

@@ -2,7 +2,7 @@
 // the functions here.
 import storage
 import ./rules/day { Day, Entry }
-import ./rules/fit { Block }
+import ./rules/fit { Allowance, Block, Limits }
 import ./rules/pile
 
 // The :unsent area outlasts a browser that's killed, as it may be when a battery runs out.
@@ -10,7 +10,7 @@ live saved = storage.slot("day", starting_day(), area: :unsent, on.outside_chang
 
 pub live day = @saved.value
 
-// What Undo has just removed, until the day changes again.
+// What Undo has just removed, until the next block is handed in.
 pub var undone: Entry? = none
 
 // The block that Enter repeats. After an undo it's the one that was removed, so that it can be
@@ -27,15 +27,26 @@ fn starting_day() -> Day {
   fresh
 }
 
-fn change(make_change: pure fn(edit Day)) {
+pub fn hand_in(block: Block) {
   @undone = none
-  @saved.change(make_change)
+  @saved.change(it => it.hand_in(block))
 }
-
-pub fn hand_in(block: Block) { change(it => it.hand_in(block)) }
 
 // Does nothing if another tab has got ahead of this one, whose last block then isn't the last.
 pub fn undo() {
   shown = copy @day.entries
   @undone = @saved.change(it => if it.entries == shown { it.undo() } else { none })
+}
+
+pub fn set_tolerance(tolerance: Allowance) {
+  @saved.change(it => it.set_limits(Limits { ..it.limits, tolerance }))
+}
+
+pub fn set_most_trim(most_trim: Allowance) {
+  @saved.change(it => it.set_limits(Limits { ..it.limits, most_trim }))
+}
+
+pub fn clear_blocks() {
+  @undone = none
+  @saved.change(it => it.clear_blocks())
 }

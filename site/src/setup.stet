@@ -1,0 +1,75 @@
+// The screen for the piles, the limits, and starting a new day.
+import widgets/dialog
+import ./rules/fit { Allowance }
+import ./rules/wording
+import ./store
+
+pub view Setup() {
+  <div class="setup">
+    <div class="stack">
+      <LimitsSheet/>
+      <NewDaySheet/>
+    </div>
+  </div>
+}
+
+view LimitsSheet() {
+  <section class="sheet">
+    <h2>"How close is close enough?"</h2>
+    <AllowanceField
+      label="Sew it as it is when it’s over by up to"
+      choices={[0, 1, 2, 3, 4]}
+      chosen={store.day.limits.tolerance}
+      on.choose={store.set_tolerance(value)}
+    />
+    <AllowanceField
+      label="Trim a width or a height by up to"
+      choices={[0, 2, 4, 6, 8, 12, 16, 24]}
+      chosen={store.day.limits.most_trim}
+      on.choose={store.set_most_trim(value)}
+    />
+    <p>
+      "A block that’s under a pile’s size never joins it. Blocks that are already sorted stay as they are."
+    </p>
+  </section>
+}
+
+view AllowanceField(label: Str, choices: [Allowance], chosen: Allowance, on.choose: Allowance) {
+  <fieldset>
+    <legend>{label}</legend>
+    <div class="choices">
+      for choice in choices {
+        <button type="button" aria-pressed={choice == chosen} on.click={on.choose(choice)}>
+          {wording.length(choice)}
+        </button>
+      }
+    </div>
+  </fieldset>
+}
+
+view NewDaySheet() {
+  <section class="sheet">
+    <header>
+      <h2>"A new sewing day"</h2>
+      <button class="danger" disabled={store.day.entries.is_empty()} on.click={ask_to_clear()}>
+        "Clear all blocks…"
+      </button>
+    </header>
+    <p>"This empties the piles and the spare basket, and keeps the rest of this set-up."</p>
+  </section>
+}
+
+action ask_to_clear() {
+  skip if running
+
+  blocks = store.day.entries.size.with_noun("block", "blocks")
+  detail = "This can’t be undone, so print or download what you need first."
+  if await dialog.confirm(
+    "Clear {blocks}?",
+    detail: detail,
+    accept: "Clear",
+    is_destructive: true,
+  ) {
+    store.clear_blocks()
+  }
+}

@@ -1,0 +1,44 @@
+import test_tabs { css, open_tab }
+import ./volunteer { answer, keys }
+
+with test_tabs
+
+test "new limits are kept, and apply only to later blocks" {
+  tab = open_tab("/")
+  keys(tab, "Ann\n12 6\n12 6\n")
+  tab.click("Set up")
+  tab.click(css("fieldset:first-of-type button", text: "¼”"))
+  tab.click("2”")
+  expect tab.texts(css("[aria-pressed=true]")) == ["¼”", "2”"]
+  tab.reload()
+  expect answer(tab)[2] == "Trim ¼” off width, ¼” off height"
+  keys(tab, "+\n")
+  expect answer(tab)[1..3] == ["Indigo", "No trimming"]
+  keys(tab, "14 4\n12 4\n")
+  expect answer(tab)[1..3] == ["Indigo", "Trim 2” off width"]
+}
+
+test "the sorting keys do nothing on another screen, and a half-typed block waits" {
+  tab = open_tab("/")
+  keys(tab, "Ann\n13\n13\nBea\n7")
+  tab.click("Set up")
+  keys(tab, "+\n")
+  tab.press("escape")
+  keys(tab, "\n7\n")
+  expect answer(tab)[0] == "No. 2 Bea, 7 × 7”"
+}
+
+test "the blocks are cleared only after a yes, and the piles stay" {
+  tab = open_tab("/")
+  keys(tab, "Ann\n13\n13\n\n")
+  tab.click("Set up")
+  for reply in ["Cancel", "Clear"] {
+    tab.click("Clear all blocks…")
+    expect tab.is_visible("Clear 2 blocks?")
+    tab.click(reply)
+  }
+
+  tab.click("Sort")
+  expect answer(tab)[1] == "First block, please" and tab.is_focused("Maker")
+  expect tab.texts(css(".needs strong")) == ["20", "20", "20", "16", "30"]
+}
