@@ -57,7 +57,7 @@ view Sorted(entry: Entry, number: Int) {
         {wording.advice(store.day, entry)}
       </p>
       if entry.placement is some(placement) {
-        <p class="more">{wording.progress(store.day, placement)}</p>
+        <p class="more">{wording.progress(store.day, entry.block.size, placement)}</p>
       }
     </div>
     <CuttingMat entry={entry}/>

@@ -1,16 +1,59 @@
 // The screen for the piles, the limits, and starting a new day.
 import widgets/dialog
-import ./rules/fit { Allowance }
+import ./pile_editor { PileEditor }
+import ./rules/fit { Allowance, Dimensions }
+import ./rules/pile { Pile }
+import ./rules/pile_draft { PileDraft }
 import ./rules/wording
 import ./store
 
+const usual_size = Dimensions { width: 100, height: 100 }
+
 pub view Setup() {
   <div class="setup">
+    <PilesSheet/>
     <div class="stack">
       <LimitsSheet/>
       <NewDaySheet/>
     </div>
   </div>
+}
+
+view PilesSheet() {
+  var editing: (Int?, PileDraft)? = none
+
+  <section class="sheet">
+    <header>
+      <h2>"Piles"</h2>
+      <button class="primary" on.click={@editing = (none, PileDraft.fresh(store.day, usual_size))}>
+        "Add a pile"
+      </button>
+    </header>
+    if store.day.piles.size == 0 {
+      <p>"Until there’s a pile, every block goes to the spare basket."</p>
+    }
+    <ul class="list" tabindex="-1">
+      for id, pile in store.day.piles key id {
+        <PileRow id={id} pile={pile} on.open={@editing = (id, PileDraft.of(pile))}/>
+      }
+    </ul>
+  </section>
+  if @editing is some((id, initial)) {
+    <PileEditor id={id} initial={initial} on.close={@editing = none}/>
+  }
+}
+
+view PileRow(id: Int, pile: Pile, on.open) {
+  <li class="dye-{pile.dye.name}">
+    <span class="swatch"></span>
+    <div class="summary"><b>{pile.name}</b> <small>{wording.layout(pile)}</small></div>
+    if store.day.count_in(id) == 0 {
+      <button class="ghost" aria-label="Remove {pile.name}" on.click={store.remove_empty_pile(id)}>
+        "Remove"
+      </button>
+    }
+    <button aria-label="Change {pile.name}" on.click={on.open()}>"Change"</button>
+  </li>
 }
 
 view LimitsSheet() {

@@ -3,7 +3,7 @@
 import storage
 import ./rules/day { Day, Entry }
 import ./rules/fit { Allowance, Block, Limits }
-import ./rules/pile
+import ./rules/pile { Pile }
 
 // The :unsent area outlasts a browser that's killed, as it may be when a battery runs out.
 live saved = storage.slot("day", starting_day(), area: :unsent, on.outside_change: @undone = none)
@@ -36,6 +36,20 @@ pub fn hand_in(block: Block) {
 pub fn undo() {
   shown = copy @day.entries
   @undone = @saved.change(it => if it.entries == shown { it.undo() } else { none })
+}
+
+// Adds the pile if `id` is none.
+pub fn save_pile(id: Int?, changed: Pile) {
+  @saved.change(it => if id is some(known) {
+    it.change_pile(known, changed)
+  } else {
+    it.add_pile(changed)
+  })
+}
+
+pub fn remove_empty_pile(id: Int) {
+  if @undone?.is_in(id) == true { @undone = none }
+  @saved.change(it => it.remove_empty_pile(id))
 }
 
 pub fn set_tolerance(tolerance: Allowance) {

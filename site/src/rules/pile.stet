@@ -3,7 +3,16 @@ import ./fit { Dimensions }
 import ./inches { Length }
 
 // The color that marks a pile on the table.
-pub type Dye = indigo | marigold | poppy | fern | plum | teal | rose | walnut
+pub table Dye | label: Str {
+  indigo      | "Indigo"
+  marigold    | "Marigold"
+  poppy       | "Poppy"
+  fern        | "Fern"
+  plum        | "Plum"
+  teal        | "Teal"
+  rose        | "Rose"
+  walnut      | "Walnut"
+}
 
 // The number of blocks along one edge of a quilt. Twenty 6-inch blocks would span a king-size bed.
 pub type Span = Int where 1 <= it <= 20, "Give a number from 1 to 20."

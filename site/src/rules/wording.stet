@@ -1,7 +1,8 @@
 // The sentences that the page says about blocks.
-import ./day { Day, Entry, Placement }
+import ./day { Day, Entry, PileRefusal, Placement }
 import ./fit { Block, Dimensions, Finish }
 import ./inches
+import ./pile { Pile }
 import ./spares
 
 pub fn length(eighths: Int) -> Text { "{inches.show(eighths)}”" }
@@ -38,8 +39,8 @@ pub fn advice(day: Day, entry: Entry) -> Text {
   finish(placement.finish)
 }
 
-pub fn progress(day: Day, placement: Placement) -> Text {
-  size = dimensions(day.pile(placement.pile_id).block_size)
+pub fn progress(day: Day, measured: Dimensions, placement: Placement) -> Text {
+  size = dimensions(day.pile(placement.pile_id).block_size.turned_like(measured))
   sewing = if placement.finish == :as_is { "Sews in as {size}." } else { "Cut it to {size}." }
   match day.still_needed(placement.pile_id) {
     0 => "{sewing} That completes the quilt!"
@@ -56,5 +57,17 @@ fn reason(day: Day, spare: Block) -> Text {
     :too_small(by) => "{length(by)} too small for {name}"
     :too_big(by) => "{length(by)} too big for {name}, which is too much to trim"
     :would_lose_points(by) => "{length(by)} too big for {name}, and trimming would cut its points"
+  }
+}
+
+pub fn layout(pile: Pile) -> Text {
+  "{block_size(pile.block_size)} blocks, {pile.across} across and {pile.down} down"
+}
+
+pub fn refusal(why: PileRefusal) -> Text {
+  match why {
+    :gone => "This pile has been removed in another tab."
+    :has_blocks => "A pile’s size can’t change once it has blocks."
+    :too_few_places(blocks) => "The quilt needs room for the {blocks} blocks that it already has."
   }
 }

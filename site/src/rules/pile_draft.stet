@@ -1,0 +1,50 @@
+// A pile as it's typed in the set-up form.
+import unicode
+import ./day { Day }
+import ./fit { Dimensions }
+import ./inches
+import ./pile { Dye, Pile, Span }
+
+pub data PileDraft { name: Text, dye: Dye, width: Text, height: Text, across: Span?, down: Span? }
+
+pub data Mistake { message: Text }
+
+pub fn PileDraft.of(pile: Pile) -> PileDraft {
+  (width, height) = (inches.show(pile.block_size.width), inches.show(pile.block_size.height))
+  PileDraft { name: pile.name, dye: pile.dye, width, height, across: pile.across, down: pile.down }
+}
+
+// A new pile takes the color that's least used, and is named after it.
+pub fn PileDraft.fresh(day: Day, block_size: Dimensions) -> PileDraft {
+  dye = Dye.all.min_by(choice => day.piles.count((_, pile) => pile.dye == choice))
+    else panic("there are dyes")
+  var name: Text = dye.label, number = 1
+  while is_taken(name, day.piles.values()) {
+    number += 1
+    name = "{dye.label} {number}"
+  }
+
+  PileDraft.of(Pile { name, dye, block_size, across: 4, down: 5 })
+}
+
+// The name is all that the volunteer is told, so it has to differ from those of the `others`.
+pub fn PileDraft.to_pile(self, others: [Pile]) -> Pile {
+  name = unicode.trim(@name)
+  if name.is_empty() { fail Mistake { message: "Give the pile a name." } }
+  if is_taken(name, others) {
+    fail Mistake { message: "The name {name} is already in use." }
+  }
+
+  (some(width), some(height)) = (inches.read(@width), inches.read(@height)) else fail Mistake {
+    message: "Type each side as inches, a space, then eighths. So 12 4 is 12½”.",
+  }
+
+  (some(across), some(down)) = (@across, @down)
+    else fail Mistake { message: "A quilt has from 1 to 20 blocks each way." }
+  Pile { name, dye: @dye, block_size: Dimensions { width, height }, across, down }
+}
+
+fn is_taken(name: Str, piles: [Pile]) -> Bool {
+  wanted = unicode.name_key(name)
+  wanted == "spare basket" or piles.any(pile => unicode.name_key(pile.name) == wanted)
+}
