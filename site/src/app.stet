@@ -1,9 +1,11 @@
 import widgets/dialog
 import widgets/tabs
 import ./answer { Answer }
+import ./basket { Basket }
 import ./entry_form { EntryForm }
 import ./keyboard
 import ./piles { Piles }
+import ./rules/spares
 import ./setup { Setup }
 import ./store
 
@@ -12,6 +14,7 @@ claim before store.clear_blocks() { dialog.confirm returned true }
 
 table Screen | label: Str {
   sorting    | "Sort"
+  basket     | "Spares"
   setup      | "Set up"
 }
 
@@ -36,13 +39,17 @@ view Page() {
         selected={@screen}
         on.select={@screen = value}
       >
-        view label(screen) { {screen.label} }
+        view label(screen) {
+          {screen.label}
+          if screen == :basket { " ({spares.blocks(store.day).size})" }
+        }
       </tabs.Tabs>
     </header>
     <main>
       <tabs.Panel id="screens">
         match @screen {
           :sorting => <div class="sorting"><Answer/> <EntryForm/> <Piles/></div>
+          :basket => <Basket/>
           :setup => <Setup/>
         }
       </tabs.Panel>

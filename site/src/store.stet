@@ -38,6 +38,12 @@ pub fn undo() {
   @undone = @saved.change(it => if it.entries == shown { it.undo() } else { none })
 }
 
+// Does nothing if another tab has since put a different block at this position.
+pub fn rescue(index: Int) {
+  shown = copy @day.entries[index]
+  @saved.change(it => if it.entries.get(index) == shown { it.rescue(index) })
+}
+
 // Adds the pile if `id` is none.
 pub fn save_pile(id: Int?, changed: Pile) {
   @saved.change(it => if id is some(known) {

@@ -1,0 +1,46 @@
+import test_tabs { css, open_tab }
+import ./volunteer { answer, keys }
+
+with test_tabs
+
+test "the basket lists each spare with its reason, and no other block" {
+  tab = open_tab("/")
+  tab.click("Spares (0)")
+  expect tab.has_text(css(".sheet"), "The basket is empty.")
+  tab.click("Sort")
+  keys(tab, "Ann\n6\n6 2\nBea\n12\n12\nCy\n13\n13+\nDi\n15\n14\n")
+  tab.click("Spares (3)")
+  expect tab.texts(css(".spare")) == [
+    "No. 1 Ann, 6 × 6¼” ½” too small for Plum",
+    "No. 3 Cy, 13 × 13”, with points ½” too big for Indigo, and trimming would cut its points",
+    "No. 4 Di, 15 × 14” 2½” too big for Indigo, which is too much to trim",
+  ]
+  expect tab.count(css(".sheet button")) == 0
+}
+
+test "spares can start a pile of their own, and Undo still takes only the last block handed in" {
+  tab = open_tab("/")
+  keys(tab, "Ann\n8 4\n8 5\nBea\n8 2\n8 2+\nCy\n3\n3\nDi\n12\n12\n")
+  tab.click("Spares (3)")
+  expect tab.texts(css(".idea p")) == ["2 of these would suit a new pile of 8¼” blocks."]
+  tab.click("Start that pile")
+  tab.click("Save pile")
+  tab.click("Move No. 1")
+  expect tab.texts(css(".why")) == [
+    "✓ Moved to Teal. Trim ¼” off width, ⅜” off height",
+    "Now fits Teal",
+    "3½” too small for Plum",
+  ]
+  expect tab.count(css(".idea")) == 0 and tab.is_visible("Spares (2)")
+  tab.click("Sort")
+  tab.click("Undo")
+  expect answer(tab)[0] == "No. 4 Di, 12 × 12”"
+  expect tab.texts(css(".dye-teal .needs")) == ["needs 19 of 20"]
+}
+
+test "when a full pile overflows, another of its size is suggested" {
+  tab = open_tab("/")
+  keys(tab, "Ann\n9 6\n9 6" + "\n".repeat(19))
+  tab.click("Spares (3)")
+  expect tab.texts(css(".idea p")) == ["3 of these would suit a new pile of 9½” blocks."]
+}
