@@ -1,5 +1,6 @@
 import widgets/dialog
 import widgets/tabs
+import ./all_blocks { AllBlocks }
 import ./answer { Answer }
 import ./basket { Basket }
 import ./entry_form { EntryForm }
@@ -15,6 +16,7 @@ claim before store.clear_blocks() { dialog.confirm returned true }
 table Screen | label: Str {
   sorting    | "Sort"
   basket     | "Spares"
+  all_blocks | "All blocks"
   setup      | "Set up"
 }
 
@@ -50,6 +52,7 @@ view Page() {
         match @screen {
           :sorting => <div class="sorting"><Answer/> <EntryForm/> <Piles/></div>
           :basket => <Basket/>
+          :all_blocks => <AllBlocks/>
           :setup => <Setup/>
         }
       </tabs.Panel>

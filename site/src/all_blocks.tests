@@ -1,0 +1,28 @@
+import test_tabs { css, open_tab }
+import ./volunteer { keys }
+
+with test_tabs
+
+test "every block is listed, newest first, and downloaded in order" {
+  tab = open_tab("/")
+  keys(tab, "Ann\n12 7\n12 4\nann\n12\n12 1+\n@Bea, Jr\n6\n6 2\n")
+  tab.click("All blocks")
+  expect tab.texts(css("h2")) == ["3 blocks from 2 makers"]
+  expect tab.texts(css("tbody tr")) == [
+    "3 @Bea, Jr 6 × 6¼” No Spare basket ½” too small for Plum",
+    "2 ann 12 × 12⅛” Yes Marigold No trimming",
+    "1 Ann 12⅞ × 12½” No Indigo Trim ⅜” off width",
+  ]
+  tab.click("Download a spreadsheet")
+  expect tab.downloads()[0].text().lines()[1..] == [
+    "1,Ann,12.875,12.500,No,Indigo,Trim ⅜” off width",
+    "2,ann,12.000,12.125,Yes,Marigold,No trimming",
+    `"3","'@Bea, Jr","6.000","6.250","No","Spare basket","½” too small for Plum"`,
+  ]
+}
+
+test "there's nothing to download before the first block" {
+  tab = open_tab("/")
+  tab.click("All blocks")
+  expect tab.is_disabled("Download a spreadsheet")
+}
