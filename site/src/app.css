@@ -9,3 +9,7 @@ header :global([role="tablist"]) { flex-wrap: wrap; gap: 0.25rem; margin: 0; pad
 header :global([role="tab"]) { margin: 0; padding: 0.4rem 0.9rem; border: 0; border-radius: 2rem; box-shadow: none; color: var(--ink); font-size: 1.1rem; font-weight: 700; }
 header :global([role="tab"][aria-selected="true"]) { background: var(--ink); color: white; }
 main :global([role="tabpanel"]) { margin: 0; padding: 0; }
+
+@media print {
+  header { display: none; }
+}

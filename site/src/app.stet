@@ -9,6 +9,7 @@ import ./piles { Piles }
 import ./rules/spares
 import ./setup { Setup }
 import ./store
+import ./take_home { TakeHome }
 
 // The day's blocks are never cleared unless someone has been asked, and has said yes.
 claim before store.clear_blocks() { dialog.confirm returned true }
@@ -17,6 +18,7 @@ table Screen | label: Str {
   sorting    | "Sort"
   basket     | "Spares"
   all_blocks | "All blocks"
+  take_home  | "Take home"
   setup      | "Set up"
 }
 
@@ -53,6 +55,7 @@ view Page() {
           :sorting => <div class="sorting"><Answer/> <EntryForm/> <Piles/></div>
           :basket => <Basket/>
           :all_blocks => <AllBlocks/>
+          :take_home => <TakeHome/>
           :setup => <Setup/>
         }
       </tabs.Panel>

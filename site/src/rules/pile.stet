@@ -21,6 +21,12 @@ pub data Pile { name: Text, dye: Dye, block_size: Dimensions, across: Span, down
 
 pub fn Pile.capacity(self) -> Int { @across * @down }
 
+// The width and height of the sewn top, in eighths. Each block loses a quarter-inch seam all round.
+pub fn Pile.finished_size(self) -> (Int, Int) {
+  seams = 4
+  (@across * max(0, @block_size.width - seams), @down * max(0, @block_size.height - seams))
+}
+
 // These are the usual sizes of donated blocks, seam allowances included. Marigold catches the many
 // that were meant to be 12½ inches and came out a little short.
 pub const starting_piles: List<Pile> = [

@@ -64,6 +64,19 @@ pub fn layout(pile: Pile) -> Text {
   "{block_size(pile.block_size)} blocks, {pile.across} across and {pile.down} down"
 }
 
+pub fn finished_size(pile: Pile) -> Text {
+  (width, height) = pile.finished_size()
+  "Finishes at {inches.show(width)} × {length(height)}, with ¼” seams"
+}
+
+pub fn tally(day: Day, pile_id: Int) -> Text {
+  blocks = day.count_in(pile_id).with_noun("block", "blocks")
+  match day.still_needed(pile_id) {
+    0 => "Has {blocks}, and is ready to sew"
+    needed => "Has {blocks}, and needs {needed} more"
+  }
+}
+
 pub fn refusal(why: PileRefusal) -> Text {
   match why {
     :gone => "This pile has been removed in another tab."
