@@ -1,8 +1,15 @@
 // The answer for the last block, in letters that can be read from across the table.
 import ./cutting_mat { CuttingMat }
 import ./rules/day { Entry }
+import ./rules/fit { Block, Dimensions }
 import ./rules/wording
 import ./store
+
+const sample_star = Block {
+  maker: "",
+  size: Dimensions { width: 100, height: 100 },
+  has_points: true,
+}
 
 pub view Answer() {
   <section role="status" aria-label="Answer">
@@ -25,6 +32,7 @@ view Welcome() {
       <p class="advice">"Type the maker, width and height below."</p>
       <p class="more">"Its pile and its trim will show here."</p>
     </div>
+    <CuttingMat entry={Entry { block: sample_star, placement: none }}/>
   </div>
 }
 

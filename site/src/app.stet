@@ -1,9 +1,11 @@
+import icons { Icon }
 import widgets/dialog
 import widgets/tabs
 import ./all_blocks { AllBlocks }
 import ./answer { Answer }
 import ./basket { Basket }
 import ./entry_form { EntryForm }
+import ./help { Help }
 import ./keyboard
 import ./piles { Piles }
 import ./rules/spares
@@ -48,6 +50,9 @@ view Page() {
           if screen == :basket { " ({spares.blocks(store.day).size})" }
         }
       </tabs.Tabs>
+      <button on.click={keyboard.open_help()} on.keydown={keyboard.keep_own_keys(event)}>
+        <Icon name={icons.keyboard}/> "Help"
+      </button>
     </header>
     <main>
       <tabs.Panel id="screens">
@@ -60,6 +65,7 @@ view Page() {
         }
       </tabs.Panel>
     </main>
+    if keyboard.shows_help { <Help on.close={keyboard.close_help()}/> }
     <dialog.ConfirmDialog/>
   </div>
 }

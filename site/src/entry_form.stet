@@ -2,6 +2,7 @@
 import icons { Icon }
 import widgets/combobox
 import widgets/shortcuts
+import ./keyboard
 import ./rules/draft { Field }
 import ./rules/inches { Length }
 import ./rules/makers
@@ -18,7 +19,7 @@ pub view EntryForm() {
     aria-label="Next block"
     autocomplete="off"
     on.submit={typing.enter(none)}
-    on.keydown={keep_own_keys(event)}
+    on.keydown={keyboard.keep_own_keys(event)}
   >
     <MakerField/>
     <LengthField field={:width} label="Width" last={@repeated?.size.width}/>
@@ -127,11 +128,6 @@ view Hint() {
   } else {
     <p class="hint">"Inches, a space, then eighths: " <b>"12 3"</b> " is 12⅜”. Enter moves on."</p>
   }
-}
-
-// Enter and Space work the form's buttons, so the page mustn't take them for stray typing.
-fn keep_own_keys(event: KeyEvent) {
-  if event.key is "Enter" | " " { event.stop_propagation() }
 }
 
 fn press_in(field: Field?, event: KeyEvent) {

@@ -3,7 +3,7 @@ import widgets/shortcuts { Command }
 import ./store
 import ./typing
 
-pub type Shortcut = points | undo | clear
+pub type Shortcut = points | undo | clear | help
 
 pub const commands: List<Command<Shortcut>> = [
   Command { id: Shortcut.points, label: "Mark points, or unmark them", keys: "plus" },
@@ -14,12 +14,22 @@ pub const commands: List<Command<Shortcut>> = [
     keys: "mod+z",
   },
   Command { id: Shortcut.clear, label: "Clear what’s typed", keys: "escape" },
+  Command { id: Shortcut.help, label: "Show this card", keys: "?" },
 ]
 
 // While something is typed, Ctrl+Z is left to undo the typing.
 live available = commands.filter(command => command.id != :undo or typing.draft.is_repeat())
 
 var listener = shortcuts.Listener()
+
+pub var shows_help = false
+
+pub fn open_help() { @shows_help = true }
+
+pub fn close_help() {
+  @shows_help = false
+  typing.restore_cursor()
+}
 
 pub fn press(event: KeyEvent) {
   // The cursor is nearly always in a field, and no name or length has these keys in it. A plus
@@ -32,6 +42,7 @@ pub fn press(event: KeyEvent) {
     :points => typing.tap_points()
     :undo => typing.undo()
     :clear => typing.start_over()
+    :help => open_help()
   }
 }
 
@@ -47,4 +58,9 @@ fn catch_stray(event: KeyEvent) {
     event.prevent_default()
     typing.resume(event.key)
   }
+}
+
+// Enter and Space work a button, which calls this so that they aren't taken for stray typing.
+pub fn keep_own_keys(event: KeyEvent) {
+  if event.key is "Enter" | " " { event.stop_propagation() }
 }

@@ -49,3 +49,13 @@ test "typing carries on after a stray click" {
 
   expect answer(tab)[0] == "No. 2 Ann, 12½ × 13”"
 }
+
+test "the help card takes no keys for the table, and gives the cursor back" {
+  tab = open_tab("/")
+  keys(tab, "Ann\n13\n13\n")
+  if each(true, false) { keys(tab, "?") } else { tab.press_in("Help", "enter") }
+  expect tab.is_visible("Back to the table")
+  keys(tab, "+\n")
+  expect answer(tab)[0] == "No. 1 Ann, 13 × 13”" and not tab.is_checked("Has points")
+  expect tab.is_focused("Maker")
+}

@@ -14,6 +14,8 @@ pub fn note_cursor(field: Field) { @cursor = field }
 
 pub fn focus(field: Field) { Window.focus(field.name) }
 
+pub fn restore_cursor() { focus(@cursor) }
+
 pub fn set_text(field: Field, text: Str) {
   @stuck_at = none
   match field {
@@ -52,7 +54,7 @@ pub fn is_points_key(field: Field, key: Str) -> Bool {
 
 pub fn undo() {
   store.undo()
-  focus(@cursor)
+  restore_cursor()
 }
 
 pub fn tap_points() { @draft.tap_points() }
