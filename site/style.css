@@ -9,12 +9,13 @@
   --font-heading: "Iowan Old Style", "Palatino Linotype", Palatino, Georgia, serif;
   --ink: #1c1813;
   --soft-ink: #453f36;
-  --muslin: #faf6ec;
   --seam: #cfc5b0;
   --alarm: #a3160f;
 }
 
-body { background: var(--muslin); color: var(--ink); }
+body { color: var(--ink); }
+h2 { font-family: var(--font-heading); }
+kbd { border-color: currentColor; color: inherit; }
 :focus-visible { outline: 4px solid #2b59d9; outline-offset: 1px; }
 
 .dye-indigo { --dye: #2f4da3; --contrast: #f0b93a; }
@@ -34,7 +35,25 @@ body { background: var(--muslin); color: var(--ink); }
 }
 
 /* A white sheet on the table, for the screens other than the one for sorting. */
-.sheet { display: grid; grid-template-columns: minmax(0, 1fr); align-content: start; gap: 1rem; padding: clamp(1rem, 2vw, 1.5rem); border: 1px solid var(--seam); border-radius: 1rem; background: white; }
+.sheet {
+  --background: white;
+  display: grid;
+  grid-template-columns: minmax(0, 1fr);
+  align-content: start;
+  gap: 1rem;
+  padding: clamp(1rem, 2vw, 1.5rem);
+  border: 1px solid var(--seam);
+  border-radius: 1rem;
+  background: white;
+}
+
 .sheet h2 { margin: 0; font-size: 1.8rem; }
 .sheet p { margin: 0; }
-.sheet > header { display: flex; flex-wrap: wrap; align-items: center; justify-content: space-between; gap: 0.75rem; }
+
+.sheet > header {
+  display: flex;
+  flex-wrap: wrap;
+  align-items: center;
+  justify-content: space-between;
+  gap: 0.75rem;
+}

@@ -17,12 +17,31 @@
 .words { flex: 1; min-width: 0; overflow-wrap: anywhere; }
 p, h2 { margin: 0; }
 
-h2 { color: var(--deep); font: 800 calc(10.5 * var(--letter)) / 1.12 var(--font-sans); letter-spacing: -0.03em; }
+h2 {
+  color: var(--deep);
+  font: 800 calc(10.5 * var(--letter)) / 1.12 var(--font-sans);
+  letter-spacing: -0.03em;
+}
+
 h2.long { font-size: calc(6.6 * var(--letter)); }
 
 .about, .more { font-size: max(1.1rem, 2 * var(--letter)); line-height: 1.4; }
-.about b { margin-inline-end: 0.3em; padding: 0.1em 0.5em; border-radius: 0.3em; background: var(--ink); color: white; }
-.advice { font-size: calc(4.1 * var(--letter)); font-weight: 700; line-height: 1.15; letter-spacing: -0.015em; }
+
+.about b {
+  margin-inline-end: 0.3em;
+  padding: 0.1em 0.5em;
+  border-radius: 0.3em;
+  background: var(--ink);
+  color: white;
+}
+
+.advice {
+  font-size: calc(4.1 * var(--letter));
+  font-weight: 700;
+  line-height: 1.15;
+  letter-spacing: -0.015em;
+}
+
 .reason, .long + .advice { font-size: calc(3.2 * var(--letter)); }
 
 @media (prefers-reduced-motion: no-preference) {

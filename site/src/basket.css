@@ -3,7 +3,13 @@ ul:empty { display: none; }
 button { min-height: 3rem; font-size: 1.1rem; }
 
 .spare { flex: 1; font-size: 1.15rem; overflow-wrap: anywhere; }
-.why { color: var(--deep); font-size: clamp(1.15rem, 2.5vw, 1.5rem); font-weight: 700; line-height: 1.3; }
+
+.why {
+  color: var(--deep);
+  font-size: clamp(1.15rem, 2.5vw, 1.5rem);
+  font-weight: 700;
+  line-height: 1.3;
+}
 
 .idea {
   display: flex;

@@ -6,7 +6,7 @@
   max-width: none;
 }
 
-label { font-size: 1.1rem; font-weight: 700; gap: 0.2rem; }
+label { font-size: 1.1rem; font-weight: 700; line-height: 1.7; gap: 0; }
 
 .entry :global(input:not([type="checkbox"])), .points, button {
   width: 100%;
@@ -17,25 +17,64 @@ label { font-size: 1.1rem; font-weight: 700; gap: 0.2rem; }
   border-radius: var(--radius);
 }
 
-.entry :global(input:not([type="checkbox"])) { background: white; font-size: 1.9rem; font-weight: 700; }
+.entry :global(input:not([type="checkbox"])) {
+  background: white;
+  font-size: 1.9rem;
+  font-weight: 700;
+}
+
 .entry :global(input::placeholder) { color: #6b6459; font-weight: 400; opacity: 1; }
-.entry :global(input[aria-invalid="true"]) { border-color: var(--alarm); outline-color: var(--alarm); }
+
+.entry :global(input[aria-invalid="true"]) {
+  border-color: var(--alarm);
+  outline-color: var(--alarm);
+}
 
 .suggestion { font-size: 1.5rem; }
 
 .length { position: relative; }
-.reading { position: absolute; inset: -0.4rem auto auto 4.2rem; color: var(--primary-text); font-size: 1.45rem; font-weight: 700; }
 
-.points, button { display: flex; align-items: center; gap: 0.6rem; padding: 0 0.9rem; font-size: 1.15rem; font-weight: 700; white-space: nowrap; }
+.reading {
+  position: absolute;
+  inset: -0.4rem auto auto 4.2rem;
+  color: var(--primary-text);
+  font-size: 1.45rem;
+  font-weight: 700;
+}
+
+.points, button {
+  display: flex;
+  align-items: center;
+  gap: 0.6rem;
+  padding: 0 0.9rem;
+  font-size: 1.15rem;
+  font-weight: 700;
+  white-space: nowrap;
+}
+
 .points { background: white; cursor: pointer; }
 .points input { flex: none; width: 1.3rem; height: 1.3rem; margin: 0; }
 .points.repeated { background: #fff3c4; border-style: dashed; }
 .points:has(:checked) { background: #ffdb58; }
 kbd, .keys { margin-inline-start: auto; }
-.points kbd { padding-inline: 0.45em; border-color: currentColor; color: inherit; font-size: 1.15rem; }
+
+.points kbd {
+  padding-inline: 0.45em;
+  border-color: currentColor;
+  color: inherit;
+  font-size: 1.15rem;
+}
+
 .undo { height: 2.5rem; border-width: 1px; font-size: 1.05rem; }
 
-.hint { grid-column: 1 / -2; align-self: center; margin: 0; font-size: 1.1rem; color: var(--soft-ink); }
+.hint {
+  grid-column: 1 / -2;
+  align-self: center;
+  margin: 0;
+  font-size: 1.1rem;
+  color: var(--soft-ink);
+}
+
 .problem { color: var(--alarm); font-weight: 700; }
 
 @media (width < 60rem) {

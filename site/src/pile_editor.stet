@@ -39,7 +39,7 @@ pub view PileEditor(id: Int?, initial: PileDraft, on.close) {
           if @has_blocks {
             {wording.refusal(:has_blocks)}
           } else {
-            "From raw edge to raw edge, in inches and eighths: 12 4 is 12½”."
+            "Type 12 4 for 12½”, and include the seams."
           }
         </small>
       </div>

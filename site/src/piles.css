@@ -31,8 +31,19 @@ header {
   background: var(--pale);
 }
 
-h3, header p { margin: 0; font: 700 clamp(1.05rem, 1.7vw, 1.5rem) / 1.4 var(--font-sans); overflow-wrap: anywhere; }
+h3, header p {
+  margin: 0;
+  font: 700 clamp(1.05rem, 1.7vw, 1.5rem) / 1.4 var(--font-sans);
+  overflow-wrap: anywhere;
+}
 
 .picture { height: clamp(8rem, min(21vh, 14vw), 18rem); padding: 0.5rem 0 0.5rem 0.5rem; }
 .needs { margin: 0; padding-inline: 0.3rem; text-align: center; line-height: 1.2; }
-strong { display: block; color: var(--deep); font-size: clamp(2rem, 3.7vw, 4.2rem); font-weight: 800; line-height: 1.05; }
+
+strong {
+  display: block;
+  color: var(--deep);
+  font-size: clamp(2rem, 3.7vw, 4.2rem);
+  font-weight: 800;
+  line-height: 1.05;
+}

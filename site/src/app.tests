@@ -1,0 +1,35 @@
+import test_tabs { css, open_tab }
+import ./volunteer { keys }
+
+with test_tabs
+
+test "on a laptop every pile is in view, and the fields stay put whatever the answer" {
+  set_time_limit(120s)
+  tab = open_tab("/")
+  top = tab.bounding_box("Width").y
+  for typed in ["Ann\n12 7\n12 6\n", "+\n", "30\n30\n"] {
+    keys(tab, typed)
+    expect tab.bounding_box("Width").y == top
+  }
+
+  expect tab.bounding_boxes(css(".pile")).all(box => box.y + box.height <= 800.0)
+}
+
+test "every screen fits a phone, even with a very long name" {
+  set_time_limit(120s)
+  tab = open_tab("/")
+  tab.resize(360, 740)
+  tab.type("Maker", "Wolfeschlegelsteinhausenbergerdorff")
+  keys(tab, "\n12 7\n12 6\n+\n")
+  for screen in ["Sort", "Spares (1)", "All blocks", "Take home", "Set up"] {
+    tab.click(screen)
+    expect not tab.overflows_horizontally(css("html"))
+  }
+}
+
+test "random use never breaks the page" {
+  set_time_limit(120s)
+  tab = open_tab("/")
+  keys(tab, "Ann\n13\n13\n8\n8\n\n")
+  tab.run_random_steps(120)
+}
