@@ -1,4 +1,4 @@
-.page { max-width: 112rem; margin-inline: auto; padding: 0.6rem clamp(0.75rem, 2vw, 2rem) 1rem; }
+.page { max-width: 112rem; margin-inline: auto; padding: 0.6rem clamp(0.75rem, 2vw, 2rem); }
 
 header {
   display: flex;

@@ -37,7 +37,7 @@ h3, header p {
   overflow-wrap: anywhere;
 }
 
-.picture { height: clamp(8rem, min(21vh, 14vw), 18rem); padding: 0.5rem 0 0.5rem 0.5rem; }
+.picture { height: clamp(5.5rem, min(50vh - 14.5rem, 14vw), 18rem); padding: 0.5rem 0 0.5rem 0.5rem; }
 .needs { margin: 0; padding-inline: 0.3rem; text-align: center; line-height: 1.2; }
 
 strong {

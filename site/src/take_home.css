@@ -28,6 +28,8 @@ li {
 
 li b { display: inline-block; min-width: 3.6em; }
 
+.trim { margin-inline-start: auto; }
+
 /* A box to tick when the block has been cut. */
 .to-trim .trim::after {
   content: "";
@@ -48,5 +50,5 @@ li b { display: inline-block; min-width: 3.6em; }
 @media print {
   .introduction { display: none; }
   article + article { break-before: page; }
-  li { font-size: 0.85rem; }
+  li, .facts { font-size: 0.8rem; }
 }
