@@ -55,6 +55,11 @@ view Page() {
       </button>
     </header>
     <main>
+      if store.is_unreadable {
+        <p class="alert danger" role="alert">
+          "The day that was saved here couldn’t be read, so this is a fresh one."
+        </p>
+      }
       <tabs.Panel id="screens">
         match @screen {
           :sorting => <div class="sorting"><Answer/> <EntryForm/> <Piles/></div>

@@ -13,6 +13,10 @@ import ./typing
 // The block whose measurements Enter would repeat just now.
 live repeated = if typing.draft.is_repeat() { store.last_block } else { none }
 
+// Someone who taps the points key just after Enter may think that it marks the block before.
+live may_be_late_points =
+  typing.draft.points == true and @repeated?.has_points == false and store.undone is none
+
 pub view EntryForm() {
   <form
     class="entry"
@@ -116,6 +120,12 @@ view Hint() {
       } else {
         "Type the {field.name} as inches, a space, then eighths from 0 to 7. So 12 3 is 12⅜”."
       }
+    </p>
+  } else if @may_be_late_points {
+    <p class="hint">
+      "Points are marked for the "
+      <b>"next"</b>
+      " block. For the one above, Undo and then press Enter."
     </p>
   } else if @repeated is not none {
     <p class="hint">

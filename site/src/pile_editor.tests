@@ -46,6 +46,7 @@ test "a pile with blocks can be renamed and reshaped, but keeps its size and its
   tab.click("Set up")
   expect tab.count("Remove Indigo") == 0
   tab.click("Remove Poppy")
+  tab.click("Remove it")
   tab.click("Change Indigo")
   expect tab.is_disabled("Block width") and tab.is_disabled("Block height")
   save_with(tab, [("Name", "Hospice"), ("Blocks across", "1"), ("Blocks down", "2")])
@@ -69,6 +70,6 @@ test "a pile isn't resized if another tab has just put a block in it" {
 test "the pile of a block that was just undone can be removed" {
   tab = open_tab("/")
   keys(tab, "Ann\n13\n13\n")
-  for button in ["Undo", "Set up", "Remove Indigo", "Sort"] { tab.click(button) }
+  for button in ["Undo", "Set up", "Remove Indigo", "Remove it", "Sort"] { tab.click(button) }
   expect answer(tab)[1] == "First block, please"
 }

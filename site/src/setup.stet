@@ -48,12 +48,21 @@ view PileRow(id: Int, pile: Pile, on.open) {
     <span class="swatch"></span>
     <div class="summary"><b>{pile.name}</b> <small>{wording.layout(pile)}</small></div>
     if store.day.count_in(id) == 0 {
-      <button class="ghost" aria-label="Remove {pile.name}" on.click={store.remove_empty_pile(id)}>
+      <button class="ghost" aria-label="Remove {pile.name}" on.click={ask_to_remove(id, pile.name)}>
         "Remove"
       </button>
     }
     <button aria-label="Change {pile.name}" on.click={on.open()}>"Change"</button>
   </li>
+}
+
+// Without the question, a double click would also remove the pile that slid up under the pointer.
+action ask_to_remove(id: Int, name: Text) {
+  skip if running
+
+  if await dialog.confirm("Remove the empty pile {name}?", accept: "Remove it") {
+    store.remove_empty_pile(id)
+  }
 }
 
 view LimitsSheet() {

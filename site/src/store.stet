@@ -9,6 +9,7 @@ import ./rules/pile { Pile }
 live saved = storage.slot("day", starting_day(), area: :unsent, on.outside_change: @undone = none)
 
 pub live day = @saved.value
+pub live is_unreadable = @saved.is_unreadable
 
 // What Undo has just removed, until the next block is handed in.
 pub var undone: Entry? = none

@@ -63,3 +63,29 @@ test "a tab that has fallen behind doesn't undo a block that it hasn't shown" {
   tab.click("Undo")
   expect needs(tab)[0] == "18"
 }
+
+test "points that are tapped too late can still be given to the last block" {
+  tab = open_tab("/")
+  keys(tab, "Ann\n13\n13\n+")
+  expect tab.has_text(css(".hint"), "For the one above, Undo and then press Enter.")
+  tab.press("ctrl+z")
+  keys(tab, "\n")
+  expect answer(tab)[..2] == ["No. 1 Ann, 13 × 13”, with points", "Spare basket"]
+}
+
+test "a saved day that would trim points isn't loaded, and the page says so" {
+  tab = open_tab("/")
+  keys(tab, "Ann\n13\n13\n")
+  saved_text = tab.stored(:unsent, "day") else panic("the day is saved")
+  tab.store(:unsent, "day", saved_text.replace("false", "true"))
+  tab.reload()
+  expect tab.has_text(css("main .alert"), "couldn’t be read") and needs(tab)[0] == "20"
+}
+
+test "sorting goes on, with a warning, if the browser can't save" {
+  tab = open_tab("/")
+  tab.set_storage_full(true)
+  keys(tab, "Ann\n13\n13\n\n\n")
+  tab.press("ctrl+z")
+  expect needs(tab)[0] == "18" and tab.has_text(css("body"), "save")
+}
