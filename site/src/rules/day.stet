@@ -9,6 +9,8 @@ pub data Placement { pile_id: Int, finish: Finish }
 pub data Entry { block: Block, placement: Placement? }
 
 pub fn Entry.is_in(self, pile_id: Int) -> Bool {
+  claim result == (@placement?.pile_id == pile_id)
+
   @placement is some(placement) and placement.pile_id == pile_id
 }
 
@@ -46,6 +48,7 @@ pub fn Day.blocks_in(self, pile_id: Int) -> List<Block> {
 
 pub fn Day.still_needed(self, pile_id: Int) -> Int {
   claim result >= 0
+  claim result + @blocks_in(pile_id).size == @pile(pile_id).across * @pile(pile_id).down
 
   @pile(pile_id).capacity() - @count_in(pile_id)
 }
@@ -71,6 +74,13 @@ pub fn Day.find_place(self, block: Block) -> Placement? {
         block.size.distance(@pile(found.pile_id).block_size)
           <= block.size.distance(other.block_size)
       }
+    }
+  }
+
+  // A block is never cut if a pile with room would take it whole.
+  claim if result is some(found) and found.finish != :as_is {
+    every id, other in @piles {
+      not (@can_take(id, block) and judge(block, other.block_size, @limits) == :fits(:as_is))
     }
   }
 
