@@ -1,4 +1,5 @@
 import icons { Icon }
+import site
 import widgets/dialog
 import widgets/tabs
 import ./all_blocks { AllBlocks }
@@ -12,6 +13,9 @@ import ./rules/spares
 import ./setup { Setup }
 import ./store
 import ./take_home { TakeHome }
+
+// There may be no signal at an outdoor table, so the page keeps a copy of itself.
+const config = site.Config { base: "./", offline: site.Offline { files: ["icon.svg"] } }
 
 // The day's blocks are never cleared unless someone has been asked, and has said yes.
 claim before store.clear_blocks() { dialog.confirm returned true }
@@ -32,6 +36,11 @@ fn press(event: KeyEvent) {
   } else if event.key == "Escape" {
     @screen = :sorting
   }
+}
+
+fn close_help() {
+  keyboard.close_help()
+  @screen = :sorting
 }
 
 view Page() {
@@ -70,7 +79,7 @@ view Page() {
         }
       </tabs.Panel>
     </main>
-    if keyboard.shows_help { <Help on.close={keyboard.close_help()}/> }
+    if keyboard.shows_help { <Help on.close={close_help()}/> }
     <dialog.ConfirmDialog/>
   </div>
 }
