@@ -25,6 +25,7 @@ test "spares can start a pile of their own, and Undo still takes only the last b
   expect tab.texts(css(".idea p")) == ["2 of these would suit a new pile of 8¼” blocks."]
   tab.click("Start that pile")
   tab.click("Save pile")
+  expect tab.count(css(".idea")) == 0
   tab.click("Move No. 1")
   expect tab.texts(css(".why")) == [
     "✓ Moved to Teal. Trim ¼” off width, ⅜” off height",

@@ -51,10 +51,11 @@ test "a pile with blocks can be renamed and reshaped, but keeps its size and its
   expect tab.is_disabled("Block width") and tab.is_disabled("Block height")
   save_with(tab, [("Name", "Hospice"), ("Blocks across", "1"), ("Blocks down", "2")])
   expect tab.texts(role(:alert)) == ["The quilt needs room for the 3 blocks that it already has."]
+  tab.click("Rose")
   save_with(tab, [("Blocks across", "2")])
   tab.click("Sort")
   expect tab.texts(css(".pile h3")) == ["Hospice", "Marigold", "Fern", "Plum"]
-  expect tab.texts(css(".needs"))[0] == "needs 1 of 4"
+  expect tab.texts(css(".dye-rose .needs")) == ["needs 1 of 4"]
 }
 
 test "a pile isn't resized if another tab has just put a block in it" {

@@ -37,3 +37,11 @@ test "the picture has a strip for each side that's trimmed" {
   keys(tab, "Ann\n12 4\n13\n")
   expect tab.count(css(".off-width")) == 0 and tab.texts(css(".off-height")) == ["½”"]
 }
+
+test "a quilt of four across and five down is drawn that way" {
+  tab = open_tab("/")
+  quilt = ".pile.dye-indigo .quilt"
+  expect tab.attribute(css(quilt), "viewBox") == "0 0 53 66"
+  expect tab.attribute(css("{quilt} > g:nth-child(5)"), "transform") == "translate(1 14)"
+  expect tab.attribute(css("{quilt} > g:nth-child(20)"), "transform") == "translate(40 53)"
+}
