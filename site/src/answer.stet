@@ -48,7 +48,7 @@ view Undone(entry: Entry, number: Int) {
       <p class="about"><b>"No. {number}"</b> " {wording.block(entry.block)}"</p>
       <h2>"Undone"</h2>
       <p class="advice">"Take it back out of {place}"</p>
-      <p class="more">"Enter sorts it again, or you can type its right size."</p>
+      <p class="more">"Press Enter to sort it again, or retype its size and points."</p>
     </div>
   </div>
 }

@@ -43,7 +43,7 @@ h3, header p {
 strong {
   display: block;
   color: var(--deep);
-  font-size: clamp(2rem, 3.7vw, 4.2rem);
+  font-size: clamp(2rem, min(3.7vw, 6vh), 4.2rem);
   font-weight: 800;
   line-height: 1.05;
 }

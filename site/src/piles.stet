@@ -15,7 +15,7 @@ pub view Piles() {
 view PileCard(id: Int, pile: Pile) {
   live needed = store.day.still_needed(id)
 
-  <li class="pile dye-{pile.dye.name}" class.latest={store.day.entries.last()?.is_in(id) == true}>
+  <li class="pile dye-{pile.dye.name}" class.latest={store.latest?.is_in(id) == true}>
     <header><h3>{pile.name}</h3> <p>{wording.block_size(pile.block_size)}</p></header>
     <div class="picture"><Quilt pile={pile} blocks={store.day.blocks_in(id)}/></div>
     <p class="needs">

@@ -14,13 +14,10 @@ pub live is_unreadable = @saved.is_unreadable
 // What Undo has just removed, until the next block is handed in.
 pub var undone: Entry? = none
 
-// The block that Enter repeats. After an undo it's the one that was removed, so that it can be
-// corrected without being credited to the person before.
-pub live last_block: Block? = if @undone is some(entry) {
-  entry.block
-} else {
-  @day.entries.last()?.block
-}
+// The block that the answer is about, and that Enter repeats. After an undo it's the one that was
+// removed, so that it can be corrected without being credited to the person before.
+pub live latest: Entry? = if @undone is none { @day.entries.last() } else { @undone }
+pub live last_block = @latest?.block
 
 fn starting_day() -> Day {
   var fresh = Day()

@@ -16,6 +16,7 @@ test "each undo removes one block, even if the keys are held" {
   tab.key_up("ctrl")
   expect answer(tab)[..3] == ["No. 3 Bea, 12 × 12”", "Undone", "Take it back out of Marigold"]
   expect needs(tab) == ["18", "20", "20", "16", "30"]
+  expect tab.texts(css(".latest h3")) == ["Marigold"]
   tab.click("Undo")
   expect tab.is_focused("Maker")
   tab.reload()
