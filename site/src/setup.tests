@@ -18,6 +18,20 @@ test "new limits are kept, and apply only to later blocks" {
   expect answer(tab)[1..3] == ["Indigo", "Trim 2” off width"]
 }
 
+test "each tolerance lets in a star that's over by that much, and no more" {
+  tab = open_tab("/")
+  for eighths, label in ["0”", "⅛”", "¼”", "⅜”", "½”"] {
+    tab.click("Set up")
+    expect tab.count(css("fieldset:first-of-type button")) == 5
+    tab.click(css("fieldset:first-of-type button", text: label))
+    tab.click("Sort")
+    for (side, pile_name) in [(100 + eighths, "Indigo"), (101 + eighths, "Spare basket")] {
+      keys(tab, "Ann\n12 4\n{side / 8} {side % 8}+\n")
+      expect answer(tab)[1] == pile_name
+    }
+  }
+}
+
 test "the sorting keys do nothing on another screen, and a half-typed block waits" {
   tab = open_tab("/")
   keys(tab, "Ann\n13\n13\nBea\n7")

@@ -1,6 +1,6 @@
 // Everything on the sorting table: the piles, and each block that has been handed in.
 import json { Json }
-import ./fit { Block, Finish, Limits, is_sound, is_usable, judge }
+import ./fit { Block, Finish, Limits, is_sound, is_usable, judge, most_tolerance }
 import ./pile { Pile }
 
 pub data Placement { pile_id: Int, finish: Finish }
@@ -22,7 +22,8 @@ pub type Day {
   pub readonly limits: Limits = Limits {},
   next_pile_id: Int = 1,
 }
-  // No block is in a pile that it's too small for, and none with points is to be trimmed.
+  // No block is in a pile that it's too small for, none is left too large to sew in, and none with
+  // points is to be trimmed.
   claim every entry in @entries {
     if entry.placement is some(placement) {
       @piles.get(placement.pile_id) is some(pile)
@@ -33,6 +34,7 @@ pub type Day {
   // allow(slow-guard): A table has only a handful of piles.
   claim every id, pile in @piles { @entries.count(entry => entry.is_in(id)) <= pile.capacity() }
   claim every id, _ in @piles { id < @next_pile_id }
+  claim @limits.tolerance <= most_tolerance
 
 pub Day is Json
 
@@ -142,6 +144,7 @@ pub fn Day.remove_empty_pile(edit self, id: Int) {
 
 // New limits are for the blocks that are still to come.
 pub fn Day.set_limits(edit self, limits: Limits) {
+  require limits.tolerance <= most_tolerance
   claim identical(self, Day { ..old self, limits })
 
   @limits = limits

@@ -37,6 +37,30 @@ test "a saved day reads back, unless it has been changed to break a rule" {
   expect json.try_decode<Day>(saved.replace("false", "true")) is none
 }
 
+// The first release saved this, with the widest limits that it offered and a block at each.
+const first_release: [u8] = embed "first_release.json"
+
+test "a day from the first release still loads, but not with a block that couldn't be sewn in" {
+  saved = first_release.utf8_lossy()
+  var day = day_with_piles([100])
+  day.set_limits(Limits { tolerance: 4, most_trim: 24 })
+  for block in [pointed(104, 104), plain(124, 100), plain(52, 52)] { day.hand_in(block) }
+  expect json.try_decode<Day>(saved) == day
+
+  for (sound, broken) in [
+    (`"width":104`, `"width":105`),
+    (`"height":104`, `"height":105`),
+    (`{"trim":[24,0]}`, `"as_is"`),
+    ("[24,0]", "[0,24]"),
+    (`"tolerance":4`, `"tolerance":5`),
+    (`"across":2`, `"across":1`),
+    (`"pile_id":1`, `"pile_id":7`),
+    (`"next_pile_id":2`, `"next_pile_id":1`),
+  ] {
+    expect json.try_decode<Day>(saved.replace(sound, broken)) is none
+  }
+}
+
 test "a pile with blocks can't be resized, shrunk below them or removed" {
   var day = day_with_piles([100, 96, 52])
   for _ in 0..2 { day.hand_in(plain(100, 100)) }

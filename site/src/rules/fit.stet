@@ -8,6 +8,9 @@ pub data Block { maker: Text, size: Dimensions, has_points: Bool }
 // for being smaller.
 pub type Allowance = Int where 0 <= it < 800
 
+// Half an inch is the largest tolerance that can be chosen, since seams can't take up more.
+pub const most_tolerance = 4
+
 // A block that's over by no more than `tolerance` is eased into its seams as it is. Past that it's
 // trimmed, by no more than `most_trim` off its width and off its height.
 pub data Limits { tolerance: Allowance = 1, most_trim: Allowance = 8 }
@@ -43,13 +46,15 @@ pub spec fn is_usable(block: Block, wanted: Dimensions, limits: Limits) -> Bool 
 }
 
 // What the person who sews the quilt relies on, whatever the limits were: the block is large
-// enough, its points are safe, and cutting off what it says leaves exactly the size that's wanted.
+// enough, it can be eased in if it's left whole, its points are safe, and cutting off what it says
+// leaves exactly the size that's wanted.
 pub spec fn is_sound(block: Block, wanted: Dimensions, finish: Finish) -> Bool {
   block.size.covers(wanted) and match finish {
-    :as_is => true
+    :as_is => measures(block.size.width, block.size.height, wanted, most_tolerance)
     :trim(width, height) => not block.has_points
       and width >= 0
       and height >= 0
+      and (width > 0 or height > 0)
       and measures(block.size.width - width, block.size.height - height, wanted, 0)
   }
 }
@@ -71,6 +76,7 @@ pub fn Dimensions.distance(self, other: Dimensions) -> Int {
 }
 
 pub fn judge(block: Block, wanted: Dimensions, limits: Limits) -> Fit {
+  require limits.tolerance <= most_tolerance
   claim (result is :fits(_)) == is_usable(block, wanted, limits)
   claim if result is :fits(finish) { is_sound(block, wanted, finish) }
 
