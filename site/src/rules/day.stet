@@ -35,14 +35,36 @@ pub type Day {
   claim every id, pile in @piles { @entries.count(entry => entry.is_in(id)) <= pile.capacity() }
   claim every id, _ in @piles { id < @next_pile_id }
   claim @limits.tolerance <= most_tolerance
+  // A sorted block may already have been cut. So only Undo and a new day take one away, and nothing
+  // changes its number, its pile, its trim or its pile's size.
+  claim every method except [undo, clear_blocks] {
+    every at, before in old @entries {
+      @entries.get(at)?.block == before.block
+        and if before.placement is some(placement) {
+          @entries[at] == before
+            and @piles.get(placement.pile_id)?.block_size
+              == (old @piles).get(placement.pile_id)?.block_size
+        }
+    }
+  }
 
 pub Day is Json
 
 pub fn Day.new() -> Day { Day {} }
 
-pub fn Day.pile(self, id: Int) -> read Pile { @piles.get(id) else panic("no pile has this id") }
+pub fn Day.pile(self, id: Int) -> read Pile {
+  require @piles.has(id)
+  claim never panics
+  claim @piles.get(id) == result
 
-pub fn Day.count_in(self, pile_id: Int) -> Int { @entries.count(entry => entry.is_in(pile_id)) }
+  @piles.get(id) else panic("no pile has this id")
+}
+
+pub fn Day.count_in(self, pile_id: Int) -> Int {
+  claim result == @entries.count(entry => entry.placement?.pile_id == pile_id)
+
+  @entries.count(entry => entry.is_in(pile_id))
+}
 
 pub fn Day.blocks_in(self, pile_id: Int) -> List<Block> {
   @entries.filter(entry => entry.is_in(pile_id)).map(entry => entry.block)
@@ -115,6 +137,7 @@ pub fn Day.undo(edit self) -> Entry? {
 pub fn Day.add_pile(edit self, pile: Pile) {
   claim @entries == old @entries and @piles.size == old @piles.size + 1
   claim every id, other in old @piles { @piles.get(id) == other }
+  claim @piles.values() == (old @piles).values() + [pile] and @limits == old @limits
 
   @piles[@next_pile_id] = pile
   @next_pile_id += 1
@@ -124,8 +147,16 @@ pub type PileRefusal = gone | has_blocks | too_few_places(blocks: Int)
 
 // A pile that has blocks keeps its size, since they may already have been cut to it.
 pub fn Day.change_pile(edit self, id: Int, changed: Pile) {
-  claim @entries == old @entries
+  claim @entries == old @entries and @limits == old @limits
   claim if succeeds { @piles.get(id) == changed } else { identical(self, old self) }
+  claim @piles.keys() == (old @piles).keys()
+  claim every other, before in old @piles { other == id or @piles.get(other) == before }
+
+  spec blocks = old @count_in(id)
+  claim succeeds
+    == ((old @piles).get(id) is some(before)
+      and (blocks == 0 or changed.block_size == before.block_size)
+      and blocks <= changed.capacity())
 
   pile = @piles.get(id) else fail PileRefusal.gone
   count = @count_in(id)
@@ -136,7 +167,13 @@ pub fn Day.change_pile(edit self, id: Int, changed: Pile) {
 
 // Leaves a pile that has blocks where it is.
 pub fn Day.remove_empty_pile(edit self, id: Int) {
-  claim @entries == old @entries
+  claim @entries == old @entries and @limits == old @limits
+  claim every other, before in old @piles { other == id or @piles.get(other) == before }
+  claim if old @count_in(id) == 0 {
+    @piles.keys() == (old @piles).keys().filter(other => other != id)
+  } else {
+    identical(self, old self)
+  }
 
   if @entries.any(entry => entry.is_in(id)) { return }
   @piles.retain((other, _) => other != id)
@@ -152,6 +189,8 @@ pub fn Day.set_limits(edit self, limits: Limits) {
 
 // Moves a spare into a pile, if there's now one that can take it.
 pub fn Day.rescue(edit self, index: Int) {
+  claim never panics
+  claim identical(@piles, old @piles) and @limits == old @limits
   claim @entries.size == old @entries.size
   claim every at, before in old @entries {
     if at == index and before.placement is none {
@@ -167,4 +206,8 @@ pub fn Day.rescue(edit self, index: Int) {
   @entries[index].placement = placement
 }
 
-pub fn Day.clear_blocks(edit self) { @entries.clear() }
+pub fn Day.clear_blocks(edit self) {
+  claim identical(self, Day { ..old self, entries: [] })
+
+  @entries.clear()
+}
