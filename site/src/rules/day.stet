@@ -47,6 +47,15 @@ pub type Day {
         }
     }
   }
+  // However a block comes to join a pile, it's held to the limits of that moment.
+  claim every method {
+    every at, entry in @entries {
+      if entry.placement is some(placement) and (old @entries).get(at) != entry {
+        @piles.get(placement.pile_id) is some(pile)
+          and judge(entry.block, pile.block_size, @limits) == :fits(placement.finish)
+      }
+    }
+  }
 
 pub Day is Json
 
@@ -86,6 +95,7 @@ pub spec fn Day.can_take(self, pile_id: Int, block: Block) -> Bool {
 // Where a block would go now. Of the piles that can take it, that's the one nearest to its size,
 // or the earliest of those, so that one quilt is finished before its twin is begun.
 pub fn Day.find_place(self, block: Block) -> Placement? {
+  claim never panics
   claim (result is none) == (every id, _ in @piles { not @can_take(id, block) })
   claim if result is some(found) {
     @can_take(found.pile_id, block)
@@ -97,6 +107,19 @@ pub fn Day.find_place(self, block: Block) -> Placement? {
       if @can_take(id, block) {
         block.size.distance(@pile(found.pile_id).block_size)
           <= block.size.distance(other.block_size)
+      }
+    }
+  }
+
+  // Any pile that comes before it on the table, and could take the block, is further off.
+  spec ids = @piles.keys()
+  claim if result is some(found) {
+    every at, id in ids {
+      every earlier in 0..at {
+        if id == found.pile_id and @can_take(ids[earlier], block) {
+          block.size.distance(@pile(id).block_size)
+            < block.size.distance(@pile(ids[earlier]).block_size)
+        }
       }
     }
   }

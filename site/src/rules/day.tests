@@ -20,6 +20,14 @@ test "twin piles fill one after the other, and a full pile takes no more" {
   expect day.still_needed(1) == 0
 }
 
+test "of two piles that are equally near, the earlier wins, even after others are removed" {
+  var day = day_with_piles([52, 100, 100, 100])
+  day.remove_empty_pile(1)
+  day.change_pile(2, Pile { ..pile_of_two(100), block_size: plain(100, 102).size })
+  for _ in 0..5 { day.hand_in(plain(104, 104)) }
+  expect pile_ids(day) == [2, 2, 3, 3, 4]
+}
+
 test "undo frees the last block's place, and no other" {
   var day = day_with_piles([96, 100])
   expect day.undo() is none

@@ -38,6 +38,11 @@ spec fn measures(width: Int, height: Int, wanted: Dimensions, slack: Int) -> Boo
     or (0 <= width - wanted.height <= slack and 0 <= height - wanted.width <= slack)
 }
 
+// Whether `by` is the least tolerance that would let this pass for the other size.
+pub spec fn Dimensions.is_over_by(self, other: Dimensions, by: Int) -> Bool {
+  measures(@width, @height, other, by) and not measures(@width, @height, other, by - 1)
+}
+
 // Whether these limits let the block be sewn in at this size.
 pub spec fn is_usable(block: Block, wanted: Dimensions, limits: Limits) -> Bool {
   measures(block.size.width, block.size.height, wanted, limits.tolerance)
@@ -71,6 +76,8 @@ pub fn Dimensions.turned_like(self, other: Dimensions) -> Dimensions {
 
 // How far apart two sizes are, on the side where they differ more.
 pub fn Dimensions.distance(self, other: Dimensions) -> Int {
+  claim if @covers(other) { @is_over_by(other, result) }
+
   turned = other.turned_like(self)
   max((@width - turned.width).abs(), (@height - turned.height).abs())
 }
