@@ -23,7 +23,7 @@ pub fn Finish.amounts(self) -> (Int, Int) {
   if self is :trim(width, height) { (width, height) } else { (0, 0) }
 }
 
-// `by` is the larger of the two differences from the pile's size.
+// `by` is how much the worse side is short, or else how much the worse side is over.
 pub type Fit = fits(Finish) | too_small(by: Int) | too_big(by: Int) | would_lose_points(by: Int)
 
 // Whether this is at least as large as `other`, either as it lies or after a quarter turn.
@@ -41,6 +41,13 @@ spec fn measures(width: Int, height: Int, wanted: Dimensions, slack: Int) -> Boo
 // Whether `by` is the least tolerance that would let this pass for the other size.
 pub spec fn Dimensions.is_over_by(self, other: Dimensions, by: Int) -> Bool {
   measures(@width, @height, other, by) and not measures(@width, @height, other, by - 1)
+}
+
+// Whether `by` is the least that both sides would have to grow for this to cover the other size.
+spec fn Dimensions.is_short_by(self, other: Dimensions, by: Int) -> Bool {
+  as_it_lies = max(other.width - @width, other.height - @height)
+  turned = max(other.height - @width, other.width - @height)
+  by > 0 and by == min(as_it_lies, turned)
 }
 
 // Whether these limits let the block be sewn in at this size.
@@ -90,13 +97,21 @@ pub fn judge(block: Block, wanted: Dimensions, limits: Limits) -> Fit {
   // Nothing is cut that could be sewn as it is, and no more is cut than the limit.
   claim (result is :fits(:as_is))
     == measures(block.size.width, block.size.height, wanted, limits.tolerance)
-  claim if result is :fits(:trim(width, height)) { 0 < max(width, height) <= limits.most_trim }
+  claim if result is :fits(:trim(width, height)) {
+    0 < max(width, height) <= limits.most_trim and block.size.is_over_by(wanted, max(width, height))
+  }
 
   // A refusal gives the true reason.
   claim (result is :too_small(_)) == not block.size.covers(wanted)
   claim if result is :would_lose_points(_) {
     block.has_points and measures(block.size.width, block.size.height, wanted, limits.most_trim)
   }
+
+  claim if result is :too_big(by) { by > limits.tolerance and by > limits.most_trim }
+
+  // It gives the true amount too, with the block turned whichever way suits it better.
+  claim if result is :too_small(by) { block.size.is_short_by(wanted, by) }
+  claim if result is :too_big(by) | :would_lose_points(by) { block.size.is_over_by(wanted, by) }
 
   target = wanted.turned_like(block.size)
   extra_width = block.size.width - target.width

@@ -35,3 +35,26 @@ test "a reason follows the piles as they change" {
   for _ in 0..2 { day.hand_in(plain(100, 100)) }
   expect advice(day, day.entries[0]) == "Pile 100 is full"
 }
+
+test "a reason names the earlier of two piles that were missed by as much" {
+  var day = day_with_piles(each([52, 76], [76, 52]))
+  expect answer(edit day, plain(64, 64))
+    == if day.pile(1).name == "Pile 52" {
+      "Spare basket: 1½” too big for Pile 52, which is too much to trim"
+    } else {
+      "Spare basket: 1½” too small for Pile 76"
+    }
+}
+
+test "a full pile is blamed before points are, and of two full piles the nearer" {
+  var day = day_with_piles([96, 100])
+  for side in [96, 96, 100, 100] { day.hand_in(plain(side, side)) }
+  expect answer(edit day, each(pointed(100, 100), plain(100, 100), plain(103, 103)))
+    == "Spare basket: Pile 100 is full"
+}
+
+test "a block that's short one way and over the other is told only how short it is" {
+  var day = day_with_piles([100])
+  expect answer(edit day, each(plain(99, 106), plain(106, 99)))
+    == "Spare basket: ⅛” too small for Pile 100"
+}

@@ -1,0 +1,11 @@
+import ./samples { day_with_piles, plain, pointed, square }
+
+test "the suggested pile is the one that suits the most spares, and never just one" {
+  var day = day_with_piles([100])
+  for block in [plain(40, 40), pointed(44, 44), plain(64, 66)] { day.hand_in(block) }
+  expect best_new_pile(day) is none
+  day.hand_in(plain(44, 44))
+  expect best_new_pile(day) == Idea { block_size: square(40), count: 2 }
+  for block in [plain(70, 64), plain(72, 72)] { day.hand_in(block) }
+  expect best_new_pile(day) == Idea { block_size: square(64), count: 3 }
+}
