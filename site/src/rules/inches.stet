@@ -25,7 +25,8 @@ pub fn show_decimal(eighths: Int) -> Text {
 // Reads inches and then eighths, as in "12 3" or "12-3". It also takes "12 3/8", "12⅜" and
 // "12.375". Anything that isn't a whole number of eighths is refused, and so "12.3" is.
 pub fn read(typed: Str) -> Length? {
-  bare = typed.replace("\"", "").replace("”", "")
+  // An inch mark counts as a space. If it were dropped, 6"4 would be 64 inches.
+  bare = typed.replace("\"", " ").replace("”", " ")
   text = bare.trim()
   if fractions.find(text) is some(eighths) { return Length.of(eighths) }
 

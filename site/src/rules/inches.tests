@@ -8,6 +8,12 @@ test "halves and quarters are turned into eighths" {
   expect read(each("12", "12 0", "12.0")) == 96
 }
 
+test "an inch mark never runs two numbers together" {
+  expect read(each("6\"4", "6”4", "6\" 4", "6\"1/2")) == 52
+  expect read("12\"3") == 99
+  expect read("1\"2 4") is none
+}
+
 test "what can't be read exactly is refused" {
   expect read(each("", "0", "124", "12 8", "12 34", "12.3", "12 1/3", "12 1/0", "12 3/")) is none
   expect read(each("-12", "+12", "twelve", "12 3 1", "123/8", "12-", "99999999999999999999"))
