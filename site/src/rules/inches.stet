@@ -22,9 +22,49 @@ pub fn show_decimal(eighths: Int) -> Text {
   "{eighths / 8}.{decimals[eighths % 8]}"
 }
 
+// Whether this text is a way to write this length: its whole inches and then the eighths that are
+// left over, or for less than an inch, just a fraction sign.
+spec fn means(text: [u8], eighths: Int) -> Bool {
+  is_sign_for(text, eighths) or any at in 0..=text.size {
+    text[..at].parse_digits(10) == eighths / 8 and means_part(text[at..].trim(), eighths % 8)
+  }
+}
+
+// The same, for a part of an inch. It goes by arithmetic, so a slip in a list above would show.
+spec fn means_part(text: [u8], eighths: Int) -> Bool {
+  if is_sign_for(text, eighths) { return true }
+  if text.strip_prefix(".") is some(digits) {
+    thousandths = digits.pad_end(3, '0')
+    return thousandths.size == 3 and thousandths.parse_digits(10) == eighths * 125
+  }
+
+  (top, bottom) = (text.strip_prefix("-") else text).cut('/')
+  count = top.parse_digits(10) else return false
+  below = bottom else return count == eighths
+  below.parse_digits(10) is some(parts) and parts > 0 and count * 8 == eighths * parts
+}
+
+spec fn is_sign_for(text: [u8], eighths: Int) -> Bool {
+  match eighths {
+    0 => text == ""
+    1 => text == "⅛"
+    2 => text == "¼"
+    3 => text == "⅜"
+    4 => text == "½"
+    5 => text == "⅝"
+    6 => text == "¾"
+    7 => text == "⅞"
+    else => false
+  }
+}
+
 // Reads inches and then eighths, as in "12 3" or "12-3". It also takes "12 3/8", "12⅜" and
 // "12.375". Anything that isn't a whole number of eighths is refused, and so "12.3" is.
 pub fn read(typed: Str) -> Length? {
+  claim if result is some(eighths) {
+    means(typed.replace("\"", " ").replace("”", " ").trim(), eighths)
+  }
+
   // An inch mark counts as a space. If it were dropped, 6"4 would be 64 inches.
   bare = typed.replace("\"", " ").replace("”", " ")
   text = bare.trim()
@@ -37,6 +77,8 @@ pub fn read(typed: Str) -> Length? {
 
 // Reads what follows the whole inches.
 fn read_eighths(text: Str) -> Int? {
+  claim if result is some(eighths) { 0 <= eighths < 8 and means_part(text, eighths) }
+
   if fractions.find(text) is some(eighths) { return eighths }
   if text.strip_prefix(".") is some(digits) {
     return try decimals.find(digits.pad_end(3, fill: '0'))
@@ -48,3 +90,22 @@ fn read_eighths(text: Str) -> Int? {
 }
 
 fn read_digits(text: Str) -> u8? { u8.of(try text.parse_digits(10)) }
+
+// There are few enough lengths for the build to try them all, in each way that README.md offers.
+const all_read_back: Bool = List.filled_by(799, index => index + 1).all(reads_back)
+
+fn reads_back(eighths: Int) -> Bool {
+  (whole, part) = (eighths / 8, eighths % 8)
+  ways: List<Text> = [
+    "{whole} {part}",
+    "{whole}-{part}",
+    "{whole} {part}/8",
+    show(eighths),
+    show_decimal(eighths),
+  ]
+  ways.all(text => read(text) == eighths)
+}
+
+// No well-typed length is refused. Since `read` gives only what a text means, it follows that
+// `show` and `show_decimal` write each length truly.
+pub proof fn every_length_reads_back() { claim all_read_back }
