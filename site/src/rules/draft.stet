@@ -26,18 +26,43 @@ pub fn Draft.is_repeat(self) -> Bool {
 
 // The first tap always means "has points", even on a repeat of a block that had them. Otherwise
 // someone who taps the key for each star in a stack would have every other star trimmed.
-pub fn Draft.tap_points(edit self) { @points = @points != true }
+pub fn Draft.tap_points(edit self) {
+  claim self == Draft { ..old self, points: old @points is none | some(false) }
+
+  @points = @points != true
+}
 
 // A blank name stands for the last maker. Measurements are only ever repeated together with the
 // maker, so a new person's block can't be sorted without being measured.
 pub fn Draft.to_block(self, last: Block?) -> Block {
+  spec name = unicode.trim(@maker)
+  spec is_empty = name.is_empty() and @width.is_blank() and @height.is_blank()
   claim if succeeds and @points == true { result.has_points }
-  claim if @is_repeat() and last is some(before) {
+  claim if is_empty and last is some(before) {
     succeeds and result == Block { ..before, has_points: @points else before.has_points }
   }
 
-  claim if succeeds and not @is_repeat() {
+  claim if succeeds and not is_empty {
     inches.read(@width) == result.size.width and inches.read(@height) == result.size.height
+  }
+
+  claim if succeeds and not is_empty { result.has_points == (@points == true) }
+  claim if succeeds {
+    if name.is_empty() { last?.maker == result.maker } else { result.maker == name }
+  }
+
+  // A well-typed block is accepted, and any other is stopped at the first field that's wrong.
+  spec has_maker = not name.is_empty() or last is not none
+  claim if not is_empty {
+    succeeds == (has_maker and inches.read(@width) is not none and inches.read(@height) is not none)
+  }
+
+  claim if fails lack {
+    match lack.field {
+      :maker => not has_maker
+      :width => has_maker and inches.read(@width) is none
+      :height => has_maker and inches.read(@width) is not none
+    }
   }
 
   if @is_repeat() and last is some(before) {

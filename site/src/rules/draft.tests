@@ -24,3 +24,11 @@ test "one tap marks points whatever came before, and a second unmarks them" {
   draft.tap_points()
   expect draft.to_block(last) == plain(100, 100)
 }
+
+test "a typed name replaces the last maker, and one that's only spaces doesn't" {
+  sized = Draft { width: "12", height: "12" }
+  expect Draft { ..sized, maker: "\u{a0}Bea " }.to_block(each(none, some(plain(9, 9)))).maker
+    == "Bea"
+  expect Draft { ..sized, maker: "\u{a0} " }.to_block(plain(9, 9)).maker == "Ann"
+  expect Draft { ..sized, maker: "\u{a0} " }.to_block(none) fails Incomplete { field: :maker }
+}

@@ -29,7 +29,23 @@ pub fn PileDraft.fresh(day: Day, block_size: Dimensions) -> PileDraft {
 
 // The name is all that the volunteer is told, so it has to differ from those of the `others`.
 pub fn PileDraft.to_pile(self, others: [Pile]) -> Pile {
-  name = unicode.trim(@name)
+  claim if succeeds {
+    inches.read(@width) == result.block_size.width
+      and inches.read(@height) == result.block_size.height
+      and @across == result.across
+      and @down == result.down
+  }
+
+  claim if succeeds {
+    not result.name.is_empty()
+      and unicode.name_key(result.name) != "spare basket"
+      and every other in others {
+        unicode.name_key(other.name) != unicode.name_key(result.name)
+      }
+  }
+
+  // A browser draws a run of spaces as one, so extra spaces mustn't make a name count as new.
+  name = unicode.words(@name).list().join(" ")
   if name.is_empty() { fail Mistake { message: "Give the pile a name." } }
   if is_taken(name, others) {
     fail Mistake { message: "The name {name} is already in use." }
