@@ -33,6 +33,7 @@ pub fn hand_in(block: Block) {
 // Does nothing if another tab has got ahead of this one, whose last block then isn't the last.
 pub fn undo() {
   shown = copy @day.entries
+  if shown.is_empty() { return }
   @undone = @saved.change(it => if it.entries == shown { it.undo() } else { none })
 }
 

@@ -1,4 +1,8 @@
+import json
+import random
 import test_tabs { BrowserTab, css, open_tab }
+import ./rules/inches { Length }
+import ./rules/samples { pile_of_two, plain }
 import ./volunteer { answer, keys }
 
 with test_tabs
@@ -89,4 +93,129 @@ test "sorting goes on, with a warning, if the browser can't save" {
   keys(tab, "Ann\n13\n13\n\n\n")
   tab.press("ctrl+z")
   expect needs(tab)[0] == "18" and tab.has_text(css("body"), "save")
+}
+
+fn saved_day(tab: BrowserTab) -> Day {
+  text = tab.stored(:unsent, "day") else panic("the day is saved")
+  json.try_decode<Day>(text) else panic("the day can be read")
+}
+
+// Changes the saved day as another tab would, just before this one hears of it.
+fn change_elsewhere(tab: BrowserTab, change: fn(edit Day)) {
+  var elsewhere = saved_day(tab)
+  change(edit elsewhere)
+  tab.store(:unsent, "day", json.encode(elsewhere), is_heard: false)
+}
+
+test "two tabs can't both fill a quilt's last place, and neither block is lost" {
+  tab = open_tab("/")
+  keys(tab, "Ann\n9 4\n9 4" + "\n".repeat(15))
+  change_elsewhere(tab, (edit other) => other.hand_in(plain(76, 76)))
+  keys(tab, "\n")
+  expect answer(tab) == ["No. 17 Ann, 9½ × 9½”", "Spare basket", "Fern is full"]
+}
+
+test "a tab that has fallen behind doesn't move a spare that it hasn't shown" {
+  tab = open_tab("/")
+  keys(tab, "Ann\n14\n14\n")
+  for button in ["Set up", "2”", "Spares (1)"] { tab.click(button) }
+  change_elsewhere(tab, (edit other) => {
+    other.clear_blocks()
+    other.hand_in(plain(30, 30))
+    other.add_pile(pile_of_two(30))
+  })
+
+  tab.click("Move No. 1")
+  expect saved_day(tab).entries == [Entry { block: plain(30, 30), placement: none }]
+}
+
+test "a pile isn't removed if another tab has just put a block in it" {
+  tab = open_tab("/")
+  keys(tab, "Ann\n12\n12\n")
+  for button in ["Set up", "Remove Indigo"] { tab.click(button) }
+  change_elsewhere(tab, (edit other) => other.hand_in(plain(100, 100)))
+  for button in ["Remove it", "Sort"] { tab.click(button) }
+  expect needs(tab) == ["19", "19", "20", "16", "30"]
+}
+
+test "an undone block is forgotten if another tab removes its pile" {
+  tab = open_tab("/")
+  keys(tab, "Ann\n13\n13\n")
+  tab.click("Undo")
+  change_elsewhere(tab, (edit other) => other.remove_empty_pile(1))
+  for button in ["Set up", "2”", "Sort"] { tab.click(button) }
+  expect answer(tab)[1] == "First block, please"
+}
+
+table Maker | typed: Str {
+  ann       | "Ann"
+  bea       | "Bea"
+}
+
+type Step =
+  | measure(maker: Maker?, width: Length, height: Length, taps_points: Bool)
+  | repeat(taps_points: Bool)
+  | take_back
+  | reload
+
+// The sizes are near two of the starting piles, so blocks are trimmed, left whole and refused.
+fn random_step(edit rng: random.Rng) -> Step {
+  maker: Maker? = Maker.all.get(rng.below(3))
+  (width, height) = (94 + rng.below(16), 94 + rng.below(16))
+  taps_points = rng.below(3) == 0
+  match rng.below(8) {
+    0 | 1 => :measure(maker, width, height, taps_points)
+    2 | 3 => :repeat(taps_points)
+    4..=6 => :take_back
+    else => :reload
+  }
+}
+
+test "a long run of typing, repeats, undos and reloads agrees with a paper list" {
+  set_time_limit(120s)
+  var rng = random.new(each(1, 2, 3))
+  tab = open_tab("/")
+  keys(tab, "Ann\n12\n12\n")
+  var paper: List<Block> = [plain(96, 96)], crossed_out: Block? = none
+  for _ in 0..60 {
+    before = saved_day(tab).entries
+    last: Block? = if crossed_out is none { paper.last() } else { crossed_out }
+    match random_step(edit rng) {
+      :measure(maker, width, height, taps_points) => {
+        name: Text = if maker is some(person) { person.typed } else { last?.maker else continue }
+        if maker is not none { keys(tab, "{name}\n") }
+        keys(tab, "{width / 8} {width % 8}\n{height / 8} {height % 8}")
+        keys(tab, if taps_points { "+\n" } else { "\n" })
+        paper.push(Block { ..plain(width, height), maker: name, has_points: taps_points })
+        crossed_out = none
+      }
+      :repeat(taps_points) => {
+        again = last else continue
+        keys(tab, if taps_points { "+\n" } else { "\n" })
+        paper.push(Block { ..again, has_points: again.has_points or taps_points })
+        crossed_out = none
+      }
+      :take_back => if not paper.is_empty() {
+        tab.click("Undo")
+        crossed_out = paper.pop()
+      }
+      :reload => {
+        tab.reload()
+        crossed_out = none
+      }
+    }
+
+    after = saved_day(tab).entries
+    kept = min(before.size, after.size)
+    expect after.map(entry => entry.block) == paper
+    expect after[..kept] == before[..kept]
+  }
+}
+
+test "Ctrl+Z with no blocks left still lets the first block be put back" {
+  tab = open_tab("/")
+  keys(tab, "Ann\n13\n13\n")
+  for _ in 0..2 { tab.press("ctrl+z") }
+  keys(tab, "\n")
+  expect answer(tab)[0] == "No. 1 Ann, 13 × 13”"
 }
