@@ -9,6 +9,7 @@ import ./entry_form { EntryForm }
 import ./help { Help }
 import ./keyboard
 import ./piles { Piles }
+import ./rules/day { Day }
 import ./rules/spares
 import ./setup { Setup }
 import ./store
@@ -19,6 +20,10 @@ const config = site.Config { base: "./", offline: site.Offline { files: ["icon.s
 
 // The day's blocks are never cleared unless someone has been asked, and has said yes.
 claim before store.clear_blocks() { dialog.confirm returned true }
+
+// No other function of the store can go around that, or remove a pile unasked.
+claim before Day.clear_blocks(_) { dialog.confirm returned true }
+claim before Day.remove_empty_pile(_, _) { dialog.confirm returned true }
 
 table Screen | label: Str {
   sorting    | "Sort"
