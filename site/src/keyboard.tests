@@ -59,3 +59,11 @@ test "the help card takes no keys for the table, and gives the cursor back" {
   expect answer(tab)[0] == "No. 1 Ann, 13 × 13”" and not tab.is_checked("Has points")
   expect tab.is_focused("Maker")
 }
+
+test "points are still marked after a stray click" {
+  tab = open_tab("/")
+  keys(tab, "Ann\n13\n13")
+  tab.click(css("h1"))
+  keys(tab, each("p\n", "+\n"))
+  expect answer(tab)[..2] == ["No. 1 Ann, 13 × 13”, with points", "Spare basket"]
+}

@@ -74,3 +74,12 @@ test "the pile of a block that was just undone can be removed" {
   for button in ["Undo", "Set up", "Remove Indigo", "Remove it", "Sort"] { tab.click(button) }
   expect answer(tab)[1] == "First block, please"
 }
+
+test "a pile that another tab has removed isn't brought back by saving it" {
+  (first, second) = (open_tab("/"), open_tab("/"))
+  for button in ["Set up", "Change Indigo"] { first.click(button) }
+  for button in ["Set up", "Remove Indigo", "Remove it"] { second.click(button) }
+  first.click("Save pile")
+  expect first.texts(role(:alert)) == ["This pile has been removed in another tab."]
+  expect second.count(css(".summary")) == 4
+}

@@ -56,3 +56,17 @@ test "the blocks are cleared only after a yes, and the piles stay" {
   expect answer(tab)[1] == "First block, please" and tab.is_focused("Maker")
   expect tab.texts(css(".needs strong")) == ["20", "20", "20", "16", "30"]
 }
+
+test "with every pile removed, a block goes to the spare basket" {
+  tab = open_tab("/")
+  tab.click("Set up")
+  for name in ["Indigo", "Marigold", "Poppy", "Fern", "Plum"] {
+    tab.click("Remove {name}")
+    tab.click("Remove it")
+  }
+
+  expect tab.is_visible("Until there’s a pile, every block goes to the spare basket.")
+  tab.reload()
+  keys(tab, "Ann\n12\n12\n")
+  expect answer(tab)[1..] == ["Spare basket", "There are no piles yet"]
+}

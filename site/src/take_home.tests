@@ -27,3 +27,11 @@ test "there's nothing to print while every pile is empty" {
   tab.click("Take home")
   expect tab.is_disabled("Print the sheets") and tab.count(css("article")) == 0
 }
+
+test "a full pile's sheet says that it's ready, and leaves out the block that didn't get in" {
+  tab = open_tab("/")
+  keys(tab, "Ann\n9 4\n9 4" + "\n".repeat(17))
+  tab.click("Take home")
+  expect tab.texts(css(".dye-fern .facts b")) == ["Has 16 blocks, and is ready to sew"]
+  expect tab.count(css(".dye-fern li")) == 16
+}
