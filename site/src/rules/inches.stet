@@ -26,7 +26,9 @@ pub fn show_decimal(eighths: Int) -> Text {
 // left over, or for less than an inch, just a fraction sign.
 spec fn means(text: [u8], eighths: Int) -> Bool {
   is_sign_for(text, eighths) or any at in 0..=text.size {
-    text[..at].parse_digits(10) == eighths / 8 and means_part(text[at..].trim(), eighths % 8)
+    text[..at].parse_digits(10) == eighths / 8
+      and (at == text.size or not text[at].is_digit())
+      and means_part(text[at..].trim(), eighths % 8)
   }
 }
 
