@@ -6,7 +6,7 @@ There's no server. The day is saved in the browser, and after one visit the page
 
 ## Using it
 
-Type the name, Enter, the width, Enter, the height, Enter. A length is inches, a space, then eighths, so `12 3` is 12⅜”. `12-3`, `12 3/8` and `12.375` work too. Then pin the block's number to it.
+Type the name, Enter, the width, Enter, the height, Enter. A length is inches, a space, then eighths, so `12 3` is 12⅜”. `12-3`, `12 3/8` and `12.375` work too, and an inch mark counts as a space. Then pin the block's number to it.
 
 | Key | What it does |
 |-|-|
@@ -23,37 +23,78 @@ Type the name, Enter, the width, Enter, the height, Enter. A length is inches, a
 ## What the brief left open
 
 - **The tolerance is only for blocks that are too large.** One that's even ⅛” short never joins that pile. So the starting piles include a 12” one, for 12½” blocks that came out small.
-- A block that's over by no more than the tolerance (⅛” at first) is sewn as it is, with or without points. Past that it's trimmed to the exact size, by up to a limit (1” at first). A trim is the total to take off the width or the height, and not the amount for each edge.
+- A block that's over by no more than the tolerance (⅛” at first, and ½” at most) is sewn as it is, with or without points. Past that it's trimmed to the exact size, by up to a limit (1” at first). A trim is the total to take off the width or the height, and not the amount for each edge.
 - Sizes include the seam allowances. A pile may be of oblongs, and a block may be turned to fit.
 - A block joins the pile nearest its size that can take it, or the earlier of two. A full pile takes no more, so a later block may be trimmed for a smaller pile.
 - A repeat keeps the last block's points, and the first tap of the points key always means "has points". A block with new measurements starts without them.
 - Undo can be pressed again, and takes one block each time. Enter then repeats the block that was just undone, so it can be put back or corrected.
-- A spare's reason is about the piles as they are now. It stays in the basket until someone moves it.
+- A spare's reason is about the piles as they are now. It stays in the basket until someone moves it. A block that's short one way and over the other is told only how short it is.
+- A pile's name has to differ from the others by more than capitals or extra spaces.
 
 ## The rules, and how they're kept
 
-The rules are in site/src/rules, which has no vars or views. These are **proved**, for any blocks, piles and limits:
+The rules are in site/src/rules, which has no vars or views.
+
+### Proved
+
+These hold for any blocks, piles and trim limit, and any tolerance up to ½”.
+
+**Sorting**
 
 - No block is ever in a pile that it's too small for, and none with points is ever marked for trimming.
-- Taking off a block's trim leaves exactly its pile's size. When a block is sorted, its trim is within the limit, and it isn't cut at all if a pile with room would take it whole.
-- A block is sent to the spare basket only if no pile can take it.
-- A block is judged too small for a pile exactly when it is, and its points are blamed only if it has them and could otherwise be trimmed to fit.
+- Taking off a block's trim leaves exactly its pile's size. One that's sewn as it is is never more than ½” over.
+- When a block joins a pile, it's within the tolerance or the trim limit of that moment, and it isn't cut at all if a pile with room would take it whole.
+- It joins the nearest pile that can take it, or the earliest of those, and goes to the spare basket only if none can.
 - No pile has more blocks than its quilt uses, and what it still needs is the number of its empty places.
-- Undo removes the last block, and leaves every other block, the piles and the limits as they were.
-- Handing in a block, moving a spare, or changing the piles or the limits never moves any other block.
-- A repeat has the maker and measurements of the block that it repeats, and its points too unless the key was tapped.
-- The page calls for all blocks to be cleared only after someone has confirmed it.
 
-The rest is **only tested**: reading and writing lengths, the keys and the cursor, which block Enter repeats, that the nearest pile is the one a person would pick, which pile a reason names and by how much it was missed, the suggested new pile, saving and sharing a day between tabs, the spreadsheet, and all that's worded or drawn. A saved day is checked when it's loaded, and is refused if a pile is overfull or one of its blocks is too small or wrongly trimmed. Opening without a network was tried by hand, and has no test.
+**Spares**
+
+- A block is judged too small for a pile exactly when it is, and too big only if it's past both limits. Its points are blamed only if it has them and could otherwise be trimmed to fit. A pile is blamed for being full only if it is.
+- The amount in a reason is how far the worse side is short or over, with the block turned the better way.
+- A reason is about a full pile that the block fits, or else one that its points keep it from, or else any pile. Among those it's the one that was missed by least, or the earliest of them.
+- A suggested new pile suits as many of the spares that have nowhere to go as it says, and at least two.
+
+**Changing the day**
+
+- Undo removes the last block, and leaves every other block, the piles and the limits as they were.
+- A new day removes all the blocks, and keeps the piles and the limits.
+- No other change removes a block or alters its number, maker, measurements or points. Nor does one alter a sorted block's pile or trim, or the size of a pile that has blocks.
+- Adding, changing or removing a pile leaves the blocks, the limits, and the other piles and their order as they were. A change to a pile is refused only if the pile has gone, or if it has blocks and would be resized or left with too few places. A pile is removed exactly when it's empty.
+- Handing in a block, moving a spare or changing the limits changes nothing else.
+- The page calls for all blocks to be cleared, or a pile to be removed, only after someone has said yes to a question.
+
+**Typing**
+
+- A length is only ever read as what its text says. Every length from ⅛” to 99⅞” is accepted in each of the forms `12 3`, `12-3`, `12 3/8`, `12⅜` and `12.375`.
+- A block with a maker and two readable lengths is accepted. It has those lengths, the name that was typed or else the last maker, and points only if they were marked. Any other that isn't a repeat is stopped at its first wrong field.
+- A repeat has the maker and measurements of the block that it repeats, and its points too unless the key was tapped. The first tap always marks points.
+- A pile from the set-up form has the size and layout that were typed. Its name isn't empty, "Spare basket", or that of a pile that it's compared with.
+
+### Only tested
+
+The proofs stop at the rules' arguments and answers. They don't cover which rule a key or a button calls, what it's given, or what's then shown, and they wouldn't notice store.stet replacing the whole day. So these are only tested:
+
+- The keys and the cursor, which block Enter repeats, and that one press of Undo undoes one block. Long runs of typing, repeats, undos and reloads are compared with a plain list.
+- All that's worded or drawn, including the sentence made from a trim or a reason, the questions that are asked, the cutting sheets and the spreadsheet.
+- That other spellings of a length, such as `12 1/2` or `6"4`, are accepted.
+- That the suggested pile is the best of the sizes that are tried, and that the set-up form compares a name with all the other piles.
+- Saving, loading a day from the first release, and sharing a day between tabs.
+- Opening without a network. test/offline.py visits the built page in Chromium, stops the server, restarts the browser and sorts another block.
+
+### Checked as the page runs
+
+- A saved day is refused when it's loaded if a pile is overfull, the tolerance is over ½”, or a block is too small, wrongly trimmed, or left whole though more than ½” over. The limits that a block was sorted under aren't saved, so it isn't checked against those again.
+- A tolerance over ½” can't be set. Set up offers none.
 
 Use one tab for typing. If two save within a few milliseconds of each other, the browser may lose one change.
 
 ## Working on it
 
-    stet run --watch    # serves the page, and shows each change that you save
-    stet test           # runs the tests, a few of them in Chromium
-    stet prove          # proves the claims
-    stet release        # writes the site to site/dist
+    stet run --watch      # serves the page, and shows each change that you save
+    stet test             # runs the tests, a few of them in Chromium
+    stet test --scripts   # also opens the built page offline, which needs Python 3.10
+    stet prove            # proves the claims
+    stet release          # writes the site to site/dist
 
 In site/src, store.stet holds the saved day, typing.stet the block that's being typed, and keyboard.stet the shortcuts. The other .stet files are views, with their styles and tests beside them.
 
