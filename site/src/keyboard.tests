@@ -67,3 +67,11 @@ test "points are still marked after a stray click" {
   keys(tab, each("p\n", "+\n"))
   expect answer(tab)[..2] == ["No. 1 Ann, 13 × 13”, with points", "Spare basket"]
 }
+
+test "a star isn't trimmed because of a plus in its maker's name, or a late tap before it" {
+  tab = open_tab("/")
+  keys(tab, each("Ann + Bea", "Ann\n12\n12\n+Bea"))
+  keys(tab, "\n13\n13+\n")
+  expect answer(tab)[1..]
+    == ["Spare basket", "½” too big for Indigo, and trimming would cut its points"]
+}
