@@ -75,3 +75,27 @@ test "a star isn't trimmed because of a plus in its maker's name, or a late tap 
   expect answer(tab)[1..]
     == ["Spare basket", "½” too big for Indigo, and trimming would cut its points"]
 }
+
+test "a single tap marks points, whatever was tapped before the last typing or undo" {
+  tab = open_tab("/")
+  keys(tab, "Ann\n13\n13\n")
+  for earlier in ["", "+", "++", "+++"] {
+    for typed in ["{earlier}Bea\n13\n13", "B{earlier}ea\n13\n13", "13\n1{earlier}3"] {
+      keys(tab, "{typed}+\n")
+      expect answer(tab)[0].ends_with("with points")
+    }
+
+    keys(tab, "13\n13\n{earlier}")
+    tab.press("ctrl+z")
+    keys(tab, "+\n")
+    expect answer(tab)[0].ends_with("with points")
+  }
+}
+
+test "an undone star is put back with its points, whatever was tapped before the undo" {
+  tab = open_tab("/")
+  keys(tab, "Ann\n13\n13+\n" + "+".repeat(each(0..4)))
+  tab.press("ctrl+z")
+  keys(tab, "\n")
+  expect answer(tab)[0] == "No. 1 Ann, 13 × 13”, with points"
+}
