@@ -10,7 +10,7 @@ Type the name, Enter, the width, Enter, the height, Enter. A length is inches, a
 
 | Key | What it does |
 |-|-|
-| `+` or `=` | Marks the block that's being typed as having points, or unmarks it. So does `P`, in Width or Height |
+| `+` or `=` | Marks the block that's being typed as having points. So does `P`, in Width or Height. Two taps in a row unmark it |
 | Enter, with nothing typed | Repeats the last maker, measurements and points |
 | A digit, with nothing typed | Begins a new size from the same maker. For a name that starts with a digit, type a space first |
 | Ctrl+Z or ⌘Z, with nothing typed | Undoes the last block. The Undo button works while typing too |
@@ -26,7 +26,7 @@ Type the name, Enter, the width, Enter, the height, Enter. A length is inches, a
 - A block that's over by no more than the tolerance (⅛” at first, and ½” at most) is sewn as it is, with or without points. Past that it's trimmed to the exact size, by up to a limit (1” at first). A trim is the total to take off the width or the height, and not the amount for each edge.
 - Sizes include the seam allowances. A pile may be of oblongs, and a block may be turned to fit.
 - A block joins the pile nearest its size that can take it, or the earlier of two. A full pile takes no more, so a later block may be trimmed for a smaller pile.
-- A repeat keeps the last block's points, and the first tap of the points key always means "has points". A block with new measurements starts without them.
+- A repeat keeps the last block's points, and a single tap of the points key always means "has points". A block with new measurements starts without them.
 - Undo can be pressed again, and takes one block each time. Enter then repeats the block that was just undone, so it can be put back or corrected.
 - A spare's reason is about the piles as they are now. It stays in the basket until someone moves it. A block that's short one way and over the other is told only how short it is.
 - A pile's name has to differ from the others by more than capitals or extra spaces.

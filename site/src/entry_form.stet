@@ -89,7 +89,7 @@ view PointsField() {
     <input
       type="checkbox"
       checked={typing.draft.points == true}
-      on.change={typing.tap_points()}
+      on.change={typing.set_points(checked)}
       on.keydown={press_in(none, event)}
     />
     if @is_repeated { "Points again" } else { "Has points" }

@@ -6,7 +6,7 @@ import ./typing
 pub type Shortcut = points | undo | clear | help
 
 pub const commands: List<Command<Shortcut>> = [
-  Command { id: Shortcut.points, label: "Mark points, or unmark them", keys: "plus" },
+  Command { id: Shortcut.points, label: "Mark points. Twice in a row unmarks them", keys: "plus" },
   Command { id: Shortcut.points, label: "The same, without Shift", keys: "=" },
   Command {
     id: Shortcut.undo,
@@ -32,7 +32,7 @@ pub fn close_help() {
 }
 
 pub fn press(event: KeyEvent) {
-  // The cursor is nearly always in a field, and no name or length has these keys in it. A plus
+  // The cursor is nearly always in a field, so these keys work there too, and aren't typed. A plus
   // sign is the same key whether or not this keyboard needs Shift for it.
   key = KeyEvent { ..event, in_text_field: false, shift: event.shift and event.key != "+" }
   shortcut = @listener.press(key, @available) else return catch_stray(event)

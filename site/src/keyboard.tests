@@ -99,3 +99,11 @@ test "an undone star is put back with its points, whatever was tapped before the
   keys(tab, "\n")
   expect answer(tab)[0] == "No. 1 Ann, 13 × 13”, with points"
 }
+
+test "points that were marked earlier are unmarked by two taps, or by one click" {
+  tab = open_tab("/")
+  keys(tab, "+Ann\n13\n13")
+  if each(true, false) { keys(tab, "++") } else { tab.click("Has points") }
+  keys(tab, "\n")
+  expect answer(tab)[..2] == ["No. 1 Ann, 13 × 13”", "Indigo"]
+}

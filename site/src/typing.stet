@@ -18,6 +18,7 @@ pub fn restore_cursor() { focus(@cursor) }
 
 pub fn set_text(field: Field, text: Str) {
   @stuck_at = none
+  @draft.end_taps()
   match field {
     :maker if begins_new_size(text) => {
       @draft.width = text
@@ -30,6 +31,7 @@ pub fn set_text(field: Field, text: Str) {
 }
 
 pub fn pick_maker(name: Str) {
+  @draft.end_taps()
   @draft.maker = name
   focus(:width)
 }
@@ -53,11 +55,14 @@ pub fn is_points_key(field: Field, key: Str) -> Bool {
 }
 
 pub fn undo() {
+  @draft.end_taps()
   store.undo()
   restore_cursor()
 }
 
 pub fn tap_points() { @draft.tap_points() }
+
+pub fn set_points(has_points: Bool) { @draft.set_points(has_points) }
 
 pub fn start_over() {
   @draft = Draft {}
@@ -69,6 +74,7 @@ pub fn start_over() {
 // was pressed in an earlier field, and is just on its way through the form.
 pub fn enter(pressed_in: Field?) {
   block = @draft.to_block(store.last_block) catch lack {
+    @draft.end_taps()
     is_moving_on = pressed_in is some(field) and Int(field) < Int(lack.field)
     @stuck_at = if is_moving_on { none } else { lack.field }
     return focus(lack.field)

@@ -4,7 +4,13 @@ import ./fit { Block, Dimensions }
 import ./inches
 
 // `points` is none until the points key has been tapped.
-pub data Draft { maker: Text = "", width: Text = "", height: Text = "", points: Bool? = none }
+pub data Draft {
+  maker: Text = "",
+  width: Text = "",
+  height: Text = "",
+  points: Bool? = none,
+  is_just_marked: Bool = false,
+}
 
 pub type Field = maker | width | height
 
@@ -24,12 +30,30 @@ pub fn Draft.is_repeat(self) -> Bool {
   unicode.trim(@maker).is_empty() and @width.is_blank() and @height.is_blank()
 }
 
-// The first tap always means "has points", even on a repeat of a block that had them. Otherwise
-// someone who taps the key for each star in a stack would have every other star trimmed.
+// A tap means "has points", even if they're marked already or repeated from the last block. Only a
+// second tap in a row unmarks them, so someone who taps once for each star never has one trimmed.
 pub fn Draft.tap_points(edit self) {
-  claim self == Draft { ..old self, points: old @points is none | some(false) }
+  spec marks = not old @is_just_marked
+  claim self == Draft { ..old self, points: marks, is_just_marked: marks }
 
-  @points = @points != true
+  @set_points(not @is_just_marked)
+}
+
+pub fn Draft.set_points(edit self, has_points: Bool) {
+  @points = has_points
+  @is_just_marked = has_points
+}
+
+// Called when the volunteer does anything but tap. A mark stays, and an unmarking is forgotten.
+pub fn Draft.end_taps(edit self) {
+  claim self == Draft {
+    ..old self,
+    points: if old @points == true { true } else { none },
+    is_just_marked: false,
+  }
+
+  @is_just_marked = false
+  if @points == false { @points = none }
 }
 
 // A blank name stands for the last maker. Measurements are only ever repeated together with the
