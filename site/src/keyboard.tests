@@ -107,3 +107,11 @@ test "points that were marked earlier are unmarked by two taps, or by one click"
   keys(tab, "\n")
   expect answer(tab)[..2] == ["No. 1 Ann, 13 × 13”", "Indigo"]
 }
+
+test "a space that's typed after a click on Has points doesn't untick it" {
+  tab = open_tab("/")
+  keys(tab, "Mary")
+  tab.click("Has points")
+  keys(tab, " Lee\n13\n13\n")
+  expect answer(tab)[..2] == ["No. 1 Mary Lee, 13 × 13”, with points", "Spare basket"]
+}
