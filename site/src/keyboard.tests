@@ -115,3 +115,16 @@ test "a space that's typed after a click on Has points doesn't untick it" {
   keys(tab, " Lee\n13\n13\n")
   expect answer(tab)[..2] == ["No. 1 Mary Lee, 13 × 13”, with points", "Spare basket"]
 }
+
+test "Has points can be clicked at any moment while a block is typed" {
+  set_time_limit(120s)
+  tab = open_tab("/")
+  target = css(each(".points input", ".points kbd"))
+  typed = "Jo Li\n6 6\n6 7\n"
+  for at in 0..typed.size {
+    keys(tab, typed[..at])
+    tab.click(target)
+    keys(tab, typed[at..])
+    expect answer(tab)[0] == "No. {at + 1} Jo Li, 6¾ × 6⅞”, with points"
+  }
+}
