@@ -128,3 +128,13 @@ test "Has points can be clicked at any moment while a block is typed" {
     expect answer(tab)[0] == "No. {at + 1} Jo Li, 6¾ × 6⅞”, with points"
   }
 }
+
+test "someone who tabs to Has points can still tick and untick it with Space" {
+  tab = open_tab("/")
+  keys(tab, "Ann\n13\n13")
+  for is_ticked in [true, false] {
+    tab.press("tab")
+    keys(tab, " ")
+    expect tab.is_checked("Has points") == is_ticked and tab.is_focused("Height")
+  }
+}

@@ -62,7 +62,11 @@ pub fn undo() {
 
 pub fn tap_points() { @draft.tap_points() }
 
-pub fn set_points(has_points: Bool) { @draft.set_points(has_points) }
+// The checkbox gives the cursor back, or the next space that's typed would untick it.
+pub fn set_points(has_points: Bool) {
+  @draft.set_points(has_points)
+  restore_cursor()
+}
 
 pub fn start_over() {
   @draft = Draft {}
