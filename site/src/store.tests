@@ -219,3 +219,11 @@ test "Ctrl+Z with no blocks left still lets the first block be put back" {
   keys(tab, "\n")
   expect answer(tab)[0] == "No. 1 Ann, 13 × 13”"
 }
+
+test "an undone block can be put back after its pile has been removed" {
+  tab = open_tab("/")
+  keys(tab, "Ann\n12\n12\nBea\n13\n13\n")
+  for button in ["Undo", "Set up", "Remove Indigo", "Remove it", "Sort"] { tab.click(button) }
+  keys(tab, "\n")
+  expect answer(tab)[..3] == ["No. 2 Bea, 13 × 13”", "Marigold", "Trim 1” off width, 1” off height"]
+}
