@@ -227,3 +227,22 @@ test "an undone block can be put back after its pile has been removed" {
   keys(tab, "\n")
   expect answer(tab)[..3] == ["No. 2 Bea, 13 × 13”", "Marigold", "Trim 1” off width, 1” off height"]
 }
+
+test "an undone block waits through any change to the set-up, in this tab or another" {
+  (first, second) = (open_tab("/"), open_tab("/"))
+  keys(first, "Ann\n14\n14\nBea\n13\n13\n")
+  first.click("Undo")
+  changing = if each(true, false) { first } else { second }
+  buttons = each(
+    "⅜”",
+    "2”,Spares (1),Move No. 1",
+    "Add a pile,Save pile",
+    "Change Indigo,Rose,Save pile",
+    "Remove Plum,Remove it",
+    "Remove Indigo,Remove it",
+  )
+  for button in "Set up,{buttons},Sort".split(',') { changing.click(button) }
+  expect answer(first)[..3] == ["No. 2 Bea, 13 × 13”", "Undone", "Take it back out of Indigo"]
+  keys(first, "\n")
+  expect answer(first)[0] == "No. 2 Bea, 13 × 13”"
+}
