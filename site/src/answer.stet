@@ -13,8 +13,8 @@ const sample_star = Block {
 
 pub view Answer() {
   <section role="status" aria-label="Answer">
-    if store.undone is some(entry) {
-      <Undone key={store.day.entries.size} entry={entry} number={store.day.entries.size + 1}/>
+    if store.undone is some(removal) {
+      <Undone key={store.day.entries.size} removal={removal} number={store.day.entries.size + 1}/>
     } else if store.day.entries.last() is some(entry) {
       // The key makes the answer settle in afresh when a repeat would otherwise look the same.
       <Sorted key={store.day.entries.size} entry={entry} number={store.day.entries.size}/>
@@ -36,16 +36,12 @@ view Welcome() {
   </div>
 }
 
-view Undone(entry: Entry, number: Int) {
-  place = if entry.placement is none {
-    "the spare basket"
-  } else {
-    wording.destination(store.day, entry)
-  }
+view Undone(removal: store.Removal, number: Int) {
+  place = removal.pile_name else "the spare basket"
 
   <div class="answer dye-wicker">
     <div class="words">
-      <p class="about"><b>"No. {number}"</b> " {wording.block(entry.block)}"</p>
+      <p class="about"><b>"No. {number}"</b> " {wording.block(removal.entry.block)}"</p>
       <h2>"Undone"</h2>
       <p class="advice">"Take it back out of {place}"</p>
       <p class="more">"Press Enter to sort it again, or retype its size and points."</p>

@@ -72,7 +72,8 @@ test "the pile of a block that was just undone can be removed" {
   tab = open_tab("/")
   keys(tab, "Ann\n13\n13\n")
   for button in ["Undo", "Set up", "Remove Indigo", "Remove it", "Sort"] { tab.click(button) }
-  expect answer(tab)[1] == "First block, please"
+  expect answer(tab)[1..3] == ["Undone", "Take it back out of Indigo"]
+  expect tab.texts(css(".pile h3")) == ["Marigold", "Poppy", "Fern", "Plum"]
 }
 
 test "a pile that another tab has removed isn't brought back by saving it" {

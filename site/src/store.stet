@@ -6,23 +6,33 @@ import ./rules/fit { Allowance, Block, Limits }
 import ./rules/pile { Pile }
 
 // The :unsent area outlasts a browser that's killed, as it may be when a battery runs out.
-live saved = storage.slot("day", starting_day(), area: :unsent, on.outside_change: @undone = none)
+live saved = storage.slot("day", starting_day(), area: :unsent, on.outside_change: catch_up())
 
 pub live day = @saved.value
 pub live is_unreadable = @saved.is_unreadable
 
-// What Undo has just removed, until the next block is handed in.
-pub var undone: Entry? = none
+live blocks = @day.entries.map(entry => entry.block)
+
+// The pile's name is kept here, since the pile may be removed once it's empty.
+pub data Removal { entry: Entry, pile_name: Text?, blocks_left: List<Block> }
+
+// What Undo has just removed, until the day's blocks next change.
+pub var undone: Removal? = none
 
 // The block that the answer is about, and that Enter repeats. After an undo it's the one that was
 // removed, so that it can be corrected without being credited to the person before.
-pub live latest: Entry? = if @undone is none { @day.entries.last() } else { @undone }
+pub live latest: Entry? = if @undone is none { @day.entries.last() } else { @undone?.entry }
 pub live last_block = @latest?.block
 
 fn starting_day() -> Day {
   var fresh = Day()
   for starting_pile in pile.starting_piles { fresh.add_pile(starting_pile) }
   fresh
+}
+
+// Another tab has changed the day.
+fn catch_up() {
+  if @undone?.blocks_left != @blocks { @undone = none }
 }
 
 pub fn hand_in(block: Block) {
@@ -34,7 +44,9 @@ pub fn hand_in(block: Block) {
 pub fn undo() {
   shown = copy @day.entries
   if shown.is_empty() { return }
-  @undone = @saved.change(it => if it.entries == shown { it.undo() } else { none })
+  entry = @saved.change(it => if it.entries == shown { it.undo() } else { none }) else return
+  pile_name: Text? = entry.placement.map(place => @day.pile(place.pile_id).name)
+  @undone = Removal { entry, pile_name, blocks_left: @blocks }
 }
 
 // Does nothing if another tab has since put a different block at this position.
@@ -52,10 +64,7 @@ pub fn save_pile(id: Int?, changed: Pile) {
   })
 }
 
-pub fn remove_empty_pile(id: Int) {
-  if @undone?.is_in(id) == true { @undone = none }
-  @saved.change(it => it.remove_empty_pile(id))
-}
+pub fn remove_empty_pile(id: Int) { @saved.change(it => it.remove_empty_pile(id)) }
 
 pub fn set_tolerance(tolerance: Allowance) {
   @saved.change(it => it.set_limits(Limits { ..it.limits, tolerance }))

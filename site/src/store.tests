@@ -138,13 +138,13 @@ test "a pile isn't removed if another tab has just put a block in it" {
   expect needs(tab) == ["19", "19", "20", "16", "30"]
 }
 
-test "an undone block is forgotten if another tab removes its pile" {
+test "an undone block is kept if another tab has just removed its pile" {
   tab = open_tab("/")
   keys(tab, "Ann\n13\n13\n")
   tab.click("Undo")
   change_elsewhere(tab, (edit other) => other.remove_empty_pile(1))
   for button in ["Set up", "2”", "Sort"] { tab.click(button) }
-  expect answer(tab)[1] == "First block, please"
+  expect answer(tab)[1..3] == ["Undone", "Take it back out of Indigo"]
 }
 
 table Maker | typed: Str {
