@@ -80,3 +80,11 @@ test "an earlier maker is suggested once, and is only taken if they're picked" {
   keys(tab, "Ann\n7\n7\n")
   expect answer(tab)[0] == "No. 5 Ann, 7 × 7”"
 }
+
+test "a double click on Sort it hands in one block, and one on Undo removes one" {
+  tab = open_tab("/")
+  keys(tab, "Ann\n13\n13\nBea\n12\n12\nCy\n7\n7")
+  (button, about) = each(("Sort it", "No. 3 Cy, 7 × 7”"), ("Undo", "No. 2 Bea, 12 × 12”"))
+  tab.double_click(button)
+  expect answer(tab)[0] == about
+}
