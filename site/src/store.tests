@@ -246,3 +246,26 @@ test "an undone block waits through any change to the set-up, in this tab or ano
   keys(first, "\n")
   expect answer(first)[0] == "No. 2 Bea, 13 × 13”"
 }
+
+test "a double click changes the day just as one click does" {
+  set_time_limit(120s)
+  buttons = each(
+    "Sort it",
+    "Undo",
+    "Set up,2”,Spares (2),Move No. 1",
+    "Set up,Add a pile,Save pile",
+    "Set up,Remove Indigo,Remove it",
+    "Set up,Clear all blocks…,Clear",
+  )
+    .split(',')
+    .list()
+  (once, twice) = (open_tab("/"), open_tab("/", browser: "other"))
+  for tab in [once, twice] {
+    keys(tab, "Ann\n14\n14\n\n7\n7")
+    for button in buttons[..buttons.size - 1] { tab.click(button) }
+  }
+
+  once.click(buttons[buttons.size - 1])
+  twice.double_click(buttons[buttons.size - 1])
+  expect saved_day(twice) == saved_day(once)
+}
