@@ -29,10 +29,7 @@ pub view EntryForm() {
     <LengthField field={:width} label="Width" last={@repeated?.size.width}/>
     <LengthField field={:height} label="Height" last={@repeated?.size.height}/>
     <PointsField/>
-    <button class="primary">
-      if @repeated is none { "Sort it" } else { "Same again" }
-      <kbd aria-hidden="true">"Enter"</kbd>
-    </button>
+    <SortButton/>
     <Hint/>
     <UndoButton/>
   </form>
@@ -97,12 +94,31 @@ view PointsField() {
   </label>
 }
 
+// Sort it turns into Same again, which mustn't take the second half of a double click.
+view SortButton() {
+  var was_repeat = false
+
+  fn click(event: PointerEvent) {
+    if event.click_count == 2 and not @was_repeat {
+      event.prevent_default()
+      typing.restore_cursor()
+    }
+
+    @was_repeat = @repeated is not none
+  }
+
+  <button class="primary" on.click={click(event)}>
+    if @repeated is none { "Sort it" } else { "Same again" }
+    <kbd aria-hidden="true">"Enter"</kbd>
+  </button>
+}
+
 view UndoButton() {
   <button
     type="button"
     class="undo"
     disabled={store.day.entries.is_empty()}
-    on.click={typing.undo()}
+    on.click={if event.click_count <= 1 { typing.undo() } else { typing.restore_cursor() }}
   >
     <Icon name={icons.undo_2}/>
     "Undo"

@@ -86,5 +86,13 @@ test "a double click on Sort it hands in one block, and one on Undo removes one"
   keys(tab, "Ann\n13\n13\nBea\n12\n12\nCy\n7\n7")
   (button, about) = each(("Sort it", "No. 3 Cy, 7 × 7”"), ("Undo", "No. 2 Bea, 12 × 12”"))
   tab.double_click(button)
-  expect answer(tab)[0] == about
+  expect answer(tab)[0] == about and not tab.is_focused(css(".entry .primary"))
+  expect not tab.is_focused("Undo")
+}
+
+test "each quick click on Same again is another block" {
+  tab = open_tab("/")
+  keys(tab, "Ann\n13\n13\n")
+  tab.double_click("Same again")
+  expect answer(tab)[0] == "No. 3 Ann, 13 × 13”"
 }
