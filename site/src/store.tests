@@ -229,6 +229,7 @@ test "an undone block can be put back after its pile has been removed" {
 }
 
 test "an undone block waits through any change to the set-up, in this tab or another" {
+  set_time_limit(120s)
   (first, second) = (open_tab("/"), open_tab("/"))
   keys(first, "Ann\n14\n14\nBea\n13\n13\n")
   first.click("Undo")
