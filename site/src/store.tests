@@ -270,3 +270,14 @@ test "a double click changes the day just as one click does" {
   twice.double_click(buttons[buttons.size - 1])
   expect saved_day(twice) == saved_day(once)
 }
+
+test "an undone block isn't promised to Enter while another is being typed" {
+  tab = open_tab("/")
+  keys(tab, "Ann\n13\n13\n" + each("Bea", "Bea\n7\n7", "7"))
+  tab.click("Undo")
+  expect answer(tab)[3] == "To sort it again as it was, press Esc and then Enter."
+  tab.press("escape")
+  expect answer(tab)[3] == "Press Enter to sort it again, or retype its size and points."
+  keys(tab, "\n")
+  expect answer(tab)[..2] == ["No. 1 Ann, 13 × 13”", "Indigo"]
+}
