@@ -4,6 +4,7 @@ import ./rules/day { Entry }
 import ./rules/fit { Block, Dimensions }
 import ./rules/wording
 import ./store
+import ./typing
 
 const sample_star = Block {
   maker: "",
@@ -44,7 +45,13 @@ view Undone(removal: store.Removal, number: Int) {
       <p class="about"><b>"No. {number}"</b> " {wording.block(removal.entry.block)}"</p>
       <h2>"Undone"</h2>
       <p class="advice">"Take it back out of {place}"</p>
-      <p class="more">"Press Enter to sort it again, or retype its size and points."</p>
+      <p class="more">
+        if typing.draft.is_repeat() {
+          "Press Enter to sort it again, or retype its size and points."
+        } else {
+          "To sort it again as it was, press Esc and then Enter."
+        }
+      </p>
     </div>
   </div>
 }
