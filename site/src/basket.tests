@@ -45,3 +45,10 @@ test "when a full pile overflows, another of its size is suggested" {
   tab.click("Spares (3)")
   expect tab.texts(css(".idea p")) == ["3 of these would suit a new pile of 9½” blocks."]
 }
+
+test "a stack of oblongs is offered a pile ahead of a smaller stack of squares" {
+  tab = open_tab("/")
+  keys(tab, "Ann\n6 4\n12 4\n\n\n\n\nBea\n8\n8\n\n")
+  tab.click("Spares (7)")
+  expect tab.texts(css(".idea p")) == ["5 of these would suit a new pile of 6½ × 12½” blocks."]
+}
