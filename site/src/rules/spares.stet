@@ -93,6 +93,14 @@ pub fn best_new_pile(day: Day) -> Idea? {
         .count(block => is_usable(block, idea.block_size, day.limits))
   }
 
+  // No size at all would suit more of them.
+  claim every size: Dimensions {
+    blocks(day)
+        .filter(block => day.find_place(block) is none)
+        .count(block => is_usable(block, size, day.limits))
+      <= (result?.count else 1)
+  }
+
   stranded = blocks(day).filter(block => day.find_place(block) is none)
   var sizes = Set<Dimensions>()
   for _, pile in day.piles { sizes.add(pile.block_size) }
