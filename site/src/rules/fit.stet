@@ -71,9 +71,13 @@ pub spec fn is_sound(block: Block, wanted: Dimensions, finish: Finish) -> Bool {
   }
 }
 
+pub fn Dimensions.short_side(self) -> Length { min(@width, @height) }
+
+pub fn Dimensions.long_side(self) -> Length { max(@width, @height) }
+
 // This size, turned if need be so that its long side lies the same way as the other's.
 pub fn Dimensions.turned_like(self, other: Dimensions) -> Dimensions {
-  (long, short) = (max(@width, @height), min(@width, @height))
+  (long, short) = (@long_side(), @short_side())
   if other.width >= other.height {
     Dimensions { width: long, height: short }
   } else {

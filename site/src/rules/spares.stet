@@ -1,7 +1,7 @@
 // Why a block is in the spare basket. Reasons aren't saved. They're worked out from the piles as
 // they are now, so they stay true when a pile or a limit is changed.
 import ./day { Day }
-import ./fit { Block, Dimensions, Fit, is_usable, judge }
+import ./fit { Block, Dimensions, Fit, Limits, is_usable, judge }
 
 // The pile that came nearest to taking a block, and how the block fits it. If it does fit, then
 // the pile is full.
@@ -83,37 +83,83 @@ pub fn blocks(day: Day) -> List<Block> {
 pub data Idea { block_size: Dimensions, count: Int }
 
 // The size of a new pile that would suit the most spares that have nowhere to go, if it would suit
-// at least two. In a tie, a size that's already on the table wins.
+// at least two. In a tie, a size that's already on the table wins, and then a square.
 pub fn best_new_pile(day: Day) -> Idea? {
+  spec waiting = blocks(day).filter(block => day.find_place(block) is none)
+
   // Nobody starts a pile for more blocks than could join it.
   claim if result is some(idea) {
-    idea.count >= 2
-      and idea.count == blocks(day)
-        .filter(block => day.find_place(block) is none)
-        .count(block => is_usable(block, idea.block_size, day.limits))
+    idea.count >= 2 and idea.count == suited(waiting, idea.block_size, day.limits)
   }
 
   // No size at all would suit more of them.
-  claim every size: Dimensions {
-    blocks(day)
-        .filter(block => day.find_place(block) is none)
-        .count(block => is_usable(block, size, day.limits))
-      <= (result?.count else 1)
-  }
+  claim every size: Dimensions { suited(waiting, size, day.limits) <= (result?.count else 1) }
 
   stranded = blocks(day).filter(block => day.find_place(block) is none)
-  var sizes = Set<Dimensions>()
-  for _, pile in day.piles { sizes.add(pile.block_size) }
-  for block in stranded {
-    side = min(block.size.width, block.size.height)
-    sizes.add(Dimensions { width: side, height: side })
-  }
-
+  sizes = sizes_to_try(day, stranded)
   var best: Idea? = none
-  for block_size in sizes {
+  for at, block_size in sizes {
+    invariant every size in sizes[..at] {
+      suited(stranded, size, day.limits) <= (best?.count else 1)
+    }
+
     count = stranded.count(block => judge(block, block_size, day.limits) is :fits(_))
     if count > (best?.count else 1) { best = Idea { block_size, count } }
   }
 
+  prove every size: Dimensions { suited(stranded, size, day.limits) <= (best?.count else 1) } by {
+    own_sides_suit_as_many(stranded, size, day.limits)
+  }
+
   best
+}
+
+spec fn suited(spares: [Block], size: Dimensions, limits: Limits) -> Int {
+  spares.count(block => is_usable(block, size, limits))
+}
+
+fn sizes_to_try(day: Day, spares: [Block]) -> List<Dimensions> {
+  claim every one in spares {
+    every other in spares {
+      result.has(Dimensions { width: one.size.short_side(), height: other.size.long_side() })
+    }
+  }
+
+  widths = Set.of(spares.map(block => block.size.short_side())).keys()
+  heights = Set.of(spares.map(block => block.size.long_side())).keys()
+  squares = widths.map(side => Dimensions { width: side, height: side })
+  oblongs = widths.flat_map(width => heights.map(height => Dimensions { width, height }))
+  prove every block in spares {
+    widths.has(block.size.short_side()) and heights.has(block.size.long_side())
+  }
+
+  prove every width in widths {
+    every height in heights { oblongs.has(Dimensions { width, height }) }
+  }
+
+  day.piles.values().map(pile => pile.block_size) + squares + oblongs
+}
+
+// A size can grow to the least short side and the least long side among the spares that it suits,
+// and still suit them all.
+proof fn own_sides_suit_as_many(spares: [Block], size: Dimensions, limits: Limits) {
+  claim suited(spares, size, limits) == 0 or any one in spares {
+    any other in spares {
+      suited(spares, size, limits) <= suited(
+        spares,
+        Dimensions { width: one.size.short_side(), height: other.size.long_side() },
+        limits,
+      )
+    }
+  }
+
+  usable = spares.filter(block => is_usable(block, size, limits))
+  narrowest = usable.min_by(block => block.size.short_side()) else return
+  shortest = usable.min_by(block => block.size.long_side()) else return
+  grown = Dimensions { width: narrowest.size.short_side(), height: shortest.size.long_side() }
+  prove every block in spares {
+    if is_usable(block, size, limits) { is_usable(block, grown, limits) }
+  }
+
+  prove suited(spares, size, limits) <= suited(spares, grown, limits)
 }

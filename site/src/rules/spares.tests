@@ -9,3 +9,11 @@ test "the suggested pile is the one that suits the most spares, and never just o
   for block in [plain(70, 64), plain(72, 72)] { day.hand_in(block) }
   expect best_new_pile(day) == Idea { block_size: square(64), count: 3 }
 }
+
+test "an oblong is only suggested if it suits more spares than any square" {
+  var day = day_with_piles([100])
+  for block in [plain(40, 46), plain(46, 41)] { day.hand_in(block) }
+  expect best_new_pile(day) == Idea { block_size: square(40), count: 2 }
+  day.hand_in(plain(52, 39))
+  expect best_new_pile(day) == Idea { block_size: Dimensions { width: 39, height: 46 }, count: 3 }
+}
