@@ -35,3 +35,10 @@ test "a full pile's sheet says that it's ready, and leaves out the block that di
   expect tab.texts(css(".dye-fern .facts b")) == ["Has 16 blocks, and is ready to sew"]
   expect tab.count(css(".dye-fern li")) == 16
 }
+
+test "a maker is credited once, even if their name was typed with a doubled space" {
+  tab = open_tab("/")
+  keys(tab, "Mary Lee\n13\n13\nMary  Lee\n13\n13\n")
+  tab.click("Take home")
+  expect tab.texts(css(".credit")) == ["Pieced by Mary Lee"]
+}
