@@ -3,6 +3,7 @@ import unicode
 import ./day { Day }
 import ./fit { Dimensions }
 import ./inches
+import ./names { single_spaced }
 import ./pile { Dye, Pile, Span }
 
 pub data PileDraft { name: Text, dye: Dye, width: Text, height: Text, across: Span?, down: Span? }
@@ -44,8 +45,7 @@ pub fn PileDraft.to_pile(self, others: [Pile]) -> Pile {
       }
   }
 
-  // A browser draws a run of spaces as one, so extra spaces mustn't make a name count as new.
-  name = unicode.words(@name).list().join(" ")
+  name = single_spaced(@name)
   if name.is_empty() { fail Mistake { message: "Give the pile a name." } }
   if is_taken(name, others) {
     fail Mistake { message: "The name {name} is already in use." }
