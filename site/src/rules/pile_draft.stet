@@ -45,6 +45,15 @@ pub fn PileDraft.to_pile(self, others: [Pile]) -> Pile {
       }
   }
 
+  // A form that's filled in properly is accepted, under its own name and color.
+  spec typed = single_spaced(@name)
+  spec is_free = unicode.name_key(typed) != "spare basket"
+    and every other in others { unicode.name_key(other.name) != unicode.name_key(typed) }
+  spec has_size = inches.read(@width) is not none and inches.read(@height) is not none
+  spec has_layout = @across is not none and @down is not none
+  claim succeeds == (not typed.is_empty() and is_free and has_size and has_layout)
+  claim if succeeds { result.name == typed and result.dye == @dye }
+
   name = single_spaced(@name)
   if name.is_empty() { fail Mistake { message: "Give the pile a name." } }
   if is_taken(name, others) {
