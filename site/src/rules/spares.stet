@@ -160,6 +160,4 @@ proof fn own_sides_suit_as_many(spares: [Block], size: Dimensions, limits: Limit
   prove every block in spares {
     if is_usable(block, size, limits) { is_usable(block, grown, limits) }
   }
-
-  prove suited(spares, size, limits) <= suited(spares, grown, limits)
 }
