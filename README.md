@@ -4,6 +4,16 @@ A page for the volunteer with the ruler at a guild's sewing day. Type a donated 
 
 There's no server. The day is saved in the browser, and after one visit the page opens without a network. It's written in Stet, whose pages are experimental, and has been tried only in Chromium.
 
+## Questions for the owner
+
+1. **Should a perfect block be cut because its pile is full?** The 21st 12½” block is trimmed to 12” for Marigold, and the answer doesn't say that Indigo is full. It could wait in the spare basket for a second 12½” pile.
+2. **Should a remeasured block keep its points?** After an undo, a new size starts without them, so a star is trimmed unless the key is tapped again, as the answer asks. It could keep them until they're unmarked.
+3. **Should a reason give both sides?** A 12¾ × 6⅛” block is told only "⅜” too small for Plum", though it's also 6¼” too long.
+4. **Should an undone block last longer?** A second undo or a reload forgets it, so it has to be typed again.
+5. **Should `+`, `=` and `?` be allowed in a name?** They're shortcuts in every field, so `Ann + Bea` loses its plus and is marked as having points. `Ann & Bea` works.
+6. **Will anyone type in two tabs at once?** If both save at the same instant, one block is lost without a warning. The second tab could be made read-only.
+7. **Should a saved day that's refused be offered as a download?** The page says so and starts a fresh one, and has no way to get the old one back.
+
 ## Using it
 
 Type the name, Enter, the width, Enter, the height, Enter. A length is inches, a space, then eighths, so `12 3` is 12⅜”. `12-3`, `12 3/8` and `12.375` work too, and an inch mark counts as a space. Then pin the block's number to it.
@@ -27,9 +37,11 @@ Type the name, Enter, the width, Enter, the height, Enter. A length is inches, a
 - Sizes include the seam allowances. A pile may be of oblongs, and a block may be turned to fit.
 - A block joins the pile nearest its size that can take it, or the earlier of two. A full pile takes no more, so a later block may be trimmed for a smaller pile.
 - A repeat keeps the last block's points, and a single tap of the points key always means "has points". A block with new measurements starts without them.
-- Undo can be pressed again, and takes one block each time. Enter then repeats the block that was just undone, so it can be put back or corrected.
+- Undo can be pressed again, and takes one block each time. Enter then repeats the block that was just undone, so it can be put back or corrected, even after a change to the set-up.
+- A double click on Sort it or Undo counts once. Every click on Same again is another block.
 - A spare's reason is about the piles as they are now. It stays in the basket until someone moves it. A block that's short one way and over the other is told only how short it is.
-- A pile's name has to differ from the others by more than capitals or extra spaces.
+- A suggested pile is of oblongs only if that suits more spares than any square, or as many and that size is already on the table.
+- Names that differ only by capitals or extra spaces are the same maker, and can't be given to two piles.
 
 ## The rules, and how they're kept
 
@@ -52,7 +64,7 @@ These hold for any blocks, piles and trim limit, and any tolerance up to ½”.
 - A block is judged too small for a pile exactly when it is, and too big only if it's past both limits. Its points are blamed only if it has them and could otherwise be trimmed to fit. A pile is blamed for being full only if it is.
 - The amount in a reason is how far the worse side is short or over, with the block turned the better way.
 - A reason is about a full pile that the block fits, or else one that its points keep it from, or else any pile. Among those it's the one that was missed by least, or the earliest of them.
-- A suggested new pile suits as many of the spares that have nowhere to go as it says, and at least two.
+- A suggested new pile suits as many of the spares that have nowhere to go as it says, and no other size would suit more. There's a suggestion exactly when some size would suit two.
 
 **Changing the day**
 
@@ -67,17 +79,18 @@ These hold for any blocks, piles and trim limit, and any tolerance up to ½”.
 
 - A length is only ever read as what its text says. Every length from ⅛” to 99⅞” is accepted in each of the forms `12 3`, `12-3`, `12 3/8`, `12⅜` and `12.375`.
 - A block with a maker and two readable lengths is accepted. It has those lengths, the name that was typed or else the last maker, and points only if they were marked. Any other that isn't a repeat is stopped at its first wrong field.
-- A repeat has the maker and measurements of the block that it repeats, and its points too unless the key was tapped. The first tap always marks points.
-- A pile from the set-up form has the size and layout that were typed. Its name isn't empty, "Spare basket", or that of a pile that it's compared with.
+- A repeat has the maker and measurements of the block that it repeats, and its points too unless the key was tapped.
+- A tap of the points key marks points, unless it comes straight after one that marked them.
+- A pile from the set-up form has the color, size and layout that were given. The form is accepted exactly when those can be read, and its name isn't empty, "Spare basket", or that of a pile that it's compared with.
 
 ### Only tested
 
 The proofs stop at the rules' arguments and answers. They don't cover which rule a key or a button calls, what it's given, or what's then shown, and they wouldn't notice store.stet replacing the whole day. So these are only tested:
 
-- The keys and the cursor, which block Enter repeats, and that one press of Undo undoes one block. Long runs of typing, repeats, undos and reloads are compared with a plain list.
+- The keys and the cursor, which taps count as being in a row, which block Enter repeats, and that one press of Undo undoes one block. Long runs of typing, repeats, undos and reloads are compared with a plain list.
 - All that's worded or drawn, including the sentence made from a trim or a reason, the questions that are asked, the cutting sheets and the spreadsheet.
 - That other spellings of a length, such as `12 1/2` or `6"4`, are accepted.
-- That the suggested pile is the best of the sizes that are tried, and that the set-up form compares a name with all the other piles.
+- Which of two equally good sizes is suggested, that extra spaces in a name are ignored, and that the set-up form compares a name with all the other piles.
 - Saving, loading a day from the first release, and sharing a day between tabs.
 - Opening without a network. test/offline.py visits the built page in Chromium, stops the server, restarts the browser and sorts another block.
 
