@@ -33,7 +33,7 @@ test "an undone block can be put back, given points or remeasured, and keeps its
   for (typed, size) in [
     ("\n", "12 × 12”"),
     ("+\n", "12 × 12”, with points"),
-    ("7\n7\n", "7 × 7”"),
+    ("7\n7\n", "7 × 7”, with points"),
   ] {
     tab.press("ctrl+z")
     keys(tab, typed)
@@ -186,7 +186,8 @@ test "a long run of typing, repeats, undos and reloads agrees with a paper list"
         if maker is not none { keys(tab, "{name}\n") }
         keys(tab, "{width / 8} {width % 8}\n{height / 8} {height % 8}")
         keys(tab, if taps_points { "+\n" } else { "\n" })
-        paper.push(Block { ..plain(width, height), maker: name, has_points: taps_points })
+        has_points = taps_points or (maker is none and crossed_out?.has_points == true)
+        paper.push(Block { ..plain(width, height), maker: name, has_points })
         crossed_out = none
       }
       :repeat(taps_points) => {

@@ -36,3 +36,55 @@ test "an undone star's points are dropped by two taps, or by a typed name" {
   expect answer(tab)[..3]
     == ["No. 1 {maker}, 13 × 13”", "Indigo", "Trim ½” off width, ½” off height"]
 }
+
+test "an undone star keeps its points, however the form was left and the size is given" {
+  set_time_limit(120s)
+  tab = open_tab("/")
+  keys(tab, "Ann\n12 4\n12 4+\n" + each("", "++"))
+  tab.click("Undo")
+  match each("escape", "erased name", "space", "other screen") {
+    "escape" => {
+      keys(tab, "7++")
+      tab.press("escape")
+    }
+    "erased name" => {
+      keys(tab, each("B", "C++"))
+      tab.press("backspace")
+    }
+    "space" => keys(tab, " ")
+    else => for screen in ["Set up", "Sort"] { tab.click(screen) }
+  }
+
+  for field in ["Height", "Width"] { tab.type(field, "13") }
+  tab.click("Sort it")
+  expect answer(tab) == spared_star
+}
+
+test "a size that was begun before the undo keeps the star's points too" {
+  tab = open_tab("/")
+  typed = "13\n13\n"
+  at = each(1..typed.size)
+  keys(tab, "Ann\n12 4\n12 4+\n{typed[..at]}")
+  tab.click("Undo")
+  keys(tab, typed[at..])
+  expect answer(tab) == spared_star
+}
+
+test "at any moment of a remeasuring, one tap keeps points, and two taps or a click unmark them" {
+  set_time_limit(120s)
+  tab = with_undone_star()
+  typed = "13\n13\n"
+  at = each(0..typed.size)
+  keys(tab, typed[..at])
+  expect tab.is_checked("Has points")
+
+  gesture = each("+", "++", "click")
+  has_points = gesture == "+"
+  if gesture == "click" { tab.click("Has points") } else { keys(tab, gesture) }
+  for key in typed[at..].chars {
+    expect tab.is_checked("Has points") == has_points
+    keys(tab, "{key}")
+  }
+
+  expect answer(tab)[0] == if has_points { spared_star[0] } else { "No. 1 Ann, 13 × 13”" }
+}
