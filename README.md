@@ -7,7 +7,6 @@ There's no server. The day is saved in the browser, and after one visit the page
 ## Questions for the owner
 
 1. **Should a perfect block be cut because its pile is full?** The 21st 12½” block is trimmed to 12” for Marigold, and the answer doesn't say that Indigo is full. It could wait in the spare basket for a second 12½” pile.
-2. **Should a remeasured block keep its points?** After an undo, a new size starts without them, so a star is trimmed unless the key is tapped again, as the answer asks. It could keep them until they're unmarked.
 3. **Should a reason give both sides?** A 12¾ × 6⅛” block is told only "⅜” too small for Plum", though it's also 6¼” too long.
 4. **Should an undone block last longer?** A second undo or a reload forgets it, so it has to be typed again.
 5. **Should `+`, `=` and `?` be allowed in a name?** They're shortcuts in every field, so `Ann + Bea` loses its plus and is marked as having points. `Ann & Bea` works.
@@ -36,7 +35,9 @@ Type the name, Enter, the width, Enter, the height, Enter. A length is inches, a
 - A block that's over by no more than the tolerance (⅛” at first, and ½” at most) is sewn as it is, with or without points. Past that it's trimmed to the exact size, by up to a limit (1” at first). A trim is the total to take off the width or the height, and not the amount for each edge.
 - Sizes include the seam allowances. A pile may be of oblongs, and a block may be turned to fit.
 - A block joins the pile nearest its size that can take it, or the earlier of two. A full pile takes no more, so a later block may be trimmed for a smaller pile.
-- A repeat keeps the last block's points, and a single tap of the points key always means "has points". A block with new measurements starts without them.
+- A repeat keeps the last block's points, and a single tap of the points key always means "has points".
+- After an Undo, the next block that's sorted with Maker left empty keeps the undone block's points. Has points is ticked meanwhile, and the answer says so. Two taps in a row, or unticking the box, unmark them, before, during or after typing the size. Esc brings them back.
+- A typed name begins a block without points, and so does a new size that doesn't follow an Undo.
 - Undo can be pressed again, and takes one block each time. Enter then repeats the block that was just undone, so it can be put back or corrected, even after a change to the set-up.
 - A double click on Sort it or Undo counts once. Every click on Same again is another block.
 - A spare's reason is about the piles as they are now. It stays in the basket until someone moves it. A block that's short one way and over the other is told only how short it is.
@@ -78,7 +79,8 @@ These hold for any blocks, piles and trim limit, and any tolerance up to ½”.
 **Typing**
 
 - A length is only ever read as what its text says. Every length from ⅛” to 99⅞” is accepted in each of the forms `12 3`, `12-3`, `12 3/8`, `12⅜` and `12.375`.
-- A block with a maker and two readable lengths is accepted. It has those lengths, the name that was typed or else the last maker, and points only if they were marked. Any other that isn't a repeat is stopped at its first wrong field.
+- A block with a maker and two readable lengths is accepted. It has those lengths, the name that was typed or else the last maker, and points only if they were marked or kept from an undone block. Any other that isn't a repeat is stopped at its first wrong field.
+- After an undo, a block with no name typed has the undone block's points unless they're unmarked.
 - A repeat has the maker and measurements of the block that it repeats, and its points too unless the key was tapped.
 - A tap of the points key marks points, unless it comes straight after one that marked them.
 - A pile from the set-up form has the color, size and layout that were given. The form is accepted exactly when those can be read, and its name isn't empty, "Spare basket", or that of a pile that it's compared with.
@@ -87,7 +89,7 @@ These hold for any blocks, piles and trim limit, and any tolerance up to ½”.
 
 The proofs stop at the rules' arguments and answers. They don't cover which rule a key or a button calls, what it's given, or what's then shown, and they wouldn't notice store.stet replacing the whole day. So these are only tested:
 
-- The keys and the cursor, which taps count as being in a row, which block Enter repeats, and that one press of Undo undoes one block. Long runs of typing, repeats, undos and reloads are compared with a plain list.
+- The keys and the cursor, which taps count as being in a row, which block Enter repeats, whether a block follows an undo, how long an unmarking lasts, and that one press of Undo undoes one block. Long runs of typing, repeats, undos and reloads are compared with a plain list.
 - All that's worded or drawn, including the sentence made from a trim or a reason, the questions that are asked, the cutting sheets and the spreadsheet.
 - That other spellings of a length, such as `12 1/2` or `6"4`, are accepted.
 - Which of two equally good sizes is suggested, that extra spaces in a name are ignored, and that the set-up form compares a name with all the other piles.

@@ -39,6 +39,7 @@ view Welcome() {
 
 view Undone(removal: store.Removal, number: Int) {
   place = removal.pile_name else "the spare basket"
+  keeps_points = removal.entry.block.has_points and typing.is_correction and typing.is_marked
 
   <div class="answer dye-wicker">
     <div class="words">
@@ -46,10 +47,13 @@ view Undone(removal: store.Removal, number: Int) {
       <h2>"Undone"</h2>
       <p class="advice">"Take it back out of {place}"</p>
       <p class="more">
-        if typing.draft.is_repeat() {
-          "Press Enter to sort it again, or retype its size and points."
-        } else {
+        if keeps_points { "It keeps its points. " }
+        if not typing.draft.is_repeat() {
           "To sort it again as it was, press Esc and then Enter."
+        } else if keeps_points {
+          "Press Enter to sort it again, or retype its size."
+        } else {
+          "Press Enter to sort it again, or retype its size and points."
         }
       </p>
     </div>

@@ -80,12 +80,13 @@ view LengthField(field: Field, label: Str, last: Length?) {
 }
 
 view PointsField() {
-  live is_repeated = typing.draft.points is none and @repeated?.has_points == true
+  live is_repeated =
+    not typing.is_marked and typing.draft.points is none and @repeated?.has_points == true
 
   <label class="points" class.repeated={@is_repeated}>
     <input
       type="checkbox"
-      checked={typing.draft.points == true}
+      checked={typing.is_marked}
       on.change={typing.set_points(checked)}
       on.keydown={press_in(none, event)}
     />

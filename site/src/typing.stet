@@ -4,6 +4,10 @@ import ./store
 
 pub var draft = Draft {}
 
+live follows_undo = store.undone is not none
+pub live is_correction = @draft.is_correction(@follows_undo)
+pub live is_marked = @draft.is_marked(store.last_block, @follows_undo)
+
 // The field that stopped the last Enter, until something more is typed.
 pub var stuck_at: Field? = none
 
@@ -18,7 +22,7 @@ pub fn restore_cursor() { focus(@cursor) }
 
 pub fn set_text(field: Field, text: Str) {
   @stuck_at = none
-  @draft.end_taps()
+  end_taps()
   match field {
     :maker if begins_new_size(text) => {
       @draft.width = text
@@ -31,7 +35,7 @@ pub fn set_text(field: Field, text: Str) {
 }
 
 pub fn pick_maker(name: Str) {
-  @draft.end_taps()
+  end_taps()
   @draft.maker = name
   focus(:width)
 }
@@ -55,12 +59,16 @@ pub fn is_points_key(field: Field, key: Str) -> Bool {
 }
 
 pub fn undo() {
-  @draft.end_taps()
+  // An unmarking was meant for some other block than the one that's now undone.
+  @draft.end_taps(keeps_unmarking: false)
   store.undo()
   restore_cursor()
 }
 
 pub fn tap_points() { @draft.tap_points() }
+
+// A correction stays unmarked while its size is typed, or it would get its points back.
+fn end_taps() { @draft.end_taps(keeps_unmarking: @is_correction) }
 
 // The checkbox gives the cursor back, or the next space that's typed would untick it.
 pub fn set_points(has_points: Bool) {
@@ -77,8 +85,8 @@ pub fn start_over() {
 // Sorts the block if it's complete, and otherwise goes to what it lacks. That's no mistake if Enter
 // was pressed in an earlier field, and is just on its way through the form.
 pub fn enter(pressed_in: Field?) {
-  block = @draft.to_block(store.last_block) catch lack {
-    @draft.end_taps()
+  block = @draft.to_block(store.last_block, @follows_undo) catch lack {
+    end_taps()
     is_moving_on = pressed_in is some(field) and Int(field) < Int(lack.field)
     @stuck_at = if is_moving_on { none } else { lack.field }
     return focus(lack.field)

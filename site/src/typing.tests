@@ -88,3 +88,33 @@ test "at any moment of a remeasuring, one tap keeps points, and two taps or a cl
 
   expect answer(tab)[0] == if has_points { spared_star[0] } else { "No. 1 Ann, 13 × 13”" }
 }
+
+test "the answer and the form say that points are kept, just while they are" {
+  tab = with_undone_star()
+  expect answer(tab)[3] == "It keeps its points. Press Enter to sort it again, or retype its size."
+  keys(tab, "13")
+  expect answer(tab)[3]
+    == "It keeps its points. To sort it again as it was, press Esc and then Enter."
+  if each(true, false) { keys(tab, "++") } else { tab.type("Maker", "Bea") }
+  expect answer(tab)[3] == "To sort it again as it was, press Esc and then Enter."
+  expect not tab.is_checked("Has points")
+}
+
+test "a second undo or a reload forgets an undone star, and its points" {
+  tab = open_tab("/")
+  keys(tab, "Bea\n12\n12\nAnn\n12 4\n12 4+\n")
+  tab.click("Undo")
+  if each(true, false) { tab.click("Undo") } else { tab.reload() }
+  keys(tab, "13\n13\n")
+  expect answer(tab)[0].ends_with("Bea, 13 × 13”")
+}
+
+test "unmarking one undone star doesn't unmark the next that's undone" {
+  tab = open_tab("/")
+  keys(tab, "Ann\n12 4\n12 4+\n\n")
+  tab.click("Undo")
+  keys(tab, "++13")
+  tab.click("Undo")
+  keys(tab, "\n13\n")
+  expect answer(tab) == spared_star
+}

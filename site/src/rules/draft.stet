@@ -30,6 +30,16 @@ pub fn Draft.is_repeat(self) -> Bool {
   unicode.trim(@maker).is_empty() and @width.is_blank() and @height.is_blank()
 }
 
+// After an undo, a draft with no name in it corrects the block that was undone.
+pub fn Draft.is_correction(self, follows_undo: Bool) -> Bool {
+  follows_undo and unicode.trim(@maker).is_empty()
+}
+
+// Whether Has points is ticked. A correction starts with the undone block's points.
+pub fn Draft.is_marked(self, last: Block?, follows_undo: Bool) -> Bool {
+  @points else (@is_correction(follows_undo) and last?.has_points == true)
+}
+
 // A tap means "has points", even if they're marked already or repeated from the last block. Only a
 // second tap in a row unmarks them, so someone who taps once for each star never has one trimmed.
 pub fn Draft.tap_points(edit self) {
@@ -44,21 +54,22 @@ pub fn Draft.set_points(edit self, has_points: Bool) {
   @is_just_marked = has_points
 }
 
-// Called when the volunteer does anything but tap. A mark stays, and an unmarking is forgotten.
-pub fn Draft.end_taps(edit self) {
+// Called when the volunteer does anything but tap. A mark always stays.
+pub fn Draft.end_taps(edit self, keeps_unmarking: Bool) {
   claim self == Draft {
     ..old self,
-    points: if old @points == true { true } else { none },
+    points: if old @points == true or keeps_unmarking { old @points } else { none },
     is_just_marked: false,
   }
 
   @is_just_marked = false
-  if @points == false { @points = none }
+  if @points == false and not keeps_unmarking { @points = none }
 }
 
 // A blank name stands for the last maker. Measurements are only ever repeated together with the
-// maker, so a new person's block can't be sorted without being measured.
-pub fn Draft.to_block(self, last: Block?) -> Block {
+// maker, so a new person's block can't be sorted without being measured. After an undo, `last` is
+// the block that was undone.
+pub fn Draft.to_block(self, last: Block?, follows_undo: Bool = false) -> Block {
   spec name = unicode.trim(@maker)
   spec is_empty = name.is_empty() and @width.is_blank() and @height.is_blank()
   claim if succeeds and @points == true { result.has_points }
@@ -70,9 +81,16 @@ pub fn Draft.to_block(self, last: Block?) -> Block {
     inches.read(@width) == result.size.width and inches.read(@height) == result.size.height
   }
 
-  claim if succeeds and not is_empty { result.has_points == (@points == true) }
   claim if succeeds {
     if name.is_empty() { last?.maker == result.maker } else { result.maker == name }
+  }
+
+  // Correcting an undone block never loses its points, unless they're unmarked. Any other new size
+  // has points only if they're marked.
+  spec corrects_star = follows_undo and name.is_empty() and last?.has_points == true
+  claim if succeeds and corrects_star { result.has_points == (@points != false) }
+  claim if succeeds and not is_empty and not corrects_star {
+    result.has_points == (@points == true)
   }
 
   // A well-typed block is accepted, and any other is stopped at the first field that's wrong.
@@ -97,5 +115,5 @@ pub fn Draft.to_block(self, last: Block?) -> Block {
   if maker.is_empty() { maker = last?.maker else fail Incomplete { field: :maker } }
   width = inches.read(@width) else fail Incomplete { field: :width }
   height = inches.read(@height) else fail Incomplete { field: :height }
-  Block { maker, size: Dimensions { width, height }, has_points: @points else false }
+  Block { maker, size: Dimensions { width, height }, has_points: @is_marked(last, follows_undo) }
 }

@@ -32,3 +32,11 @@ test "a typed name replaces the last maker, and one that's only spaces doesn't" 
   expect Draft { ..sized, maker: "\u{a0} " }.to_block(plain(9, 9)).maker == "Ann"
   expect Draft { ..sized, maker: "\u{a0} " }.to_block(none) fails Incomplete { field: :maker }
 }
+
+test "after an undo, new measurements keep the points too, unless a name is typed" {
+  sized = Draft { width: "13", height: "13" }
+  star = pointed(100, 100)
+  expect sized.to_block(star, follows_undo: true) == pointed(104, 104)
+  expect sized.to_block(plain(100, 100), follows_undo: true) == plain(104, 104)
+  expect Draft { ..sized, maker: "Ann" }.to_block(star, follows_undo: true) == plain(104, 104)
+}
