@@ -118,3 +118,11 @@ test "unmarking one undone star doesn't unmark the next that's undone" {
   keys(tab, "\n13\n")
   expect answer(tab) == spared_star
 }
+
+test "one tap after ticking Has points doesn't send the star for trimming" {
+  tab = open_tab("/")
+  keys(tab, "Ann\n13\n13")
+  tab.click("Has points")
+  keys(tab, "+\n")
+  expect answer(tab) == spared_star
+}
