@@ -40,3 +40,19 @@ test "after an undo, new measurements keep the points too, unless a name is type
   expect sized.to_block(plain(100, 100), follows_undo: true) == plain(104, 104)
   expect Draft { ..sized, maker: "Ann" }.to_block(star, follows_undo: true) == plain(104, 104)
 }
+
+type Gesture = tap | click(ticks: Bool) | other_key(keeps_unmarking: Bool)
+
+test "taps in a row mark and unmark by turns, whatever came before" (gestures: List<Gesture>) {
+  var draft = Draft {}, taps_in_a_row = 0
+  for gesture in gestures {
+    match gesture {
+      :tap => draft.tap_points()
+      :click(ticks) => draft.set_points(ticks)
+      :other_key(keeps_unmarking) => draft.end_taps(keeps_unmarking)
+    }
+
+    taps_in_a_row = if gesture == :tap { taps_in_a_row + 1 } else { 0 }
+    if gesture == :tap { expect draft.points == (taps_in_a_row % 2 == 1) }
+  }
+}
