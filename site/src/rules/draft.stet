@@ -46,12 +46,14 @@ pub fn Draft.tap_points(edit self) {
   spec marks = not old @is_just_marked
   claim self == Draft { ..old self, points: marks, is_just_marked: marks }
 
-  @set_points(not @is_just_marked)
+  @is_just_marked = not @is_just_marked
+  @points = @is_just_marked
 }
 
+// A click on the box isn't a tap, so the tap after it still marks points.
 pub fn Draft.set_points(edit self, has_points: Bool) {
   @points = has_points
-  @is_just_marked = has_points
+  @is_just_marked = false
 }
 
 // Called when the volunteer does anything but tap. A mark always stays.
