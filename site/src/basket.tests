@@ -52,3 +52,35 @@ test "a stack of oblongs is offered a pile ahead of a smaller stack of squares" 
   tab.click("Spares (7)")
   expect tab.texts(css(".idea p")) == ["5 of these would suit a new pile of 6½ × 12½” blocks."]
 }
+
+test "a block that a full pile would take as it is waits for another such pile, uncut" {
+  set_time_limit(120s)
+  tab = open_tab("/")
+  keys(tab, "Ann\n12 4\n12 4" + "\n".repeat(21))
+  expect answer(tab) == ["No. 21 Ann, 12½ × 12½”", "Spare basket", "Indigo is full"]
+  keys(tab, "12 5\n12 4\n")
+  expect answer(tab) == ["No. 22 Ann, 12⅝ × 12½”", "Spare basket", "Indigo is full"]
+  keys(tab, "12 6\n12 6\n")
+  expect answer(tab)[1..3] == ["Marigold", "Trim ¾” off width, ¾” off height"]
+
+  tab.click("Spares (2)")
+  expect tab.texts(css(".sheet button")) == ["Start that pile"]
+  expect tab.texts(css(".idea p")) == ["2 of these would suit a new pile of 12½” blocks."]
+  for button in ["Start that pile", "Save pile", "Move No. 21", "Move No. 22"] { tab.click(button) }
+  expect tab.texts(css(".why")) == ["✓ Moved to Teal. No trimming", "✓ Moved to Teal. No trimming"]
+}
+
+test "a block whose pile is full joins another that takes it as it is" {
+  set_time_limit(120s)
+  tab = open_tab("/")
+  keys(tab, "Ann\n12 4\n12 4" + "\n".repeat(21))
+  tab.click("Set up")
+  tab.click(css("fieldset:first-of-type button", text: "½”"))
+  tab.click("Spares (1)")
+  expect tab.texts(css(".why")) == ["Now fits Marigold"]
+  tab.click("Move No. 21")
+  expect tab.texts(css(".why")) == ["✓ Moved to Marigold. No trimming"]
+  tab.click("Sort")
+  keys(tab, "\n")
+  expect answer(tab)[..3] == ["No. 22 Ann, 12½ × 12½”", "Marigold", "No trimming"]
+}
