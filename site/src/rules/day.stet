@@ -1,6 +1,6 @@
 // Everything on the sorting table: the piles, and each block that has been handed in.
 import json { Json }
-import ./fit { Block, Finish, Limits, is_sound, is_usable, judge, most_tolerance }
+import ./fit { Block, Finish, Limits, is_sound, is_usable, is_usable_whole, judge, most_tolerance }
 import ./pile { Pile }
 
 pub data Placement { pile_id: Int, finish: Finish }
@@ -53,6 +53,15 @@ pub type Day {
       if entry.placement is some(placement) and (old @entries).get(at) != entry {
         @piles.get(placement.pile_id) is some(pile)
           and judge(entry.block, pile.block_size, @limits) == :fits(placement.finish)
+      }
+    }
+  }
+  // Nor is it sent for trimming if any pile, full or not, would take it as it is.
+  claim every method {
+    every at, entry in @entries {
+      if entry.placement is some(placement) and (old @entries).get(at) != entry {
+        placement.finish == :as_is
+          or every _, pile in @piles { not is_usable_whole(entry.block, pile.block_size, @limits) }
       }
     }
   }

@@ -95,7 +95,8 @@ type Step = hand_in(width: NearTwelve, height: NearTwelve, has_points: Bool) | u
 
 // The pile that a volunteer would pick by hand, given where the earlier blocks went.
 fn sort_by_hand(earlier: [Int], width: Int, height: Int, has_points: Bool) -> Int {
-  slack = if has_points { 1 } else { 8 }
+  is_good_as_it_is = [96, 100].any(side => side <= width <= side + 1 and side <= height <= side + 1)
+  slack = if has_points or is_good_as_it_is { 1 } else { 8 }
   for (id, side) in [(2, 100), (3, 100), (1, 96)] {
     has_room = earlier.count(other => other == id) < 2
     if has_room and min(width, height) >= side and max(width, height) <= side + slack { return id }
@@ -116,5 +117,22 @@ test "any run of blocks and undos is sorted as it would be by hand" (steps: List
     }
 
     expect pile_ids(day) == expected
+  }
+}
+
+test "with any piles full, each size is handed in or moved as it would be by hand" {
+  var day = day_with_piles([96, 100, 100])
+  for _ in 0..each(0, 2) { day.hand_in(plain(96, 96)) }
+  for _ in 0..each(0, 2, 4) { day.hand_in(plain(100, 100)) }
+  earlier = pile_ids(day)
+  for width in 94..=110 {
+    for height in 94..=110 {
+      expected = earlier + [sort_by_hand(earlier, width, height, false)]
+      day.hand_in(plain(width, height))
+      expect pile_ids(day) == expected
+      day.rescue(earlier.size)
+      expect pile_ids(day) == expected
+      _ = day.undo()
+    }
   }
 }

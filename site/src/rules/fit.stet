@@ -50,9 +50,14 @@ spec fn Dimensions.is_short_by(self, other: Dimensions, by: Int) -> Bool {
   by > 0 and by == min(as_it_lies, turned)
 }
 
-// Whether these limits let the block be sewn in at this size.
-pub spec fn is_usable(block: Block, wanted: Dimensions, limits: Limits) -> Bool {
+// Whether these limits let the block be sewn in at this size, without a cut.
+pub spec fn is_usable_whole(block: Block, wanted: Dimensions, limits: Limits) -> Bool {
   measures(block.size.width, block.size.height, wanted, limits.tolerance)
+}
+
+// Whether they let it be sewn in at this size, whole or trimmed.
+pub spec fn is_usable(block: Block, wanted: Dimensions, limits: Limits) -> Bool {
+  is_usable_whole(block, wanted, limits)
     or (not block.has_points
       and measures(block.size.width, block.size.height, wanted, limits.most_trim))
 }
@@ -99,8 +104,7 @@ pub fn judge(block: Block, wanted: Dimensions, limits: Limits) -> Fit {
   claim if result is :fits(finish) { is_sound(block, wanted, finish) }
 
   // Nothing is cut that could be sewn as it is, and no more is cut than the limit.
-  claim (result is :fits(:as_is))
-    == measures(block.size.width, block.size.height, wanted, limits.tolerance)
+  claim (result is :fits(:as_is)) == is_usable_whole(block, wanted, limits)
   claim if result is :fits(:trim(width, height)) {
     0 < max(width, height) <= limits.most_trim and block.size.is_over_by(wanted, max(width, height))
   }
