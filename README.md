@@ -6,7 +6,6 @@ There's no server. The day is saved in the browser, and after one visit the page
 
 ## Questions for the owner
 
-1. **Should a perfect block be cut because its pile is full?** The 21st 12½” block is trimmed to 12” for Marigold, and the answer doesn't say that Indigo is full. It could wait in the spare basket for a second 12½” pile.
 3. **Should a reason give both sides?** A 12¾ × 6⅛” block is told only "⅜” too small for Plum", though it's also 6¼” too long.
 4. **Should an undone block last longer?** A second undo or a reload forgets it, so it has to be typed again.
 5. **Should `+`, `=` and `?` be allowed in a name?** They're shortcuts in every field, so `Ann + Bea` loses its plus and is marked as having points. `Ann & Bea` works.
@@ -34,7 +33,8 @@ Type the name, Enter, the width, Enter, the height, Enter. A length is inches, a
 - **The tolerance is only for blocks that are too large.** One that's even ⅛” short never joins that pile. So the starting piles include a 12” one, for 12½” blocks that came out small.
 - A block that's over by no more than the tolerance (⅛” at first, and ½” at most) is sewn as it is, with or without points. Past that it's trimmed to the exact size, by up to a limit (1” at first). A trim is the total to take off the width or the height, and not the amount for each edge.
 - Sizes include the seam allowances. A pile may be of oblongs, and a block may be turned to fit.
-- A block joins the pile nearest its size that can take it, or the earlier of two. A full pile takes no more, so a later block may be trimmed for a smaller pile.
+- A block joins the pile nearest its size that can take it, or the earlier of two.
+- **A full pile takes no more.** If it would take a block as it is, that block isn't trimmed for another pile. It joins one with room that takes it as it is, or else waits in the spare basket, with a reason such as "Indigo is full". "Now fits", Move and the suggested pile follow this too. A block that needs cutting for every pile may still be trimmed for a smaller one.
 - A repeat keeps the last block's points, and a single tap of the points key always means "has points".
 - After an Undo, the next block that's sorted with Maker left empty keeps the undone block's points. Has points is ticked meanwhile, and the answer says so. Two taps in a row, or unticking the box, unmark them, before, during or after typing the size. Esc brings them back.
 - A typed name begins a block without points, and so does a new size that doesn't follow an Undo.
@@ -56,7 +56,7 @@ These hold for any blocks, piles and trim limit, and any tolerance up to ½”.
 
 - No block is ever in a pile that it's too small for, and none with points is ever marked for trimming.
 - Taking off a block's trim leaves exactly its pile's size. One that's sewn as it is is never more than ½” over.
-- When a block joins a pile, it's within the tolerance or the trim limit of that moment, and it isn't cut at all if a pile with room would take it whole.
+- When a block joins a pile, it's within the tolerance or the trim limit of that moment, and it isn't cut at all if any pile, full or not, would take it whole. That holds whether it's handed in or moved from the basket.
 - It joins the nearest pile that can take it, or the earliest of those, and goes to the spare basket only if none can.
 - No pile has more blocks than its quilt uses, and what it still needs is the number of its empty places.
 
@@ -64,7 +64,7 @@ These hold for any blocks, piles and trim limit, and any tolerance up to ½”.
 
 - A block is judged too small for a pile exactly when it is, and too big only if it's past both limits. Its points are blamed only if it has them and could otherwise be trimmed to fit. A pile is blamed for being full only if it is.
 - The amount in a reason is how far the worse side is short or over, with the block turned the better way.
-- A reason is about a full pile that the block fits, or else one that its points keep it from, or else any pile. Among those it's the one that was missed by least, or the earliest of them.
+- A reason is about a full pile that would take the block as it is, or else a full one that it could be trimmed for, or else one that its points keep it from, or else any pile. Among those it's the one that was missed by least, or the earliest of them.
 - A suggested new pile suits as many of the spares that have nowhere to go as it says, and no other size would suit more. There's a suggestion exactly when some size would suit two.
 
 **Changing the day**

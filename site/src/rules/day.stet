@@ -1,6 +1,8 @@
 // Everything on the sorting table: the piles, and each block that has been handed in.
 import json { Json }
-import ./fit { Block, Finish, Limits, is_sound, is_usable, is_usable_whole, judge, most_tolerance }
+import ./fit {
+  Block, Dimensions, Finish, Limits, is_sound, is_usable, is_usable_whole, judge, most_tolerance,
+}
 import ./pile { Pile }
 
 pub data Placement { pile_id: Int, finish: Finish }
@@ -95,10 +97,28 @@ pub fn Day.still_needed(self, pile_id: Int) -> Int {
   @pile(pile_id).capacity() - @count_in(pile_id)
 }
 
+// Whether a pile of this size would take the block, if it had room.
+pub spec fn Day.suits(self, size: Dimensions, block: Block) -> Bool {
+  may_be_cut = every _, pile in @piles { not is_usable_whole(block, pile.block_size, @limits) }
+  is_usable_whole(block, size, @limits) or (may_be_cut and is_usable(block, size, @limits))
+}
+
+// How the block would be made ready for a pile of this size. A cut is final, so a block that any
+// pile would take as it is stays whole, even if that pile is full.
+pub fn Day.finish_for(self, size: Dimensions, block: Block) -> Finish? {
+  claim (result is not none) == @suits(size, block)
+  claim if result is some(finish) { judge(block, size, @limits) == :fits(finish) }
+
+  :fits(finish) = judge(block, size, @limits) else return none
+  is_needless_cut = finish != :as_is
+    and @piles.any((_, pile) => judge(block, pile.block_size, @limits) is :fits(:as_is))
+  if is_needless_cut { none } else { finish }
+}
+
 pub spec fn Day.can_take(self, pile_id: Int, block: Block) -> Bool {
   @piles.get(pile_id) is some(pile)
     and @count_in(pile_id) < pile.capacity()
-    and is_usable(block, pile.block_size, @limits)
+    and @suits(pile.block_size, block)
 }
 
 // Where a block would go now. Of the piles that can take it, that's the one nearest to its size,
@@ -133,18 +153,15 @@ pub fn Day.find_place(self, block: Block) -> Placement? {
     }
   }
 
-  // A block is never cut if a pile with room would take it whole.
+  // A block is never cut if a pile, full or not, would take it whole.
   claim if result is some(found) and found.finish != :as_is {
-    every id, other in @piles {
-      not (@can_take(id, block) and judge(block, other.block_size, @limits) == :fits(:as_is))
-    }
+    every _, other in @piles { not is_usable_whole(block, other.block_size, @limits) }
   }
 
   open = @piles.keys()
-    .filter(id => judge(block, @pile(id).block_size, @limits) is :fits(_) and @still_needed(id) > 0)
+    .filter(id => @finish_for(@pile(id).block_size, block) is not none and @still_needed(id) > 0)
   pile_id = try open.min_by(id => block.size.distance(@pile(id).block_size))
-  :fits(finish) =
-    judge(block, @pile(pile_id).block_size, @limits) else panic("it fits every open pile")
+  finish = @finish_for(@pile(pile_id).block_size, block) else panic("it fits every open pile")
   Placement { pile_id, finish }
 }
 

@@ -1,7 +1,7 @@
 // Why a block is in the spare basket. Reasons aren't saved. They're worked out from the piles as
 // they are now, so they stay true when a pile or a limit is changed.
 import ./day { Day }
-import ./fit { Block, Dimensions, Fit, Limits, is_usable, judge }
+import ./fit { Block, Dimensions, Fit, is_usable_whole, judge }
 
 // The pile that came nearest to taking a block, and how the block fits it. If it does fit, then
 // the pile is full.
@@ -55,6 +55,11 @@ pub fn nearest_miss(day: Day, block: Block) -> NearMiss? {
     day.still_needed(miss.pile_id) == 0
   }
 
+  // If a pile would take the block as it is, the reason is about such a pile.
+  claim every _, pile in day.piles {
+    if is_usable_whole(block, pile.block_size, day.limits) { result?.fit == some(:fits(:as_is)) }
+  }
+
   pile_id =
     try day.piles.keys().min_by(id => rank(judge(block, day.pile(id).block_size, day.limits)))
   NearMiss { pile_id, fit: judge(block, day.pile(pile_id).block_size, day.limits) }
@@ -89,33 +94,31 @@ pub fn best_new_pile(day: Day) -> Idea? {
 
   // Nobody starts a pile for more blocks than could join it.
   claim if result is some(idea) {
-    idea.count >= 2 and idea.count == suited(waiting, idea.block_size, day.limits)
+    idea.count >= 2 and idea.count == suited(day, waiting, idea.block_size)
   }
 
   // No size at all would suit more of them.
-  claim every size: Dimensions { suited(waiting, size, day.limits) <= (result?.count else 1) }
+  claim every size: Dimensions { suited(day, waiting, size) <= (result?.count else 1) }
 
   stranded = blocks(day).filter(block => day.find_place(block) is none)
   sizes = sizes_to_try(day, stranded)
   var best: Idea? = none
   for at, block_size in sizes {
-    invariant every size in sizes[..at] {
-      suited(stranded, size, day.limits) <= (best?.count else 1)
-    }
+    invariant every size in sizes[..at] { suited(day, stranded, size) <= (best?.count else 1) }
 
-    count = stranded.count(block => judge(block, block_size, day.limits) is :fits(_))
+    count = stranded.count(block => day.finish_for(block_size, block) is not none)
     if count > (best?.count else 1) { best = Idea { block_size, count } }
   }
 
-  prove every size: Dimensions { suited(stranded, size, day.limits) <= (best?.count else 1) } by {
-    own_sides_suit_as_many(stranded, size, day.limits)
+  prove every size: Dimensions { suited(day, stranded, size) <= (best?.count else 1) } by {
+    own_sides_suit_as_many(day, stranded, size)
   }
 
   best
 }
 
-spec fn suited(spares: [Block], size: Dimensions, limits: Limits) -> Int {
-  spares.count(block => is_usable(block, size, limits))
+spec fn suited(day: Day, spares: [Block], size: Dimensions) -> Int {
+  spares.count(block => day.suits(size, block))
 }
 
 fn sizes_to_try(day: Day, spares: [Block]) -> List<Dimensions> {
@@ -142,22 +145,21 @@ fn sizes_to_try(day: Day, spares: [Block]) -> List<Dimensions> {
 
 // A size can grow to the least short side and the least long side among the spares that it suits,
 // and still suit them all.
-proof fn own_sides_suit_as_many(spares: [Block], size: Dimensions, limits: Limits) {
-  claim suited(spares, size, limits) == 0 or any one in spares {
+proof fn own_sides_suit_as_many(day: Day, spares: [Block], size: Dimensions) {
+  claim suited(day, spares, size) == 0 or any one in spares {
     any other in spares {
-      suited(spares, size, limits) <= suited(
-        spares,
-        Dimensions { width: one.size.short_side(), height: other.size.long_side() },
-        limits,
-      )
+      suited(day, spares, size) <= suited(day, spares, Dimensions {
+        width: one.size.short_side(),
+        height: other.size.long_side(),
+      })
     }
   }
 
-  usable = spares.filter(block => is_usable(block, size, limits))
+  usable = spares.filter(block => day.suits(size, block))
   narrowest = usable.min_by(block => block.size.short_side()) else return
   shortest = usable.min_by(block => block.size.long_side()) else return
   grown = Dimensions { width: narrowest.size.short_side(), height: shortest.size.long_side() }
   prove every block in spares {
-    if is_usable(block, size, limits) { is_usable(block, grown, limits) }
+    if day.suits(size, block) { day.suits(grown, block) }
   }
 }

@@ -17,3 +17,9 @@ test "an oblong is only suggested if it suits more spares than any square" {
   day.hand_in(plain(52, 39))
   expect best_new_pile(day) == Idea { block_size: Dimensions { width: 39, height: 46 }, count: 3 }
 }
+
+test "a suggested pile doesn't count on cutting blocks that are waiting for a full pile" {
+  var day = day_with_piles([100])
+  for side in [100, 100, 100, 100, 94] { day.hand_in(plain(side, side)) }
+  expect best_new_pile(day) == Idea { block_size: square(100), count: 2 }
+}
