@@ -84,3 +84,21 @@ test "a block whose pile is full joins another that takes it as it is" {
   keys(tab, "\n")
   expect answer(tab)[..3] == ["No. 22 Ann, 12½ × 12½”", "Marigold", "No trimming"]
 }
+
+test "squares that came out uneven are offered a pile of squares" {
+  tab = open_tab("/")
+  keys(tab, "Ann\n12 2\n12 3+\n12 3\n12 3+\n12 3\n12 4+\n\n")
+  tab.click("Spares (4)")
+  expect tab.texts(css(".idea p")) == ["3 of these would suit a new pile of 12⅜” blocks."]
+}
+
+test "an oblong is only suggested if its sides differ by an inch" {
+  tab = open_tab("/")
+  keys(tab, "Ann\n8\n8 4+\n\n")
+  tab.click("Spares (2)")
+  expect tab.count(css(".idea")) == 0
+  tab.click("Sort")
+  keys(tab, "8\n9+\n\n")
+  tab.click("Spares (4)")
+  expect tab.texts(css(".idea p")) == ["2 of these would suit a new pile of 8 × 9” blocks."]
+}
