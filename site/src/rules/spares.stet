@@ -87,6 +87,14 @@ pub fn blocks(day: Day) -> List<Block> {
 
 pub data Idea { block_size: Dimensions, count: Int }
 
+// Sides that differ by less than an inch are those of a square that came out uneven. Nobody would
+// plan a quilt of that size, unless they already have.
+spec fn may_suggest(day: Day, size: Dimensions) -> Bool {
+  size.width == size.height
+    or (size.width - size.height).abs() >= 8
+    or any _, pile in day.piles { pile.block_size == size }
+}
+
 // The size of a new pile that would suit the most spares that have nowhere to go, if it would suit
 // at least two. In a tie, a size that's already on the table wins, and then a square.
 pub fn best_new_pile(day: Day) -> Idea? {
@@ -97,8 +105,11 @@ pub fn best_new_pile(day: Day) -> Idea? {
     idea.count >= 2 and idea.count == suited(day, waiting, idea.block_size)
   }
 
-  // No size at all would suit more of them.
-  claim every size: Dimensions { suited(day, waiting, size) <= (result?.count else 1) }
+  // It's a size that may be suggested, and no such size would suit more of them.
+  claim if result is some(idea) { may_suggest(day, idea.block_size) }
+  claim every size: Dimensions {
+    if may_suggest(day, size) { suited(day, waiting, size) <= (result?.count else 1) }
+  }
 
   stranded = blocks(day).filter(block => day.find_place(block) is none)
   sizes = sizes_to_try(day, stranded)
