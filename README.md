@@ -41,7 +41,7 @@ Type the name, Enter, the width, Enter, the height, Enter. A length is inches, a
 - Undo can be pressed again, and takes one block each time. Enter then repeats the block that was just undone, so it can be put back or corrected, even after a change to the set-up.
 - A double click on Sort it or Undo counts once. Every click on Same again is another block.
 - A spare's reason is about the piles as they are now. It stays in the basket until someone moves it. A block that's short one way and over the other is told only how short it is.
-- A suggested pile is of oblongs only if that suits more spares than any square, or as many and that size is already on the table.
+- A suggested pile is never an oblong whose sides differ by less than 1”, unless that size is already on the table. In a tie, a size on the table wins, and then a square. Set up accepts any size.
 - Names that differ only by capitals or extra spaces are the same maker, and can't be given to two piles.
 
 ## The rules, and how they're kept
@@ -65,7 +65,7 @@ These hold for any blocks, piles and trim limit, and any tolerance up to ½”.
 - A block is judged too small for a pile exactly when it is, and too big only if it's past both limits. Its points are blamed only if it has them and could otherwise be trimmed to fit. A pile is blamed for being full only if it is.
 - The amount in a reason is how far the worse side is short or over, with the block turned the better way.
 - A reason is about a full pile that would take the block as it is, or else a full one that it could be trimmed for, or else one that its points keep it from, or else any pile. Among those it's the one that was missed by least, or the earliest of them.
-- A suggested new pile suits as many of the spares that have nowhere to go as it says, and no other size would suit more. There's a suggestion exactly when some size would suit two.
+- A suggested new pile is a square, a size on the table, or an oblong whose sides differ by 1” or more. It suits as many of the spares that have nowhere to go as it says, and no such size would suit more. There's a suggestion exactly when one would suit two.
 
 **Changing the day**
 

@@ -2,6 +2,7 @@
 // they are now, so they stay true when a pile or a limit is changed.
 import ./day { Day }
 import ./fit { Block, Dimensions, Fit, is_usable_whole, judge }
+import ./inches { Length }
 
 // The pile that came nearest to taking a block, and how the block fits it. If it does fit, then
 // the pile is full.
@@ -121,8 +122,10 @@ pub fn best_new_pile(day: Day) -> Idea? {
     if count > (best?.count else 1) { best = Idea { block_size, count } }
   }
 
-  prove every size: Dimensions { suited(day, stranded, size) <= (best?.count else 1) } by {
-    own_sides_suit_as_many(day, stranded, size)
+  prove every size: Dimensions {
+    if may_suggest(day, size) { suited(day, stranded, size) <= (best?.count else 1) }
+  } by {
+    one_tried_suits_as_many(day, stranded, sizes, size)
   }
 
   best
@@ -132,45 +135,79 @@ spec fn suited(day: Day, spares: [Block], size: Dimensions) -> Int {
   spares.count(block => day.suits(size, block))
 }
 
+// The sizes are in the order in which they win a tie.
 fn sizes_to_try(day: Day, spares: [Block]) -> List<Dimensions> {
-  claim every one in spares {
-    every other in spares {
-      result.has(Dimensions { width: one.size.short_side(), height: other.size.long_side() })
-    }
-  }
+  claim every size in result { may_suggest(day, size) }
+  claim are_enough(day, spares, result)
 
+  inch = 8
   widths = Set.of(spares.map(block => block.size.short_side())).keys()
   heights = Set.of(spares.map(block => block.size.long_side())).keys()
   squares = widths.map(side => Dimensions { width: side, height: side })
-  oblongs = widths.flat_map(width => heights.map(height => Dimensions { width, height }))
+  pairs = widths.flat_map(width => heights.map(height => Dimensions { width, height }))
+  oblongs = pairs.filter(size => size.long_side() - size.short_side() >= inch)
+
+  // Spares whose own sides differ too little may still suit an oblong that's narrower.
+  narrowed =
+    heights.filter_map(height => Dimensions { width: try Length.of(height - inch), height })
   prove every block in spares {
     widths.has(block.size.short_side()) and heights.has(block.size.long_side())
   }
 
   prove every width in widths {
-    every height in heights { oblongs.has(Dimensions { width, height }) }
+    every height in heights { pairs.has(Dimensions { width, height }) }
   }
 
-  day.piles.values().map(pile => pile.block_size) + squares + oblongs
-}
-
-// A size can grow to the least short side and the least long side among the spares that it suits,
-// and still suit them all.
-proof fn own_sides_suit_as_many(day: Day, spares: [Block], size: Dimensions) {
-  claim suited(day, spares, size) == 0 or any one in spares {
-    any other in spares {
-      suited(day, spares, size) <= suited(day, spares, Dimensions {
-        width: one.size.short_side(),
-        height: other.size.long_side(),
-      })
+  prove every width in widths {
+    every height in heights {
+      height - width < inch or oblongs.has(Dimensions { width, height })
     }
   }
 
+  prove every height in heights {
+    height <= inch or narrowed.has(Dimensions { width: height - inch, height })
+  }
+
+  day.piles.values().map(pile => pile.block_size) + squares + oblongs + narrowed
+}
+
+// Whether these include each size on the table, the largest square that each spare covers, and the
+// largest oblong that may be suggested within one's short side and another's long side.
+spec fn are_enough(day: Day, spares: [Block], sizes: [Dimensions]) -> Bool {
+  (every _, pile in day.piles { sizes.has(pile.block_size) }) and every one in spares {
+    side = one.size.short_side()
+    sizes.has(Dimensions { width: side, height: side }) and every other in spares {
+      height = other.size.long_side()
+      if height > 8 {
+        sizes.has(Dimensions { width: min(side, height - 8), height })
+      }
+    }
+  }
+}
+
+// A size can grow toward the least short side and the least long side among the spares that it
+// suits, and still suit them all.
+proof fn one_tried_suits_as_many(day: Day, spares: [Block], sizes: [Dimensions], size: Dimensions) {
+  require are_enough(day, spares, sizes)
+  claim if may_suggest(day, size) and suited(day, spares, size) > 0 {
+    any tried in sizes { suited(day, spares, size) <= suited(day, spares, tried) }
+  }
+
+  if sizes.has(size) or not may_suggest(day, size) { return }
   usable = spares.filter(block => day.suits(size, block))
   narrowest = usable.min_by(block => block.size.short_side()) else return
   shortest = usable.min_by(block => block.size.long_side()) else return
-  grown = Dimensions { width: narrowest.size.short_side(), height: shortest.size.long_side() }
+  (side, height) = (narrowest.size.short_side(), shortest.size.long_side())
+  grown = if size.width == size.height {
+    Dimensions { width: side, height: side }
+  } else {
+    Dimensions { width: min(side, height - 8), height }
+  }
+
+  prove sizes.has(grown)
   prove every block in spares {
     if day.suits(size, block) { day.suits(grown, block) }
   }
+
+  prove suited(day, spares, size) <= suited(day, spares, grown)
 }
