@@ -96,3 +96,15 @@ test "each quick click on Same again is another block" {
   tab.double_click("Same again")
   expect answer(tab)[0] == "No. 3 Ann, 13 × 13”"
 }
+
+test "a block of the wrong shape is told about both of its sides" {
+  tab = open_tab("/")
+  for (typed, reason) in [
+    ("12 6\n6 1", "⅜” too small for Plum one way, and 6¼” too big the other"),
+    ("11 7\n13 1", "⅛” too small for Marigold one way, and 1⅛” too big the other"),
+    ("11 7\n13", "⅛” too small for Marigold"),
+  ] {
+    keys(tab, "Ann\n{typed}\n")
+    expect answer(tab)[1..] == ["Spare basket", reason]
+  }
+}
