@@ -50,6 +50,13 @@ spec fn Dimensions.is_short_by(self, other: Dimensions, by: Int) -> Bool {
   by > 0 and by == min(as_it_lies, turned)
 }
 
+// How far this sticks out past the other size, when it's laid whichever way makes that less.
+spec fn Dimensions.overhang(self, other: Dimensions) -> Int {
+  as_it_lies = max(@width - other.width, @height - other.height)
+  turned = max(@width - other.height, @height - other.width)
+  min(as_it_lies, turned)
+}
+
 // Whether these limits let the block be sewn in at this size, without a cut.
 pub spec fn is_usable_whole(block: Block, wanted: Dimensions, limits: Limits) -> Bool {
   measures(block.size.width, block.size.height, wanted, limits.tolerance)
@@ -120,6 +127,10 @@ pub fn judge(block: Block, wanted: Dimensions, limits: Limits) -> Fit {
   // It gives the true amount too, with the block turned whichever way suits it better.
   claim if result is :too_small(by) { block.size.is_short_by(wanted, by) }
   claim if result is :too_big(by) | :would_lose_points(by) { block.size.is_over_by(wanted, by) }
+
+  // A block is only called too small if nothing else about its size would keep it out.
+  spec most_over = max(limits.tolerance, limits.most_trim)
+  claim if result is :too_small(_) { block.size.overhang(wanted) <= most_over }
 
   target = wanted.turned_like(block.size)
   extra_width = block.size.width - target.width
