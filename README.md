@@ -6,7 +6,6 @@ There's no server. The day is saved in the browser, and after one visit the page
 
 ## Questions for the owner
 
-3. **Should a reason give both sides?** A 12¾ × 6⅛” block is told only "⅜” too small for Plum", though it's also 6¼” too long.
 4. **Should an undone block last longer?** A second undo or a reload forgets it, so it has to be typed again.
 5. **Should `+`, `=` and `?` be allowed in a name?** They're shortcuts in every field, so `Ann + Bea` loses its plus and is marked as having points. `Ann & Bea` works.
 6. **Will anyone type in two tabs at once?** If both save at the same instant, one block is lost without a warning. The second tab could be made read-only.
@@ -40,7 +39,8 @@ Type the name, Enter, the width, Enter, the height, Enter. A length is inches, a
 - A typed name begins a block without points, and so does a new size that doesn't follow an Undo.
 - Undo can be pressed again, and takes one block each time. Enter then repeats the block that was just undone, so it can be put back or corrected, even after a change to the set-up.
 - A double click on Sort it or Undo counts once. Every click on Same again is another block.
-- A spare's reason is about the piles as they are now. It stays in the basket until someone moves it. A block that's short one way and over the other is told only how short it is.
+- A spare's reason is about the piles as they are now. It stays in the basket until someone moves it.
+- Where a reason says too small, and the other side is over that pile's size by more than both the tolerance and the trim limit, it gives both amounts.
 - A suggested pile is never an oblong whose sides differ by less than 1”, unless that size is already on the table. In a tie, a size on the table wins, and then a square. Set up accepts any size.
 - Names that differ only by capitals or extra spaces are the same maker, and can't be given to two piles.
 
@@ -63,7 +63,7 @@ These hold for any blocks, piles and trim limit, and any tolerance up to ½”.
 **Spares**
 
 - A block is judged too small for a pile exactly when it is, and too big only if it's past both limits. Its points are blamed only if it has them and could otherwise be trimmed to fit. A pile is blamed for being full only if it is.
-- The amount in a reason is how far the worse side is short or over, with the block turned the better way.
+- The amount in a reason is how far the worse side is short or over, with the block turned the better way. One that's too small gets a second amount exactly when it's also over by more than both limits, and that amount is how far it's over.
 - A reason is about a full pile that would take the block as it is, or else a full one that it could be trimmed for, or else one that its points keep it from, or else any pile. Among those it's the one that was missed by least, or the earliest of them.
 - A suggested new pile is a square, a size on the table, or an oblong whose sides differ by 1” or more. It suits as many of the spares that have nowhere to go as it says, and no such size would suit more. There's a suggestion exactly when one would suit two.
 

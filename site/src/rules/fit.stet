@@ -23,8 +23,14 @@ pub fn Finish.amounts(self) -> (Int, Int) {
   if self is :trim(width, height) { (width, height) } else { (0, 0) }
 }
 
-// `by` is how much the worse side is short, or else how much the worse side is over.
-pub type Fit = fits(Finish) | too_small(by: Int) | too_big(by: Int) | would_lose_points(by: Int)
+// `by` is how much the worse side is short, or else how much the worse side is over. A block is
+// the wrong shape if one side is short, and the other is over by more than both limits.
+pub type Fit =
+  | fits(Finish)
+  | too_small(by: Int)
+  | wrong_shape(short_by: Int, over_by: Int)
+  | too_big(by: Int)
+  | would_lose_points(by: Int)
 
 // Whether this is at least as large as `other`, either as it lies or after a quarter turn.
 pub spec fn Dimensions.covers(self, other: Dimensions) -> Bool {
@@ -117,7 +123,7 @@ pub fn judge(block: Block, wanted: Dimensions, limits: Limits) -> Fit {
   }
 
   // A refusal gives the true reason.
-  claim (result is :too_small(_)) == not block.size.covers(wanted)
+  claim (result is :too_small(_) | :wrong_shape(_, _)) == not block.size.covers(wanted)
   claim if result is :would_lose_points(_) {
     block.has_points and measures(block.size.width, block.size.height, wanted, limits.most_trim)
   }
@@ -125,17 +131,22 @@ pub fn judge(block: Block, wanted: Dimensions, limits: Limits) -> Fit {
   claim if result is :too_big(by) { by > limits.tolerance and by > limits.most_trim }
 
   // It gives the true amount too, with the block turned whichever way suits it better.
-  claim if result is :too_small(by) { block.size.is_short_by(wanted, by) }
+  claim if result is :too_small(by) | :wrong_shape(by, _) { block.size.is_short_by(wanted, by) }
   claim if result is :too_big(by) | :would_lose_points(by) { block.size.is_over_by(wanted, by) }
 
   // A block is only called too small if nothing else about its size would keep it out.
   spec most_over = max(limits.tolerance, limits.most_trim)
   claim if result is :too_small(_) { block.size.overhang(wanted) <= most_over }
+  claim if result is :wrong_shape(_, by) { by == block.size.overhang(wanted) and by > most_over }
 
   target = wanted.turned_like(block.size)
   extra_width = block.size.width - target.width
   extra_height = block.size.height - target.height
   (least, most) = (min(extra_width, extra_height), max(extra_width, extra_height))
+
+  if least < 0 and most > max(limits.tolerance, limits.most_trim) {
+    return :wrong_shape(-least, most)
+  }
 
   if least < 0 { return :too_small(-least) }
   if most <= limits.tolerance { return :fits(:as_is) }

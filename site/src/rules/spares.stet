@@ -9,7 +9,7 @@ import ./inches { Length }
 pub data NearMiss { pile_id: Int, fit: Fit }
 
 // A full pile is the best reason to give, then points, then size. Among reasons of one kind, the
-// smaller miss is the better.
+// smaller miss is the better. A block of the wrong shape misses by as much as it's short.
 spec fn is_better_reason(one: Fit, other: Fit) -> Bool {
   match (one, other) {
     (:fits(_), :fits(:as_is)) => false
@@ -19,7 +19,10 @@ spec fn is_better_reason(one: Fit, other: Fit) -> Bool {
     (:would_lose_points(a), :would_lose_points(b)) => a < b
     (:would_lose_points(_), _) => true
     (_, :would_lose_points(_)) => false
-    (:too_small(a) | :too_big(a), :too_small(b) | :too_big(b)) => a < b
+    (
+      :too_small(a) | :wrong_shape(a, _) | :too_big(a),
+      :too_small(b) | :wrong_shape(b, _) | :too_big(b),
+    ) => a < b
   }
 }
 
@@ -73,7 +76,7 @@ fn rank(fit: Fit) -> (Int, Int) {
     :fits(:as_is) => (0, 0)
     :fits(:trim(width, height)) => (0, max(width, height))
     :would_lose_points(by) => (1, by)
-    :too_small(by) | :too_big(by) => (2, by)
+    :too_small(by) | :wrong_shape(by, _) | :too_big(by) => (2, by)
   }
 }
 

@@ -55,6 +55,8 @@ fn reason(day: Day, spare: Block) -> Text {
   match miss.fit {
     :fits(_) => "{name} is full"
     :too_small(by) => "{length(by)} too small for {name}"
+    :wrong_shape(short_by, over_by) =>
+      "{length(short_by)} too small for {name} one way, and {length(over_by)} too big the other"
     :too_big(by) => "{length(by)} too big for {name}, which is too much to trim"
     :would_lose_points(by) => "{length(by)} too big for {name}, and trimming would cut its points"
   }

@@ -1,3 +1,4 @@
+import ./fit { Limits }
 import ./samples { day_with_piles, pile_of_two, plain, pointed }
 
 fn answer(edit day: Day, handed_in: Block) -> Text {
@@ -53,8 +54,16 @@ test "a full pile is blamed before points are, and of two full piles the nearer"
     == "Spare basket: Pile 100 is full"
 }
 
-test "a block that's short one way and over the other is told only how short it is" {
+test "a block that's short one way and could be trimmed the other is told only how short it is" {
   var day = day_with_piles([100])
   expect answer(edit day, each(plain(99, 106), plain(106, 99)))
     == "Spare basket: ⅛” too small for Pile 100"
+}
+
+test "the other side is given once it's past both limits, whichever is the larger" {
+  var day = day_with_piles([100])
+  day.set_limits(each(Limits { tolerance: 4, most_trim: 2 }, Limits { tolerance: 2, most_trim: 4 }))
+  expect answer(edit day, plain(99, 104)) == "Spare basket: ⅛” too small for Pile 100"
+  expect answer(edit day, each(plain(99, 105), pointed(105, 99)))
+    == "Spare basket: ⅛” too small for Pile 100 one way, and ⅝” too big the other"
 }
