@@ -30,7 +30,7 @@ Type the name, Enter, the width, Enter, the height, Enter. A length is inches, a
 ## What the brief left open
 
 - **The tolerance is only for blocks that are too large.** One that's even ⅛” short never joins that pile. So the starting piles include a 12” one, for 12½” blocks that came out small.
-- A block that's over by no more than the tolerance (⅛” at first, and ½” at most) is sewn as it is, with or without points. Past that it's trimmed to the exact size, by up to a limit (1” at first). A trim is the total to take off the width or the height, and not the amount for each edge.
+- A block that's over by no more than the tolerance (⅛” at first, and ½” at most) is sewn as it is, with or without points. Past that it's trimmed to the exact size, by up to a limit (1” at first). A trim is the total to take off the width or the height, and the picture shows it shared between opposite edges.
 - Sizes include the seam allowances. A pile may be of oblongs, and a block may be turned to fit.
 - A block joins the pile nearest its size that can take it, or the earlier of two.
 - **A full pile takes no more.** If it would take a block as it is, that block isn't trimmed for another pile. It joins one with room that takes it as it is, or else waits in the spare basket, with a reason such as "Indigo is full". "Now fits", Move and the suggested pile follow this too. A block that needs cutting for every pile may still be trimmed for a smaller one.

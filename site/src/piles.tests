@@ -30,12 +30,39 @@ test "a quilt is completed by its last block, and the next is a spare" {
   expect answer(tab)[1..] == ["Spare basket", "Fern is full"]
 }
 
-test "the picture has a strip for each side that's trimmed" {
+test "the picture gives the total for each side that's trimmed" {
   tab = open_tab("/")
   keys(tab, "Ann\n12 7\n12 6\n")
-  expect tab.texts(css(".off-width")) == ["⅜”"] and tab.texts(css(".off-height")) == ["¼”"]
+  expect tab.texts(css(".off-width")) == ["⅜” total"]
+  expect tab.texts(css(".off-height")) == ["¼” total"]
   keys(tab, "Ann\n12 4\n13\n")
-  expect tab.count(css(".off-width")) == 0 and tab.texts(css(".off-height")) == ["½”"]
+  expect tab.count(css(".off-width")) == 0 and tab.texts(css(".off-height")) == ["½” total"]
+}
+
+test "the picture shares a trim between opposite edges" {
+  set_time_limit(120s)
+  tab = open_tab("/")
+  for (typed, edges) in [
+    ("13 4\n13", "left right top bottom"),
+    ("13\n12 4", "left right"),
+    ("12 4\n13", "top bottom"),
+  ] {
+    keys(tab, "Ann\n{typed}\n")
+    block = tab.bounding_box(css(".answer .ground"))
+    strips = tab.bounding_boxes(css(".off-width rect, .off-height rect"))
+    drawn = strips.map(strip => {
+      if strip.x + strip.width < block.x { return "left" }
+      if strip.x > block.x + block.width { return "right" }
+      if strip.y + strip.height < block.y { return "top" }
+      if strip.y > block.y + block.height { "bottom" } else { "over the block" }
+    })
+
+    expect drawn.join(" ") == edges
+    if strips.size == 4 { expect answer(tab)[2] == "Trim 1” off width, ½” off height" }
+  }
+
+  keys(tab, "12 4\n12 4\n")
+  expect tab.count(css(".off-width, .off-height")) == 0
 }
 
 test "a quilt of four across and five down is drawn that way" {
