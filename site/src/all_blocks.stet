@@ -1,6 +1,7 @@
 // Every block of the day, to search or to download.
 import browser
 import extra/data_table { DataTable, column }
+import ./advice { Advice }
 import ./rules/ledger
 import ./rules/makers
 import ./store
@@ -34,7 +35,15 @@ pub view AllBlocks() {
     if store.day.entries.is_empty() {
       <p>"Each block will be listed here as it’s handed in."</p>
     } else {
-      <DataTable table={@table} label="Blocks"/>
+      <DataTable table={@table} label="Blocks">
+        view cell(line, field) {
+          if field == "advice" {
+            <span><Advice entry={store.day.entries[line.number - 1]}/></span>
+          } else {
+            "{@table.cell_text(line, field)}"
+          }
+        }
+      </DataTable>
     }
   </section>
 }

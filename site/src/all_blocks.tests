@@ -26,3 +26,11 @@ test "there's nothing to download before the first block" {
   tab.click("All blocks")
   expect tab.is_disabled("Download a spreadsheet")
 }
+
+test "a block that's undone in another tab leaves the list" {
+  (listing, sorting) = (open_tab("/"), open_tab("/"))
+  keys(sorting, "Ann\n12 7\n12 4\nBea\n12\n12\n")
+  listing.click("All blocks")
+  sorting.click("Undo")
+  expect listing.texts(css("tbody tr")) == ["1 Ann 12⅞ × 12½” No Indigo Trim ⅜” off width"]
+}

@@ -1,4 +1,5 @@
 // The answer for the last block, in letters that can be read from across the table.
+import ./advice { Advice }
 import ./cutting_mat { CuttingMat }
 import ./rules/day { Entry }
 import ./rules/fit { Block, Dimensions }
@@ -69,7 +70,7 @@ view Sorted(entry: Entry, number: Int) {
       <p class="about"><b>"No. {number}"</b> " {wording.block(entry.block)}"</p>
       <h2 class.long={@destination.char_count() > 12}>{@destination}</h2>
       <p class="advice" class.reason={entry.placement is none}>
-        {wording.advice(store.day, entry)}
+        <Advice entry={entry}/>
       </p>
       if entry.placement is some(placement) {
         <p class="more">{wording.progress(store.day, entry.block.size, placement)}</p>

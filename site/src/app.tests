@@ -7,7 +7,7 @@ test "on a laptop every pile is in view, and the fields stay put whatever the an
   set_time_limit(120s)
   tab = open_tab("/")
   top = tab.bounding_box("Width").y
-  for typed in ["Ann\n12 7\n12 6\n", "+\n", "30\n30\n"] {
+  for typed in ["Ann\n12 7\n12 6\n", "+\n", "30\n30\n", "11 7\n13 1\n"] {
     keys(tab, typed)
     expect tab.bounding_box("Width").y == top
   }

@@ -1,4 +1,5 @@
 // The spare basket: why each block is there, and how it might still get into a quilt.
+import ./advice { Advice }
 import ./patchwork { Patch, patch_side }
 import ./pile_editor { PileEditor }
 import ./rules/day { Entry }
@@ -44,7 +45,7 @@ view Spare(number: Int, entry: Entry, on.move) {
       <p><b>"No. {number}"</b> " {wording.block(entry.block)}"</p>
       <p class="why">
         if entry.placement is not none { "✓ Moved to {wording.destination(store.day, entry)}. " }
-        {wording.advice(store.day, entry)}
+        <Advice entry={entry}/>
       </p>
     </div>
     if entry.placement is none and store.day.find_place(entry.block) is not none {

@@ -1,5 +1,6 @@
 // A sheet to go home with each pile, so that nobody has to measure its blocks again.
 import icons { Icon }
+import ./advice { Advice }
 import ./patchwork { Quilt }
 import ./rules/makers
 import ./rules/pile { Pile }
@@ -44,7 +45,7 @@ view PileSheet(id: Int, pile: Pile) {
         if placement.pile_id != id { continue }
         <li class.to-trim={placement.finish != :as_is}>
           <span><b>"No. {index + 1}"</b> " {wording.block(entry.block)} "</span>
-          <span class="trim">{wording.finish(placement.finish)}</span>
+          <span class="trim"><Advice entry={entry}/></span>
         </li>
       }
     </ul>

@@ -19,12 +19,13 @@ pub fn block(block: Block) -> Text {
   "{block.maker}, {dimensions(block.size)}{points}"
 }
 
-pub fn finish(finish: Finish) -> Text {
+// The phrases of one sentence, each of which has to be read as a whole.
+pub fn finish(finish: Finish) -> List<Text> {
   match finish {
-    :as_is => "No trimming"
-    :trim(width, 0) => "Trim {length(width)} off width"
-    :trim(0, height) => "Trim {length(height)} off height"
-    :trim(width, height) => "Trim {length(width)} off width, {length(height)} off height"
+    :as_is => ["No trimming"]
+    :trim(width, 0) => ["Trim {length(width)} off width"]
+    :trim(0, height) => ["Trim {length(height)} off height"]
+    :trim(width, height) => ["Trim {length(width)} off width,", "{length(height)} off height"]
   }
 }
 
@@ -36,7 +37,7 @@ pub fn destination(day: Day, entry: Entry) -> Text {
 // How to trim a block that's in a pile, or why it's in the spare basket.
 pub fn advice(day: Day, entry: Entry) -> Text {
   placement = entry.placement else return reason(day, entry.block)
-  finish(placement.finish)
+  finish(placement.finish).join(" ")
 }
 
 pub fn progress(day: Day, measured: Dimensions, placement: Placement) -> Text {
