@@ -4,13 +4,6 @@ A page for the volunteer with the ruler at a guild's sewing day. Type a donated 
 
 There's no server. The day is saved in the browser, and after one visit the page opens without a network. It's written in Stet, whose pages are experimental, and has been tried only in Chromium.
 
-## Questions for the owner
-
-4. **Should an undone block last longer?** A second undo or a reload forgets it, so it has to be typed again.
-5. **Should `+`, `=` and `?` be allowed in a name?** They're shortcuts in every field, so `Ann + Bea` loses its plus and is marked as having points. `Ann & Bea` works.
-6. **Will anyone type in two tabs at once?** If both save at the same instant, one block is lost without a warning. The second tab could be made read-only.
-7. **Should a saved day that's refused be offered as a download?** The page says so and starts a fresh one, and has no way to get the old one back.
-
 ## Using it
 
 Type the name, Enter, the width, Enter, the height, Enter. A length is inches, a space, then eighths, so `12 3` is 12⅜”. `12-3`, `12 3/8` and `12.375` work too, and an inch mark counts as a space. Then pin the block's number to it.
@@ -43,6 +36,13 @@ Type the name, Enter, the width, Enter, the height, Enter. A length is inches, a
 - Where a reason says too small, and the other side is over that pile's size by more than both the tolerance and the trim limit, it gives both amounts.
 - A suggested pile is never an oblong whose sides differ by less than 1”, unless that size is already on the table. In a tie, a size on the table wins, and then a square. Set up accepts any size.
 - Names that differ only by capitals or extra spaces are the same maker, and can't be given to two piles.
+
+## Limits
+
+- A second Undo or a reload forgets an undone block and its points, so it has to be typed again.
+- `+`, `=` and `?` are shortcuts in every field, so they can't be typed in a name. `Ann + Bea` loses its plus and is marked as having points. `Ann & Bea` works.
+- Typing is for one tab. If two save within a few milliseconds of each other, one change may be lost without a warning.
+- If a saved day is refused, the page says so and starts a fresh one. It offers no download of the old one.
 
 ## The rules, and how they're kept
 
@@ -100,8 +100,6 @@ The proofs stop at the rules' arguments and answers. They don't cover which rule
 
 - A saved day is refused when it's loaded if a pile is overfull, the tolerance is over ½”, or a block is too small, wrongly trimmed, or left whole though more than ½” over. The limits that a block was sorted under aren't saved, so it isn't checked against those again.
 - A tolerance over ½” can't be set. Set up offers none.
-
-Use one tab for typing. If two save within a few milliseconds of each other, the browser may lose one change.
 
 ## Working on it
 
