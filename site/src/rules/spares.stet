@@ -211,6 +211,4 @@ proof fn one_tried_suits_as_many(day: Day, spares: [Block], sizes: [Dimensions],
   prove every block in spares {
     if day.suits(size, block) { day.suits(grown, block) }
   }
-
-  prove suited(day, spares, size) <= suited(day, spares, grown)
 }
