@@ -109,6 +109,10 @@ pub fn Day.finish_for(self, size: Dimensions, block: Block) -> Finish? {
   claim (result is not none) == @suits(size, block)
   claim if result is some(finish) { judge(block, size, @limits) == :fits(finish) }
 
+  // Suggesting a pile asks about thousands of sizes, and most are too far off to be worth judging.
+  over = block.size.short_side() - size.short_side()
+  if over < 0 or over > max(@limits.tolerance, @limits.most_trim) { return none }
+
   :fits(finish) = judge(block, size, @limits) else return none
   is_needless_cut = finish != :as_is
     and @piles.any((_, pile) => judge(block, pile.block_size, @limits) is :fits(:as_is))
