@@ -14,11 +14,26 @@ Type the name, Enter, the width, Enter, the height, Enter. A length is inches, a
 | Enter, with nothing typed | Repeats the last maker, measurements and points |
 | A digit, with nothing typed | Begins a new size from the same maker. For a name that starts with a digit, type a space first |
 | Ctrl+Z or ⌘Z, with nothing typed | Undoes the last block. The Undo button works while typing too |
+| Ctrl+Enter or ⌘Enter | Bags the pile that the answer names, if that's full, or else the first full one. It asks first |
 | ↓ | Goes to a suggested earlier maker |
 | Esc | Clears what's typed, or comes back from another screen |
 | `?` | Shows the help card |
 
-**Spares** gives each misfit's reason, suggests a new pile that would use the most of them, and moves those that now fit. **All blocks** can be searched, or downloaded as a spreadsheet. **Take home** prints a cutting sheet for each pile. **Set up** has the piles, the tolerance, and a way to start a new day.
+**Spares** gives each misfit's reason, suggests a new pile that would use the most of them, and moves those that now fit. **All blocks** can be searched, or downloaded as a spreadsheet. **Take home** prints a cutting sheet for each bag and each pile. **Set up** has the piles, the tolerance, and the way to the next day.
+
+### Bagging a finished quilt
+
+A full pile has a **Bag it** button. Bagging is final, so it asks first, and nothing is bagged unasked. The blocks go into a numbered bag, and the pile stays in its place, empty, for the next quilt.
+
+The spares that Move would now send to that pile then join it, until it's full: first those that need no trimming, then the rest, each by lowest number. The answer gives the bag's number and the spares to fetch, until the next block, Undo or bag. What's half typed, the cursor, the block that Enter would repeat and an undone block's points all stay.
+
+A bag keeps the name, color, size and layout that its pile had, and reads "Bag 1 (Indigo)" everywhere. It plays no part in sorting. If the last block is in a bag, Undo says so and changes nothing.
+
+### The next day
+
+**Start the next day…**, in Set up, forgets the bags and their blocks, which have gone home. So print their sheets first. The limits, the piles and the spares stay, and each block keeps its number and its trim. New blocks and bags are numbered on from the last. Undo never reaches an earlier day's block, and Enter never repeats one.
+
+**Clear all blocks…** is for starting from nothing. It empties the piles, the basket and the bags, and both numberings start again at 1.
 
 ## What the brief left open
 
