@@ -38,7 +38,7 @@ pub view AllBlocks() {
       <DataTable table={@table} label="Blocks">
         view cell(line, field) {
           if field == "advice" {
-            <span><Advice entry={store.day.entries[line.number - 1]}/></span>
+            <span><Advice entry={store.day.entry(line.number)}/></span>
           } else {
             "{@table.cell_text(line, field)}"
           }

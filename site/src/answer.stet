@@ -16,10 +16,10 @@ const sample_star = Block {
 pub view Answer() {
   <section role="status" aria-label="Answer">
     if store.undone is some(removal) {
-      <Undone key={store.day.entries.size} removal={removal} number={store.day.entries.size + 1}/>
+      <Undone key={removal.entry.number} removal={removal}/>
     } else if store.day.entries.last() is some(entry) {
       // The key makes the answer settle in afresh when a repeat would otherwise look the same.
-      <Sorted key={store.day.entries.size} entry={entry} number={store.day.entries.size}/>
+      <Sorted key={entry.number} entry={entry}/>
     } else {
       <Welcome/>
     }
@@ -34,17 +34,17 @@ view Welcome() {
       <p class="advice">"Type the maker, width and height below."</p>
       <p class="more">"Its pile and its trim will show here."</p>
     </div>
-    <CuttingMat entry={Entry { block: sample_star, placement: none }}/>
+    <CuttingMat entry={Entry { number: 1, block: sample_star, placement: none }}/>
   </div>
 }
 
-view Undone(removal: store.Removal, number: Int) {
+view Undone(removal: store.Removal) {
   place = removal.pile_name else "the spare basket"
   keeps_points = removal.entry.block.has_points and typing.is_correction and typing.is_marked
 
   <div class="answer dye-wicker">
     <div class="words">
-      <p class="about"><b>"No. {number}"</b> " {wording.block(removal.entry.block)}"</p>
+      <p class="about"><b>"No. {removal.entry.number}"</b> " {wording.block(removal.entry.block)}"</p>
       <h2>"Undone"</h2>
       <p class="advice">"Take it back out of {place}"</p>
       <p class="more">
@@ -61,13 +61,13 @@ view Undone(removal: store.Removal, number: Int) {
   </div>
 }
 
-view Sorted(entry: Entry, number: Int) {
+view Sorted(entry: Entry) {
   live dye = entry.placement.map(place => store.day.pile(place.pile_id).dye)
   live destination = wording.destination(store.day, entry)
 
   <div class="answer dye-{@dye?.name else "wicker"}">
     <div class="words">
-      <p class="about"><b>"No. {number}"</b> " {wording.block(entry.block)}"</p>
+      <p class="about"><b>"No. {entry.number}"</b> " {wording.block(entry.block)}"</p>
       <h2 class.long={@destination.char_count() > 12}>{@destination}</h2>
       <p class="advice" class.reason={entry.placement is none}>
         <Advice entry={entry}/>

@@ -14,7 +14,7 @@ pub view Basket() {
   var moved = Set<Int>()
 
   fn move(index: Int) {
-    @moved.add(index)
+    @moved.add(store.day.entries[index].number)
     store.rescue(index)
   }
 
@@ -22,9 +22,9 @@ pub view Basket() {
     <h2>"The spare basket"</h2>
     <NewPileIdea/>
     <ul class="list" tabindex="-1">
-      for index, entry in store.day.entries key index {
-        if entry.placement is none or @moved.has(index) {
-          <Spare number={index + 1} entry={entry} on.move={move(index)}/>
+      for index, entry in store.day.entries key entry.number {
+        if entry.placement is none or @moved.has(entry.number) {
+          <Spare entry={entry} on.move={move(index)}/>
         }
       }
     </ul>
@@ -34,7 +34,7 @@ pub view Basket() {
   </section>
 }
 
-view Spare(number: Int, entry: Entry, on.move) {
+view Spare(entry: Entry, on.move) {
   dye = entry.placement.map(place => store.day.pile(place.pile_id).dye)
 
   <li class="dye-{dye?.name else "wicker"}">
@@ -42,14 +42,14 @@ view Spare(number: Int, entry: Entry, on.move) {
       <Patch block={entry.block}/>
     </svg>
     <div class="spare">
-      <p><b>"No. {number}"</b> " {wording.block(entry.block)}"</p>
+      <p><b>"No. {entry.number}"</b> " {wording.block(entry.block)}"</p>
       <p class="why">
         if entry.placement is not none { "✓ Moved to {wording.destination(store.day, entry)}. " }
         <Advice entry={entry}/>
       </p>
     </div>
     if entry.placement is none and store.day.find_place(entry.block) is not none {
-      <button aria-label="Move No. {number}" on.click={on.move()}>"Move"</button>
+      <button aria-label="Move No. {entry.number}" on.click={on.move()}>"Move"</button>
     }
   </li>
 }

@@ -126,7 +126,7 @@ test "a tab that has fallen behind doesn't move a spare that it hasn't shown" {
   })
 
   tab.click("Move No. 1")
-  expect saved_day(tab).entries == [Entry { block: plain(30, 30), placement: none }]
+  expect saved_day(tab).entries == [Entry { number: 1, block: plain(30, 30), placement: none }]
 }
 
 test "a pile isn't removed if another tab has just put a block in it" {
@@ -281,4 +281,28 @@ test "an undone block isn't promised to Enter while another is being typed" {
   expect answer(tab)[3] == "Press Enter to sort it again, or retype its size and points."
   keys(tab, "\n")
   expect answer(tab)[..2] == ["No. 1 Ann, 13 × 13”", "Indigo"]
+}
+
+// What the release before bags saved once 12½” had been sorted 21 times, with Indigo its only pile.
+fn day_from_before_bags() -> Text {
+  size = `{"width":100,"height":100}`
+  pile = `{"name":"Indigo","dye":"indigo","block_size":` + size + `,"across":4,"down":5}`
+  block = `{"block":{"maker":"Ann","size":` + size + `,"has_points":false}`
+  sorted = block + `,"placement":{"pile_id":1,"finish":"as_is"}},`
+  rest = `"limits":{"tolerance":1,"most_trim":8},"next_pile_id":6}`
+  `{"piles":[[1,` + pile + `]],"entries":[` + sorted.repeat(20) + block + `}],` + rest
+}
+
+test "a day that was saved before there were bags opens with the same numbers" {
+  tab = open_tab("/")
+  tab.store(:unsent, "day", day_from_before_bags())
+  tab.reload()
+  last: List<Text> = ["No. 21 Ann, 12½ × 12½”", "Spare basket", "Indigo is full"]
+  expect answer(tab) == last
+  tab.click("Undo")
+  expect answer(tab)[..2] == [last[0], "Undone"]
+  keys(tab, "\n")
+  tab.reload()
+  expect answer(tab) == last
+  expect saved_day(tab).entries.map(entry => entry.number) == List.filled_by(21, at => at + 1)
 }

@@ -40,11 +40,11 @@ view PileSheet(id: Int, pile: Pile) {
       <p class="credit">"Pieced by {@people.join(", ")}"</p>
     </div>
     <ul>
-      for index, entry in store.day.entries key index {
+      for entry in store.day.entries key entry.number {
         placement = entry.placement else continue
         if placement.pile_id != id { continue }
         <li class.to-trim={placement.finish != :as_is}>
-          <span><b>"No. {index + 1}"</b> " {wording.block(entry.block)} "</span>
+          <span><b>"No. {entry.number}"</b> " {wording.block(entry.block)} "</span>
           <span class="trim"><Advice entry={entry}/></span>
         </li>
       }

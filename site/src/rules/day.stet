@@ -4,11 +4,12 @@ import ./fit {
   Block, Dimensions, Finish, Limits, is_sound, is_usable, is_usable_whole, judge, most_tolerance,
 }
 import ./pile { Pile }
+import ./unnumbered
 
 pub data Placement { pile_id: Int, finish: Finish }
 
-// A block that has no placement is in the spare basket.
-pub data Entry { block: Block, placement: Placement? }
+// The number is the one that's pinned to the block. One with no placement is in the spare basket.
+pub data Entry { number: Int, block: Block, placement: Placement? }
 
 pub fn Entry.is_in(self, pile_id: Int) -> Bool {
   claim result == (@placement?.pile_id == pile_id)
@@ -37,11 +38,13 @@ pub type Day {
   claim every id, pile in @piles { @entries.count(entry => entry.is_in(id)) <= pile.capacity() }
   claim every id, _ in @piles { id < @next_pile_id }
   claim @limits.tolerance <= most_tolerance
+  claim every at, entry in @entries { entry.number == at + 1 }
   // A sorted block may already have been cut. So only Undo and a new day take one away, and nothing
   // changes its number, its pile, its trim or its pile's size.
   claim every method except [undo, clear_blocks] {
     every at, before in old @entries {
       @entries.get(at)?.block == before.block
+        and @entries[at].number == before.number
         and if before.placement is some(placement) {
           @entries[at] == before
             and @piles.get(placement.pile_id)?.block_size
@@ -68,7 +71,18 @@ pub type Day {
     }
   }
 
-pub Day is Json
+pub Day is Json {
+  is_saved = true
+  version = 2
+
+  fn upgrade(take old: unnumbered.Day) -> Day {
+    entries = List.filled_by(old.entries.size, at => {
+      Entry { number: at + 1, block: old.entries[at].block, placement: old.entries[at].placement }
+    })
+
+    Day { piles: old.piles, entries, limits: old.limits, next_pile_id: old.next_pile_id }
+  }
+}
 
 pub fn Day.new() -> Day { Day {} }
 
@@ -79,6 +93,12 @@ pub fn Day.pile(self, id: Int) -> read Pile {
 
   @piles.get(id) else panic("no pile has this id")
 }
+
+pub fn Day.entry(self, number: Int) -> read Entry {
+  @entries.first_where(entry => entry.number == number) else panic("no block has this number")
+}
+
+pub fn Day.next_number(self) -> Int { @entries.size + 1 }
 
 pub fn Day.count_in(self, pile_id: Int) -> Int {
   claim result == @entries.count(entry => entry.placement?.pile_id == pile_id)
@@ -171,11 +191,13 @@ pub fn Day.find_place(self, block: Block) -> Placement? {
 
 pub fn Day.hand_in(edit self, block: Block) {
   claim never panics
-  claim @entries == old @entries + [Entry { block, placement: old @find_place(block) }]
+  claim @entries
+    == old @entries
+      + [Entry { number: old @next_number(), block, placement: old @find_place(block) }]
   claim identical(@piles, old @piles) and @limits == old @limits
 
   placement = @find_place(block)
-  @entries.push(Entry { block, placement })
+  @entries.push(Entry { number: @next_number(), block, placement })
 }
 
 // Removes the last block, and returns it.

@@ -43,6 +43,7 @@ test "a saved day reads back, unless it has been changed to break a rule" {
   expect json.try_decode<Day>(saved) == day
   expect json.try_decode<Day>(saved.replace("103", "99")) is none
   expect json.try_decode<Day>(saved.replace("false", "true")) is none
+  expect json.try_decode<Day>(saved.replace(`"number":1`, `"number":2`)) is none
 }
 
 // The first release saved this, with the widest limits that it offered and a block at each.

@@ -1,17 +1,16 @@
 // The day's blocks as rows, for a table or a spreadsheet.
 import csv
 import fields
-import ./day { Day }
+import ./day { Day, Entry }
 import ./inches
 import ./wording
 
 pub data Line { number: Int, maker: Text, measured: Text, points: Text, pile: Text, advice: Text }
 pub Line is fields.Fields
 
-pub fn line(day: Day, index: Int) -> Line {
-  entry = day.entries[index]
+pub fn line(day: Day, entry: Entry) -> Line {
   Line {
-    number: index + 1,
+    number: entry.number,
     maker: entry.block.maker,
     measured: wording.dimensions(entry.block.size),
     points: if entry.block.has_points { "Yes" } else { "No" },
@@ -20,7 +19,7 @@ pub fn line(day: Day, index: Int) -> Line {
   }
 }
 
-pub fn lines(day: Day) -> List<Line> { List.filled_by(day.entries.size, index => line(day, index)) }
+pub fn lines(day: Day) -> List<Line> { day.entries.map(entry => line(day, entry)) }
 
 pub fn to_csv(day: Day) -> Text {
   var out = csv.Writer.for_people(',')

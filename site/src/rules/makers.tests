@@ -2,7 +2,7 @@ import ./fit { Block }
 import ./samples { plain }
 
 fn made_by(maker: Str) -> Entry {
-  Entry { block: Block { ..plain(96, 96), maker }, placement: none }
+  Entry { number: 1, block: Block { ..plain(96, 96), maker }, placement: none }
 }
 
 test "names that differ only in capitals and spacing are one maker, in a list or a suggestion" {
