@@ -62,7 +62,7 @@ view Undone(removal: store.Removal) {
 }
 
 view Sorted(entry: Entry) {
-  live dye = entry.placement.map(place => store.day.pile(place.pile_id).dye)
+  live dye = store.day.pile_of(entry)?.dye
   live destination = wording.destination(store.day, entry)
 
   <div class="answer dye-{@dye?.name else "wicker"}">
@@ -72,9 +72,7 @@ view Sorted(entry: Entry) {
       <p class="advice" class.reason={entry.placement is none}>
         <Advice entry={entry}/>
       </p>
-      if entry.placement is some(placement) {
-        <p class="more">{wording.progress(store.day, entry.block.size, placement)}</p>
-      }
+      if wording.progress(store.day, entry) is some(progress) { <p class="more">{progress}</p> }
     </div>
     <CuttingMat entry={entry}/>
   </div>

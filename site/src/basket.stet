@@ -35,7 +35,7 @@ pub view Basket() {
 }
 
 view Spare(entry: Entry, on.move) {
-  dye = entry.placement.map(place => store.day.pile(place.pile_id).dye)
+  dye = store.day.pile_of(entry)?.dye
 
   <li class="dye-{dye?.name else "wicker"}">
     <svg viewBox="0 0 {patch_side} {patch_side}" aria-hidden="true">

@@ -1,4 +1,4 @@
-// Everything on the sorting table: the piles, and each block that has been handed in.
+// Everything on the sorting table: the piles, the bags, and each block that has been handed in.
 import json { Json }
 import ./fit {
   Block, Dimensions, Finish, Limits, is_sound, is_usable, is_usable_whole, judge, most_tolerance,
@@ -9,12 +9,18 @@ import ./unnumbered
 pub data Placement { pile_id: Int, finish: Finish }
 
 // The number is the one that's pinned to the block. One with no placement is in the spare basket.
-pub data Entry { number: Int, block: Block, placement: Placement? }
+// One that's in a bag keeps its placement, but has left that pile.
+pub data Entry { number: Int, block: Block, placement: Placement?, bag: Int? = none }
 
 pub fn Entry.is_in(self, pile_id: Int) -> Bool {
-  claim result == (@placement?.pile_id == pile_id)
+  claim result == (@bag is none and @placement?.pile_id == pile_id)
 
-  @placement is some(placement) and placement.pile_id == pile_id
+  @bag is none and @placement is some(placement) and placement.pile_id == pile_id
+}
+
+// Whether anything but its bag differs from the entry that was in its place before.
+spec fn Entry.is_newly_placed(self, before: Entry?) -> Bool {
+  before?.block != @block or before?.placement != @placement
 }
 
 // Other files can't write these fields, so the claims hold whatever the page does. They're also
@@ -23,12 +29,19 @@ pub type Day {
   pub readonly piles: Map<Int, Pile> = Map(),
   pub readonly entries: List<Entry> = [],
   pub readonly limits: Limits = Limits {},
+  // Under each bag's number, its pile as that was when it was bagged.
+  pub readonly bags: Map<Int, Pile> = Map(),
+  pub readonly last_bag: Int = 0,
   next_pile_id: Int = 1,
 }
-  // No block is in a pile that it's too small for, none is left too large to sew in, and none with
-  // points is to be trimmed.
+  // No block is in a pile or a bag that it's too small for, none is left too large to sew in, and
+  // none with points is to be trimmed.
   claim every entry in @entries {
-    if entry.placement is some(placement) {
+    if entry.bag is some(number) {
+      @bags.get(number) is some(pile)
+        and entry.placement is some(placement)
+        and is_sound(entry.block, pile.block_size, placement.finish)
+    } else if entry.placement is some(placement) {
       @piles.get(placement.pile_id) is some(pile)
         and is_sound(entry.block, pile.block_size, placement.finish)
     }
@@ -37,6 +50,12 @@ pub type Day {
   // allow(slow-guard): A table has only a handful of piles.
   claim every id, pile in @piles { @entries.count(entry => entry.is_in(id)) <= pile.capacity() }
   claim every id, _ in @piles { id < @next_pile_id }
+  // A bag holds exactly one quilt's blocks.
+  // allow(slow-guard): A day has only a handful of bags.
+  claim every number, pile in @bags {
+    @entries.count(entry => entry.bag == number) == pile.capacity()
+  }
+  claim every number, _ in @bags { number <= @last_bag }
   claim @limits.tolerance <= most_tolerance
   claim every at, entry in @entries { entry.number == at + 1 }
   // A sorted block may already have been cut. So only Undo and a new day take one away, and nothing
@@ -46,16 +65,20 @@ pub type Day {
       @entries.get(at)?.block == before.block
         and @entries[at].number == before.number
         and if before.placement is some(placement) {
-          @entries[at] == before
-            and @piles.get(placement.pile_id)?.block_size
-              == (old @piles).get(placement.pile_id)?.block_size
+          @entries[at].placement == placement
+            and @pile_of(@entries[at])?.block_size == (old self).pile_of(before)?.block_size
         }
     }
+  }
+  // Nothing changes a bag, or any block in it.
+  claim every method except [clear_blocks] {
+    (every number, pile in old @bags { @bags.get(number) == pile })
+      and every at, before in old @entries { before.bag is none or @entries.get(at) == before }
   }
   // However a block comes to join a pile, it's held to the limits of that moment.
   claim every method {
     every at, entry in @entries {
-      if entry.placement is some(placement) and (old @entries).get(at) != entry {
+      if entry.placement is some(placement) and entry.is_newly_placed((old @entries).get(at)) {
         @piles.get(placement.pile_id) is some(pile)
           and judge(entry.block, pile.block_size, @limits) == :fits(placement.finish)
       }
@@ -64,7 +87,7 @@ pub type Day {
   // Nor is it sent for trimming if any pile, full or not, would take it as it is.
   claim every method {
     every at, entry in @entries {
-      if entry.placement is some(placement) and (old @entries).get(at) != entry {
+      if entry.placement is some(placement) and entry.is_newly_placed((old @entries).get(at)) {
         placement.finish == :as_is
           or every _, pile in @piles { not is_usable_whole(entry.block, pile.block_size, @limits) }
       }
@@ -94,6 +117,12 @@ pub fn Day.pile(self, id: Int) -> read Pile {
   @piles.get(id) else panic("no pile has this id")
 }
 
+// The pile that a block is in, or that its bag was filled from. It's none for a spare.
+pub fn Day.pile_of(self, entry: Entry) -> read Pile? {
+  placement = try entry.placement
+  if entry.bag is some(number) { @bags.get(number) } else { @piles.get(placement.pile_id) }
+}
+
 pub fn Day.entry(self, number: Int) -> read Entry {
   @entries.first_where(entry => entry.number == number) else panic("no block has this number")
 }
@@ -101,13 +130,21 @@ pub fn Day.entry(self, number: Int) -> read Entry {
 pub fn Day.next_number(self) -> Int { @entries.size + 1 }
 
 pub fn Day.count_in(self, pile_id: Int) -> Int {
-  claim result == @entries.count(entry => entry.placement?.pile_id == pile_id)
+  claim result == @entries.count(entry => entry.bag is none and entry.placement?.pile_id == pile_id)
 
   @entries.count(entry => entry.is_in(pile_id))
 }
 
+pub fn Day.entries_in(self, pile_id: Int) -> List<Entry> {
+  @entries.filter(entry => entry.is_in(pile_id))
+}
+
+pub fn Day.entries_in_bag(self, number: Int) -> List<Entry> {
+  @entries.filter(entry => entry.bag == number)
+}
+
 pub fn Day.blocks_in(self, pile_id: Int) -> List<Block> {
-  @entries.filter(entry => entry.is_in(pile_id)).map(entry => entry.block)
+  @entries_in(pile_id).map(entry => entry.block)
 }
 
 pub fn Day.still_needed(self, pile_id: Int) -> Int {
@@ -115,6 +152,12 @@ pub fn Day.still_needed(self, pile_id: Int) -> Int {
   claim result + @blocks_in(pile_id).size == @pile(pile_id).across * @pile(pile_id).down
 
   @pile(pile_id).capacity() - @count_in(pile_id)
+}
+
+pub fn Day.is_full(self, pile_id: Int) -> Bool {
+  claim result == (@piles.has(pile_id) and @still_needed(pile_id) == 0)
+
+  @piles.get(pile_id) is some(pile) and @count_in(pile_id) == pile.capacity()
 }
 
 // Whether a pile of this size would take the block, if it had room.
@@ -200,12 +243,18 @@ pub fn Day.hand_in(edit self, block: Block) {
   @entries.push(Entry { number: @next_number(), block, placement })
 }
 
-// Removes the last block, and returns it.
+// Removes the last block and returns it, unless it's in a bag.
 pub fn Day.undo(edit self) -> Entry? {
-  claim (result is none) == old @entries.is_empty()
-  claim if result is some(last) { @entries + [last] == old @entries } else { @entries.is_empty() }
+  claim (result is none) == old (@entries.is_empty() or @entries.last()?.bag is not none)
+  claim if result is some(last) {
+    @entries + [last] == old @entries
+  } else {
+    identical(self, old self)
+  }
+
   claim identical(@piles, old @piles) and @limits == old @limits
 
+  if @entries.last()?.bag is not none { return none }
   @entries.pop()
 }
 
@@ -281,8 +330,27 @@ pub fn Day.rescue(edit self, index: Int) {
   @entries[index].placement = placement
 }
 
-pub fn Day.clear_blocks(edit self) {
-  claim identical(self, Day { ..old self, entries: [] })
+// Puts a full pile's blocks in the next bag, and leaves the pile in its place for the next quilt.
+pub fn Day.bag(edit self, pile_id: Int) {
+  if not @is_full(pile_id) { return }
+  @pack(pile_id)
+}
 
-  @entries.clear()
+fn Day.pack(edit self, pile_id: Int) {
+  require @is_full(pile_id)
+
+  number = @last_bag + 1
+  @bags[number] = @pile(pile_id)
+  @last_bag = number
+  @entries =
+    @entries.map(entry => if entry.is_in(pile_id) { Entry { ..entry, bag: number } } else { entry })
+}
+
+pub fn Day.clear_blocks(edit self) {
+  claim @entries.is_empty() and @bags.size == 0 and @next_number() == 1 and @last_bag == 0
+  claim identical(@piles, old @piles)
+    and @limits == old @limits
+    and @next_pile_id == old @next_pile_id
+
+  self = Day { piles: @piles, limits: @limits, next_pile_id: @next_pile_id }
 }

@@ -137,3 +137,55 @@ test "with any piles full, each size is handed in or moved as it would be by han
     }
   }
 }
+
+fn numbers(entries: [Entry]) -> List<Int> { entries.map(entry => entry.number) }
+
+test "only a full pile is bagged, and bags are numbered across all the piles" {
+  var day = day_with_piles([96, 100])
+  for side in [100, 96, 100] { day.hand_in(plain(side, side)) }
+  before = copy day
+  for id in [1, 7] { day.bag(id) }
+  expect day == before
+
+  day.hand_in(plain(96, 96))
+  for id in [2, 1, 2] { day.bag(id) }
+  expect day.bags.keys() == [1, 2] and day.piles.keys() == [1, 2]
+  expect numbers(day.entries_in_bag(1)) == [1, 3] and numbers(day.entries_in_bag(2)) == [2, 4]
+  expect day.still_needed(1) == 2 and day.still_needed(2) == 2
+}
+
+fn day_with_a_bag() -> Day {
+  var day = day_with_piles([100, 96])
+  for _ in 0..2 { day.hand_in(plain(100, 100)) }
+  day.bag(1)
+  day
+}
+
+test "a bag outlasts its pile and Undo, and plays no part in sorting" {
+  var day = day_with_a_bag()
+  if each(true, false) { day.remove_empty_pile(1) } else { day.change_pile(1, pile_of_two(52)) }
+  expect day.undo() is none
+  day.hand_in(plain(100, 100))
+  expect day.entries[2].placement == Placement { pile_id: 2, finish: :trim(4, 4) }
+  expect day.pile_of(day.entries[1]) == pile_of_two(100)
+  expect json.try_decode<Day>(json.encode(day)) == day
+}
+
+test "a saved bag isn't loaded unless it holds one quilt's blocks, of the right size" {
+  saved = json.encode(day_with_a_bag())
+  (table, some(bags)) = saved.cut_text(`"bags"`) else panic("the bags are saved")
+  for (sound, broken) in [
+    (`"across":2`, `"across":3`),
+    (`"width":100`, `"width":101`),
+    ("[[1,", "[[0,"),
+    (`"last_bag":1`, `"last_bag":0`),
+  ] {
+    expect json.try_decode<Day>(table + `"bags"` + bags.replace(sound, broken)) is none
+  }
+}
+
+test "clearing the blocks clears the bags, and both numberings start again" {
+  var day = day_with_a_bag()
+  day.clear_blocks()
+  expect day == day_with_piles([100, 96])
+}

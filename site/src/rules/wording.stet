@@ -1,5 +1,5 @@
 // The sentences that the page says about blocks.
-import ./day { Day, Entry, PileRefusal, Placement }
+import ./day { Day, Entry, PileRefusal }
 import ./fit { Block, Dimensions, Finish }
 import ./inches
 import ./pile { Pile }
@@ -29,9 +29,11 @@ pub fn finish(finish: Finish) -> List<Text> {
   }
 }
 
+pub fn bag(number: Int, pile: Pile) -> Text { "Bag {number} ({pile.name})" }
+
 pub fn destination(day: Day, entry: Entry) -> Text {
-  placement = entry.placement else return "Spare basket"
-  day.pile(placement.pile_id).name
+  pile = day.pile_of(entry) else return "Spare basket"
+  if entry.bag is some(number) { bag(number, pile) } else { pile.name }
 }
 
 // How to trim a block that's in a pile, or why it's in the spare basket.
@@ -40,9 +42,12 @@ pub fn advice(day: Day, entry: Entry) -> Text {
   finish(placement.finish).join(" ")
 }
 
-pub fn progress(day: Day, measured: Dimensions, placement: Placement) -> Text {
-  size = dimensions(day.pile(placement.pile_id).block_size.turned_like(measured))
+// It's none for a spare.
+pub fn progress(day: Day, entry: Entry) -> Text? {
+  (placement, pile) = (try entry.placement, try day.pile_of(entry))
+  size = dimensions(pile.block_size.turned_like(entry.block.size))
   sewing = if placement.finish == :as_is { "Sews in as {size}." } else { "Cut it to {size}." }
+  if entry.bag is not none { return "{sewing} This quilt has been bagged." }
   match day.still_needed(placement.pile_id) {
     0 => "{sewing} That completes the quilt!"
     needed => "{sewing} This quilt needs {needed} more."
@@ -72,9 +77,9 @@ pub fn finished_size(pile: Pile) -> Text {
   "Finishes at {inches.show(width)} × {length(height)}, with ¼” seams"
 }
 
-pub fn tally(day: Day, pile_id: Int) -> Text {
-  blocks = day.count_in(pile_id).with_noun("block", "blocks")
-  match day.still_needed(pile_id) {
+pub fn tally(pile: Pile, count: Int) -> Text {
+  blocks = count.with_noun("block", "blocks")
+  match pile.capacity() - count {
     0 => "Has {blocks}, and is ready to sew"
     needed => "Has {blocks}, and needs {needed} more"
   }

@@ -67,3 +67,12 @@ test "the other side is given once it's past both limits, whichever is the large
   expect answer(edit day, each(plain(99, 105), pointed(105, 99)))
     == "Spare basket: ⅛” too small for Pile 100 one way, and ⅝” too big the other"
 }
+
+test "a bagged block is said to be in its bag, under the name that its pile had" {
+  var day = day_with_piles([100])
+  for side in [100, 102] { day.hand_in(plain(side, side)) }
+  day.bag(1)
+  day.change_pile(1, pile_of_two(52))
+  expect destination(day, day.entries[1]) == "Bag 1 (Pile 100)"
+  expect progress(day, day.entries[1]) == "Cut it to 12½ × 12½”. This quilt has been bagged."
+}
