@@ -23,6 +23,9 @@ spec fn Entry.is_newly_placed(self, before: Entry?) -> Bool {
   before?.block != @block or before?.placement != @placement
 }
 
+// A pile that has gone into a bag, and the numbers of the spares that then joined it.
+pub data Bagging { bag: Int, pile_id: Int, fetched: List<Int> }
+
 // Other files can't write these fields, so the claims hold whatever the page does. They're also
 // checked when a saved day is loaded. The entries are in the order that they were handed in.
 pub type Day {
@@ -32,6 +35,8 @@ pub type Day {
   // Under each bag's number, its pile as that was when it was bagged.
   pub readonly bags: Map<Int, Pile> = Map(),
   pub readonly last_bag: Int = 0,
+  // Kept until the next block, undo or bag, so that a reload doesn't lose the spares to fetch.
+  pub readonly bagging: Bagging? = none,
   next_pile_id: Int = 1,
 }
   // No block is in a pile or a bag that it's too small for, none is left too large to sew in, and
@@ -56,6 +61,7 @@ pub type Day {
     @entries.count(entry => entry.bag == number) == pile.capacity()
   }
   claim every number, _ in @bags { number <= @last_bag }
+  claim if @bagging is some(latest) { @bags.has(latest.bag) }
   claim @limits.tolerance <= most_tolerance
   claim every at, entry in @entries { entry.number == at + 1 }
   // A sorted block may already have been cut. So only Undo and a new day take one away, and nothing
@@ -241,6 +247,7 @@ pub fn Day.hand_in(edit self, block: Block) {
 
   placement = @find_place(block)
   @entries.push(Entry { number: @next_number(), block, placement })
+  @bagging = none
 }
 
 // Removes the last block and returns it, unless it's in a bag.
@@ -255,6 +262,7 @@ pub fn Day.undo(edit self) -> Entry? {
   claim identical(@piles, old @piles) and @limits == old @limits
 
   if @entries.last()?.bag is not none { return none }
+  @bagging = none
   @entries.pop()
 }
 
@@ -331,9 +339,12 @@ pub fn Day.rescue(edit self, index: Int) {
 }
 
 // Puts a full pile's blocks in the next bag, and leaves the pile in its place for the next quilt.
+// That begins with the spares that `rescue` would move to it.
 pub fn Day.bag(edit self, pile_id: Int) {
   if not @is_full(pile_id) { return }
   @pack(pile_id)
+  fetched = @fetch(pile_id, needs_trimming: false) + @fetch(pile_id, needs_trimming: true)
+  @bagging = Bagging { bag: @last_bag, pile_id, fetched: fetched.sorted() }
 }
 
 fn Day.pack(edit self, pile_id: Int) {
@@ -344,6 +355,21 @@ fn Day.pack(edit self, pile_id: Int) {
   @last_bag = number
   @entries =
     @entries.map(entry => if entry.is_in(pile_id) { Entry { ..entry, bag: number } } else { entry })
+}
+
+// Moves the spares of one kind that would go to this pile, earliest first, and gives their numbers.
+fn Day.fetch(edit self, pile_id: Int, needs_trimming: Bool) -> List<Int> {
+  var fetched = List<Int>()
+  for index in 0..@entries.size {
+    if @entries[index].placement is not none { continue }
+    place = @find_place(@entries[index].block) else continue
+    if place.pile_id == pile_id and (place.finish != :as_is) == needs_trimming {
+      @rescue(index)
+      fetched.push(@entries[index].number)
+    }
+  }
+
+  fetched
 }
 
 pub fn Day.clear_blocks(edit self) {

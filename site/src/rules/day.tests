@@ -189,3 +189,24 @@ test "clearing the blocks clears the bags, and both numberings start again" {
   day.clear_blocks()
   expect day == day_with_piles([100, 96])
 }
+
+test "spares that need no trimming are fetched first, and are listed lowest first" {
+  var day = day_with_piles([52])
+  for side in [52, 52, 56, 55] { day.hand_in(plain(side, side)) }
+  for block in [pointed(54, 52), plain(53, 52)] { day.hand_in(block) }
+  for (bag, fetched) in [(1, [3, 6].list()), (2, [4].list())] {
+    day.bag(1)
+    expect day.bagging == Bagging { bag, pile_id: 1, fetched }
+    expect numbers(day.entries_in(1)) == fetched
+  }
+
+  expect day.entry(3).placement?.finish == some(:trim(4, 4)) and day.entry(5).placement is none
+}
+
+test "a spare isn't fetched if it's waiting uncut for another pile, or would be moved to one" {
+  var day = day_with_piles([96, 100])
+  for side in [96, 96, 100, 100, 100, 103] { day.hand_in(plain(side, side)) }
+  day.add_pile(pile_of_two(102))
+  day.bag(1)
+  expect day.bagging?.fetched.size == 0 and pile_ids(day)[4..] == [0, 0]
+}
