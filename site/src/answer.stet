@@ -1,7 +1,7 @@
-// The answer for the last block, in letters that can be read from across the table.
+// The answer for the last block or bag, in letters that can be read from across the table.
 import ./advice { Advice }
 import ./cutting_mat { CuttingMat }
-import ./rules/day { Entry }
+import ./rules/day { Bagging, Entry }
 import ./rules/fit { Block, Dimensions }
 import ./rules/wording
 import ./store
@@ -14,14 +14,13 @@ const sample_star = Block {
 }
 
 pub view Answer() {
-  <section role="status" aria-label="Answer">
-    if store.undone is some(removal) {
-      <Undone key={removal.entry.number} removal={removal}/>
-    } else if store.day.entries.last() is some(entry) {
-      // The key makes the answer settle in afresh when a repeat would otherwise look the same.
-      <Sorted key={entry.number} entry={entry}/>
-    } else {
-      <Welcome/>
+  <section id="answer" role="status" aria-label="Answer">
+    // The keys make the answer settle in afresh when a repeat would otherwise look the same.
+    match store.news {
+      :nothing => <Welcome/>
+      :sorted(entry) => <Sorted key={entry.number} entry={entry}/>
+      :undone(removal) => <Undone key={removal.entry.number} removal={removal}/>
+      :bagged(bagging) => <Bagged key={bagging.bag} bagging={bagging}/>
     }
   </section>
 }
@@ -75,5 +74,17 @@ view Sorted(entry: Entry) {
       if wording.progress(store.day, entry) is some(progress) { <p class="more">{progress}</p> }
     </div>
     <CuttingMat entry={entry}/>
+  </div>
+}
+
+view Bagged(bagging: Bagging) {
+  pile = store.day.bags.get(bagging.bag) else return
+
+  <div class="answer dye-{pile.dye.name}">
+    <div class="words">
+      <h2>"Bag {bagging.bag}"</h2>
+      <p class="advice">"{pile.name} goes into it"</p>
+      <p class="more">{wording.to_fetch(bagging.fetched)}</p>
+    </div>
   </div>
 }

@@ -4,6 +4,7 @@ import widgets/dialog
 import widgets/tabs
 import ./all_blocks { AllBlocks }
 import ./answer { Answer }
+import ./bagging
 import ./basket { Basket }
 import ./entry_form { EntryForm }
 import ./help { Help }
@@ -24,6 +25,9 @@ claim before store.clear_blocks() { dialog.confirm returned true }
 // No other function of the store can go around that, or remove a pile unasked.
 claim before Day.clear_blocks(_) { dialog.confirm returned true }
 claim before Day.remove_empty_pile(_, _) { dialog.confirm returned true }
+
+// Bagging is final too.
+claim before Day.bag(_, _) { dialog.confirm returned true }
 
 table Screen | label: Str {
   sorting    | "Sort"
@@ -76,7 +80,7 @@ view Page() {
       }
       <tabs.Panel id="screens">
         match @screen {
-          :sorting => <div class="sorting"><Answer/> <EntryForm/> <Piles/></div>
+          :sorting => <Sorting/>
           :basket => <Basket/>
           :all_blocks => <AllBlocks/>
           :take_home => <TakeHome/>
@@ -86,5 +90,15 @@ view Page() {
     </main>
     if keyboard.shows_help { <Help on.close={close_help()}/> }
     <dialog.ConfirmDialog/>
+  </div>
+}
+
+view Sorting() {
+  <div
+    class="sorting"
+    on.mousedown={bagging.ignore_leftover_click(event)}
+    on.click={bagging.ignore_leftover_click(event)}
+  >
+    <Answer/> <EntryForm/> <Piles/>
   </div>
 }

@@ -47,3 +47,8 @@ strong {
   font-weight: 800;
   line-height: 1.05;
 }
+
+.full { display: grid; gap: 0.3rem; padding: 0.3rem 0.3rem 0.3rem 0; }
+.full .needs { padding: 0; }
+.full strong { display: inline; font-size: 1.3rem; }
+button { width: 100%; min-width: 0; height: 2.75rem; padding: 0; font-size: 1rem; font-weight: 700; }

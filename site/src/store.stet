@@ -1,7 +1,7 @@
 // The day, which is saved in the browser after each change. Other files change it only through
 // the functions here.
 import storage
-import ./rules/day { Day, Entry }
+import ./rules/day { Bagging, Day, Entry }
 import ./rules/fit { Allowance, Block, Limits }
 import ./rules/pile { Pile }
 
@@ -19,10 +19,32 @@ pub data Removal { entry: Entry, pile_name: Text?, blocks_left: List<Block> }
 // What Undo has just removed, until the day's blocks next change.
 pub var undone: Removal? = none
 
-// The block that the answer is about, and that Enter repeats. After an undo it's the one that was
-// removed, so that it can be corrected without being credited to the person before.
-pub live latest: Entry? = if @undone is none { @day.entries.last() } else { @undone?.entry }
+// The block that Enter repeats. After an undo it's the one that was removed, so that it can be
+// corrected without being credited to the person before.
+live latest: Entry? = if @undone is none { @day.entries.last() } else { @undone?.entry }
 pub live last_block = @latest?.block
+
+// What the answer is about.
+pub type News = nothing | sorted(Entry) | undone(Removal) | bagged(Bagging)
+
+pub live news: News = if @day.bagging is some(bagging) {
+  :bagged(bagging)
+} else if @undone is some(removal) {
+  :undone(removal)
+} else if @latest is some(entry) {
+  :sorted(entry)
+} else {
+  :nothing
+}
+
+pub fn News.is_about(self, pile_id: Int) -> Bool {
+  match self {
+    :nothing => false
+    :sorted(entry) => entry.is_in(pile_id)
+    :undone(removal) => removal.entry.is_in(pile_id)
+    :bagged(bagging) => bagging.pile_id == pile_id
+  }
+}
 
 fn starting_day() -> Day {
   var fresh = Day()
@@ -53,6 +75,12 @@ pub fn undo() {
 pub fn rescue(index: Int) {
   shown = copy @day.entries[index]
   @saved.change(it => if it.entries.get(index) == shown { it.rescue(index) })
+}
+
+// Does nothing if another tab has changed the pile since it was `shown`, as it may be another quilt.
+pub fn bag(id: Int, shown: Day) {
+  (pile, entries) = (copy shown.piles.get(id), shown.entries_in(id))
+  @saved.change(it => if it.piles.get(id) == pile and it.entries_in(id) == entries { it.bag(id) })
 }
 
 // Adds the pile if `id` is none.

@@ -65,6 +65,9 @@ pub fn undo() {
   restore_cursor()
 }
 
+// Taps before and after an interruption aren't in a row, but all that's typed or marked stays.
+pub fn interrupt() { @draft.end_taps(keeps_unmarking: true) }
+
 pub fn tap_points() { @draft.tap_points() }
 
 // A correction stays unmarked while its size is typed, or it would get its points back.

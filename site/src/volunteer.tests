@@ -14,3 +14,35 @@ pub fn keys(tab: BrowserTab, typed: Str) {
 
 // The lines of the large answer.
 pub fn answer(tab: BrowserTab) -> List<Text> { tab.texts(css(".answer .words > *")) }
+
+// Sorts a stack of Ann's squares, whose side is given as it's typed.
+pub fn stack(tab: BrowserTab, side: Str, count: Int) {
+  keys(tab, "Ann\n{side}\n{side}" + "\n".repeat(count))
+}
+
+// Clicks each of these, which have commas between them.
+pub fn clicks(tab: BrowserTab, buttons: Str) {
+  for button in buttons.split(',') { tab.click(button) }
+}
+
+// Bags the only pile that's full.
+pub fn bag(tab: BrowserTab) {
+  for button in ["Bag it", "Yes, bag it"] { tab.click(button) }
+}
+
+// Changes the layout of one of the starting piles, so that it takes few blocks to fill.
+pub fn make_pile_of_two(tab: BrowserTab, name: Str) {
+  clicks(tab, "Set up,Change {name}")
+  tab.type("Blocks across", "2")
+  tab.type("Blocks down", "1")
+  clicks(tab, "Save pile,Sort")
+}
+
+// The numbers on the Take home sheet that's at this place, counting from 1.
+pub fn on_sheet(tab: BrowserTab, place: Int) -> List<Text> {
+  tab.texts(css("article:nth-of-type({place}) li b"))
+}
+
+pub fn numbered(first: Int, last: Int) -> List<Text> {
+  List.filled_by(last - first + 1, at => "No. {first + at}")
+}

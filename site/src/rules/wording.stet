@@ -31,6 +31,19 @@ pub fn finish(finish: Finish) -> List<Text> {
 
 pub fn bag(number: Int, pile: Pile) -> Text { "Bag {number} ({pile.name})" }
 
+pub fn to_fetch(numbers: [Int]) -> Text {
+  match numbers {
+    [] => "There are no spares to fetch."
+    [only] => "Fetch No. {only} from the spare basket, for the next quilt."
+    else => "Fetch Nos. {listed(numbers.map(number => "{number}"))} from the spare basket, for the next quilt."
+  }
+}
+
+fn listed(items: [Text]) -> Text {
+  if items.size < 2 { return items.join("") }
+  "{items[..items.size - 1].join(", ")} and {items[items.size - 1]}"
+}
+
 pub fn destination(day: Day, entry: Entry) -> Text {
   pile = day.pile_of(entry) else return "Spare basket"
   if entry.bag is some(number) { bag(number, pile) } else { pile.name }

@@ -1,0 +1,152 @@
+import test_tabs { css, open_tab }
+import ./volunteer { answer, bag, clicks, keys, make_pile_of_two, numbered, on_sheet, stack }
+
+with test_tabs
+
+test "a full pile is bagged after a yes, and every screen agrees, also after a reload" {
+  set_time_limit(120s)
+  tab = open_tab("/")
+  stack(tab, "12 4", 19)
+  expect not tab.is_visible("Bag it")
+  keys(tab, "\n12 5\n12 4\n5\n5\n")
+  before = tab.stored(:unsent, "day")
+  tab.click("Bag it")
+  expect tab.is_visible("Bag Indigo?")
+  tab.click("Cancel")
+  expect tab.stored(:unsent, "day") == before and answer(tab)[0] == "No. 22 Ann, 5 × 5”"
+
+  bag(tab)
+  if each(true, false) { tab.reload() }
+  expect answer(tab)
+    == ["Bag 1", "Indigo goes into it", "Fetch No. 21 from the spare basket, for the next quilt."]
+  expect tab.texts(css(".pile"))[0] == "Indigo 12½” needs 19 of 20"
+  expect tab.texts(css(".latest h3")) == ["Indigo"]
+  tab.click("Spares (1)")
+  expect tab.texts(css(".spare b")) == ["No. 22"]
+
+  tab.click("Take home")
+  expect tab.texts(css("article h2")) == ["Bag 1 (Indigo)", "Indigo"]
+  expect on_sheet(tab, 1) == numbered(1, 20)
+  expect tab.texts(css("article:nth-of-type(2) li")) == ["No. 21 Ann, 12⅝ × 12½” No trimming"]
+
+  clicks(tab, "All blocks,Download a spreadsheet")
+  expect tab.texts(css("tbody tr"))[..3] == [
+    "22 Ann 5 × 5” No Spare basket 1½” too small for Plum",
+    "21 Ann 12⅝ × 12½” No Indigo No trimming",
+    "20 Ann 12½ × 12½” No Bag 1 (Indigo) No trimming",
+  ]
+  rows = tab.downloads()[0].text().lines()
+  for number in 1..=20 {
+    expect rows[number] == "{number},Ann,12.500,12.500,No,Bag 1 (Indigo),No trimming"
+  }
+
+  expect rows[21] == "21,Ann,12.625,12.500,No,Indigo,No trimming"
+}
+
+test "spares that need no trimming are fetched first, and a star never is for trimming" {
+  set_time_limit(120s)
+  tab = open_tab("/")
+  make_pile_of_two(tab, "Plum")
+  keys(tab, "Ann\n6 4\n6 4\n\n7\n7\n7\n6 4\n6 6\n6 4+\n6 5\n6 4\n")
+  star = "¼” too big for Plum, and trimming would cut its points"
+  bag(tab)
+  expect answer(tab)[2] == "Fetch Nos. 3 and 6 from the spare basket, for the next quilt."
+  tab.click("Spares (2)")
+  expect tab.texts(css(".why")) == ["Plum is full", star]
+
+  tab.click("Sort")
+  bag(tab)
+  expect answer(tab)
+    == ["Bag 2", "Plum goes into it", "Fetch No. 4 from the spare basket, for the next quilt."]
+  expect tab.texts(css(".dye-plum .needs")) == ["needs 1 of 2"]
+  tab.click("Take home")
+  expect tab.texts(css("article h2")) == ["Bag 1 (Plum)", "Bag 2 (Plum)", "Plum"]
+  expect tab.texts(css("article li"))[2..] == [
+    "No. 3 Ann, 7 × 7” Trim ½” off width, ½” off height",
+    "No. 6 Ann, 6⅝ × 6½” No trimming",
+    "No. 4 Ann, 7 × 6½” Trim ½” off width",
+  ]
+  tab.click("Spares (1)")
+  expect tab.texts(css(".why")) == [star]
+}
+
+test "a bag's sheet stays the same when its pile is changed or removed" {
+  set_time_limit(120s)
+  tab = open_tab("/")
+  stack(tab, "12 4", 20)
+  bag(tab)
+  expect answer(tab)[2] == "There are no spares to fetch."
+  tab.click("Take home")
+  expect not tab.is_disabled("Print the sheets")
+  sheet = tab.texts(css("article.dye-indigo"))
+  expect sheet[0].starts_with("Bag 1 (Indigo) 12½” blocks, 4 across and 5 down")
+
+  clicks(tab, "Set up,Change Indigo,Teal")
+  tab.type("Name", "Sky")
+  for field in ["Block width", "Block height"] { tab.type(field, "14 4") }
+  for field in ["Blocks across", "Blocks down"] { tab.type(field, "3") }
+  clicks(tab, "Save pile,Take home")
+  expect tab.texts(css("article.dye-indigo")) == sheet
+
+  tab.click("Sort")
+  keys(tab, "\n")
+  expect answer(tab)[..3]
+    == ["No. 21 Ann, 12½ × 12½”", "Marigold", "Trim ½” off width, ½” off height"]
+  clicks(tab, "Set up,Remove Sky,Remove it")
+  tab.reload()
+  tab.click("Take home")
+  expect tab.texts(css("article.dye-indigo")) == sheet
+}
+
+test "a yes bags nothing if another tab has bagged that quilt, and the pile has filled again" {
+  (first, second) = (open_tab("/"), open_tab("/"))
+  make_pile_of_two(first, "Plum")
+  stack(first, "6 4", 4)
+  first.click("Bag it")
+  bag(second)
+  first.click("Yes, bag it")
+  expect answer(first)[0] == "Bag 1" and first.is_visible("Bag it")
+}
+
+test "twenty spares to fetch are all in view, on a laptop and on a phone" {
+  set_time_limit(120s)
+  tab = open_tab("/")
+  (width, height) = each((1280, 800), (360, 500))
+  tab.resize(width, height)
+  stack(tab, "12 4", 40)
+  top = tab.bounding_box("Width").y
+  bag(tab)
+  (card, list) = (tab.bounding_box(css(".answer")), tab.bounding_box(css(".answer .more")))
+  expect card.y > -1.0 and card.y + card.height <= F64(height)
+  expect list.y + list.height < card.y + card.height
+  for part in ["html", ".words", ".full button"] {
+    expect not tab.overflows_horizontally(css(part))
+  }
+
+  if width == 1280 {
+    expect tab.bounding_box("Width").y == top
+    expect tab.bounding_boxes(css(".pile")).all(box => box.y + box.height <= 800.0)
+  }
+}
+
+test "a double click on either button bags one quilt, and leaves the cursor where it was" {
+  set_time_limit(120s)
+  tab = open_tab("/")
+
+  // Each window puts another control behind the question's yes.
+  (width, height, control) =
+    each((1280, 800, "#height"), (1100, 700, ".points"), (900, 1050, ".entry .primary"))
+  tab.resize(width, height)
+  make_pile_of_two(tab, "Plum")
+  stack(tab, "6 4", 4)
+  keys(tab, "Bea\n13")
+  tab.press("left")
+  tab.double_click("Bag it")
+  (yes, behind) = (tab.bounding_box("Yes, bag it"), tab.bounding_box(css(control)))
+  expect 0.0 < yes.x + yes.width / 2.0 - behind.x < behind.width
+  expect 0.0 < yes.y + yes.height / 2.0 - behind.y < behind.height
+  tab.double_click("Yes, bag it")
+  expect answer(tab)[0] == "Bag 1" and tab.is_focused("Width")
+  keys(tab, "0")
+  expect tab.value("Width") == "103" and not tab.is_checked("Has points")
+}
