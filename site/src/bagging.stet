@@ -1,5 +1,6 @@
 // The question that comes before a pile is bagged.
 import widgets/dialog
+import ./rules/spares
 import ./store
 import ./typing
 
@@ -11,6 +12,23 @@ var is_just_answered = false
 pub fn ignore_leftover_click(event: PointerEvent) {
   if event.click_count < 2 { @is_just_answered = false }
   if @is_just_answered { event.prevent_default() }
+}
+
+// Asks about the pile that the answer names, if that's full, or else about the first that is.
+pub fn offer_full_pile() {
+  full = store.day.piles.keys().filter(id => store.day.is_full(id))
+  id = full.first_where(other => is_named(other)) else (full.first() else return)
+  ask_to_bag(id)
+}
+
+// A spare's reason names a pile too, as in "Indigo is full".
+fn is_named(id: Int) -> Bool {
+  if store.news is :sorted(entry) and entry.placement is none {
+    store.day.find_place(entry.block) is none
+      and spares.nearest_miss(store.day, entry.block)?.pile_id == id
+  } else {
+    store.news.is_about(id)
+  }
 }
 
 pub action ask_to_bag(id: Int) {

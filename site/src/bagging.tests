@@ -1,4 +1,4 @@
-import test_tabs { css, open_tab }
+import test_tabs { BrowserTab, css, open_tab }
 import ./volunteer { answer, bag, clicks, keys, make_pile_of_two, numbered, on_sheet, stack }
 
 with test_tabs
@@ -8,6 +8,8 @@ test "a full pile is bagged after a yes, and every screen agrees, also after a r
   tab = open_tab("/")
   stack(tab, "12 4", 19)
   expect not tab.is_visible("Bag it")
+  tab.press("ctrl+enter")
+  expect answer(tab)[0] == "No. 19 Ann, 12½ × 12½”" and not tab.is_visible("Bag Indigo?")
   keys(tab, "\n12 5\n12 4\n5\n5\n")
   before = tab.stored(:unsent, "day")
   tab.click("Bag it")
@@ -149,4 +151,135 @@ test "a double click on either button bags one quilt, and leaves the cursor wher
   expect answer(tab)[0] == "Bag 1" and tab.is_focused("Width")
   keys(tab, "0")
   expect tab.value("Width") == "103" and not tab.is_checked("Has points")
+}
+
+fn say_yes(tab: BrowserTab) {
+  for key in ["tab", "enter"] { tab.press(key) }
+}
+
+fn bag_by_keys(tab: BrowserTab) {
+  tab.press("ctrl+enter")
+  say_yes(tab)
+}
+
+test "Ctrl+Enter bags the pile in the answer, and then the first that's full" {
+  set_time_limit(120s)
+  tab = open_tab("/")
+  stack(tab, "12 4", 45)
+  stack(tab, "12", 20)
+  bag_by_keys(tab)
+  expect answer(tab) == ["Bag 1", "Marigold goes into it", "There are no spares to fetch."]
+  bag_by_keys(tab)
+  expect answer(tab) == [
+    "Bag 2",
+    "Indigo goes into it",
+    "Fetch Nos. 21, 22, 23, 24, 25, 26, 27, 28, 29, 30, 31, 32, 33, 34, 35, 36, 37, 38, 39 and 40"
+      + " from the spare basket, for the next quilt.",
+  ]
+  tab.click("Spares (5)")
+  expect tab.texts(css(".spare b")) == numbered(41, 45)
+  expect tab.texts(css(".why")).all(why => why == "Indigo is full")
+  tab.click("All blocks")
+  expect tab.texts(css("h2")) == ["65 blocks from 1 maker"]
+}
+
+test "a pile is named by a spare's reason or by a bag's answer too" {
+  set_time_limit(120s)
+  tab = open_tab("/")
+  for name in ["Poppy", "Plum"] { make_pile_of_two(tab, name) }
+  stack(tab, "10 4", 2)
+  stack(tab, "6 4", 4)
+  for (typed, name) in [
+    ("", "Plum"), ("6\n6\n", "Plum"), ("12\n12\n", "Poppy"), ("15\n15\n", "Poppy"),
+    ("7\n7\n", "Plum"),
+  ] {
+    keys(tab, typed)
+    tab.press("meta+enter")
+    expect tab.is_visible("Bag {name}?")
+    tab.press("escape")
+  }
+
+  for (number, name) in [(1, "Plum"), (2, "Plum"), (3, "Poppy")] {
+    bag_by_keys(tab)
+    expect answer(tab)[..2] == ["Bag {number}", "{name} goes into it"]
+  }
+}
+
+test "wherever the focus is, Ctrl+Enter sorts no block, and asks only if a pile is full" {
+  set_time_limit(120s)
+  tab = open_tab("/")
+  make_pile_of_two(tab, "Plum")
+  count = each(1, 2)
+  stack(tab, "6 4", count)
+  before = tab.stored(:unsent, "day")
+  for target in ["Maker", "Width", "Height", "Has points", "Same again", "Undo", "Help", "Sort"] {
+    tab.focus(target)
+    tab.press("ctrl+enter")
+    expect tab.is_visible("Bag Plum?") == (count == 2)
+    if count == 2 { tab.press("escape") }
+    expect tab.stored(:unsent, "day") == before and not tab.is_visible("Back to the table")
+  }
+}
+
+test "Enter or Space works Bag it, and a key that's held or pressed twice doesn't say yes" {
+  set_time_limit(120s)
+  tab = open_tab("/")
+  make_pile_of_two(tab, "Plum")
+  stack(tab, "6 4", 2)
+  before = tab.stored(:unsent, "day")
+  tab.focus("Bag it")
+  tab.key_down("enter")
+  expect tab.is_visible("Bag Plum?")
+  for _ in 0..3 { tab.key_repeat("enter") }
+  tab.key_up("enter")
+  expect tab.is_visible("Bag Plum?")
+  tab.press("enter")
+  expect tab.stored(:unsent, "day") == before
+
+  tab.press_in("Bag it", "space")
+  tab.press("tab")
+  tab.key_down("enter")
+  for _ in 0..3 { tab.key_repeat("enter") }
+  tab.key_up("enter")
+  expect answer(tab)[0] == "Bag 1" and tab.is_focused("Maker")
+}
+
+test "bagging keeps a half-typed size, the cursor, and an undone star's maker and points" {
+  set_time_limit(120s)
+  tab = open_tab("/")
+  stack(tab, "12 4", 20)
+  keys(tab, "Bea\n12 4\n12 4+\n")
+  tab.press("ctrl+z")
+  keys(tab, "13\n")
+  bag_by_keys(tab)
+  expect answer(tab)[0] == "Bag 1" and tab.is_focused("Height")
+  keys(tab, "13\n")
+  expect answer(tab) == [
+    "No. 21 Bea, 13 × 13”, with points",
+    "Spare basket",
+    "½” too big for Indigo, and trimming would cut its points",
+  ]
+}
+
+test "marks outlast the question, and a tap on each side of it isn't two in a row" {
+  set_time_limit(120s)
+  tab = open_tab("/")
+  make_pile_of_two(tab, "Plum")
+  keys(tab, "Ann\n6 4\n6 4+\n\n")
+  (before, after, points) =
+    each(("+", "+", ", with points"), ("++", "", ""), ("", "", ", with points"))
+  keys(tab, before)
+  bag_by_keys(tab)
+  keys(tab, "{after}\n")
+  expect answer(tab)[0] == "No. 3 Ann, 6½ × 6½”{points}"
+}
+
+test "a half-typed name is kept, even while a suggestion is highlighted" {
+  tab = open_tab("/")
+  make_pile_of_two(tab, "Plum")
+  stack(tab, "6 4", 2)
+  keys(tab, "An")
+  if each(true, false) { tab.press("down") }
+  bag_by_keys(tab)
+  expect answer(tab)[0] == "Bag 1" and tab.value("Maker") == "An" and tab.is_focused("Maker")
 }

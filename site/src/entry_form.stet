@@ -161,7 +161,7 @@ fn press_in(field: Field?, event: KeyEvent) {
   marks_points = field is some(typed_in)
     and typing.is_points_key(typed_in, event.key)
     and not (event.ctrl or event.meta)
-  if event.key != "Enter" and not marks_points { return }
+  if (event.key != "Enter" and not marks_points) or keyboard.is_bag_key(event) { return }
   event.prevent_default()
 
   // A key that's held down would otherwise hand in a stack of blocks that don't exist.

@@ -23,6 +23,10 @@ pub view Help(on.close) {
         <b>"12 3"</b>
         " is 12⅜”. Mark a block that has points which trimming would cut off. Then pin its number to it, and put it on its pile."
       </p>
+      <p>
+        "When a pile is full, press " <b>"Bag it"</b>
+        ". That’s final, so it asks first, and Tab then Enter says yes. Put the pile in a bag with that number on it, and fetch the spares that the answer lists."
+      </p>
       <shortcuts.Sheet commands={field_keys}/>
       <shortcuts.Sheet commands={keyboard.commands}/>
       <button class="primary" on.click={on.close()}>"Back to the table"</button>

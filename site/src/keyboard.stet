@@ -1,9 +1,11 @@
 // The keys that work anywhere on the sorting screen.
 import widgets/shortcuts { Command }
-import ./store
+import ./bagging
 import ./typing
 
-pub type Shortcut = points | undo | clear | help
+pub type Shortcut = points | undo | bag | clear | help
+
+const bag_keys = "mod+enter"
 
 pub const commands: List<Command<Shortcut>> = [
   Command { id: Shortcut.points, label: "Mark points. Twice in a row unmarks them", keys: "plus" },
@@ -13,6 +15,7 @@ pub const commands: List<Command<Shortcut>> = [
     label: "Undo the last block, while nothing is typed",
     keys: "mod+z",
   },
+  Command { id: Shortcut.bag, label: "Bag the full pile in the answer, or else the first", keys: bag_keys },
   Command { id: Shortcut.clear, label: "Clear what’s typed", keys: "escape" },
   Command { id: Shortcut.help, label: "Show this card", keys: "?" },
 ]
@@ -41,6 +44,7 @@ pub fn press(event: KeyEvent) {
   match shortcut {
     :points => typing.tap_points()
     :undo => typing.undo()
+    :bag => bagging.offer_full_pile()
     :clear => typing.start_over()
     :help => open_help()
   }
@@ -62,5 +66,8 @@ fn catch_stray(event: KeyEvent) {
 
 // Enter and Space work a button, which calls this so that they aren't taken for stray typing.
 pub fn keep_own_keys(event: KeyEvent) {
-  if event.key is "Enter" | " " { event.stop_propagation() }
+  if event.key is "Enter" | " " and not is_bag_key(event) { event.stop_propagation() }
 }
+
+// Whatever takes Enter for itself has to let this one by.
+pub fn is_bag_key(event: KeyEvent) -> Bool { shortcuts.keys_of(event) == bag_keys }
