@@ -96,8 +96,7 @@ view Page() {
 view Sorting() {
   <div
     class="sorting"
-    on.mousedown={bagging.ignore_leftover_click(event)}
-    on.click={bagging.ignore_leftover_click(event)}
+    on.mousedown={bagging.ignore_leftover_press(event)}
   >
     <Answer/> <EntryForm/> <Piles/>
   </div>

@@ -7,9 +7,9 @@ import ./typing
 // Whether the question has closed since the sorting screen last had a first click.
 var is_just_answered = false
 
-// The second half of a double click on the question's buttons lands on the form behind them, where
-// it would move the cursor, change the points or sort a block.
-pub fn ignore_leftover_click(event: PointerEvent) {
+// The second half of a double click on the question's buttons lands on the form behind them. Stet
+// drops that click, but its press would still move the cursor.
+pub fn ignore_leftover_press(event: PointerEvent) {
   if event.click_count < 2 { @is_just_answered = false }
   if @is_just_answered { event.prevent_default() }
 }
