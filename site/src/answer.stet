@@ -21,6 +21,7 @@ pub view Answer() {
       :sorted(entry) => <Sorted key={entry.number} entry={entry}/>
       :undone(removal) => <Undone key={removal.entry.number} removal={removal}/>
       :bagged(bagging) => <Bagged key={bagging.bag} bagging={bagging}/>
+      :stays_bagged(entry) => <StaysBagged entry={entry}/>
     }
   </section>
 }
@@ -85,6 +86,17 @@ view Bagged(bagging: Bagging) {
       <h2>"Bag {bagging.bag}"</h2>
       <p class="advice">"{pile.name} goes into it"</p>
       <p class="more">{wording.to_fetch(bagging.fetched)}</p>
+    </div>
+  </div>
+}
+
+view StaysBagged(entry: Entry) {
+  bag = entry.bag else return
+
+  <div class="answer dye-wicker">
+    <div class="words">
+      <h2 class="long">"No. {entry.number} is in Bag {bag}, and can’t be undone"</h2>
+      <p class="more">"Nothing has changed."</p>
     </div>
   </div>
 }

@@ -283,3 +283,68 @@ test "a half-typed name is kept, even while a suggestion is highlighted" {
   bag_by_keys(tab)
   expect answer(tab)[0] == "Bag 1" and tab.value("Maker") == "An" and tab.is_focused("Maker")
 }
+
+test "Undo takes back a fetched block, and then stops at the bag" {
+  set_time_limit(120s)
+  tab = open_tab("/")
+  stack(tab, "12 4", 21)
+  bag(tab)
+  tab.click("Undo")
+  expect answer(tab)[..3] == ["No. 21 Ann, 12½ × 12½”", "Undone", "Take it back out of Indigo"]
+  before = tab.stored(:unsent, "day")
+  for _ in 0..2 {
+    tab.click("Undo")
+    expect answer(tab)[0] == "No. 20 is in Bag 1, and can’t be undone"
+    expect tab.stored(:unsent, "day") == before
+  }
+
+  if each(true, false) {
+    tab.reload()
+    expect answer(tab)[..2] == ["No. 20 Ann, 12½ × 12½”", "Bag 1 (Indigo)"]
+  }
+
+  keys(tab, "\n")
+  expect answer(tab)[..2] == ["No. 21 Ann, 12½ × 12½”", "Indigo"]
+  expect tab.texts(css(".dye-indigo .needs")) == ["needs 19 of 20"]
+}
+
+test "an Undo that stops at a bag skips to no earlier block, and keeps the undone one as marked" {
+  tab = open_tab("/")
+  make_pile_of_two(tab, "Plum")
+  keys(tab, "Ann\n12\n12\n6 4\n6 4\n\nBea\n13\n13+\n")
+  bag(tab)
+  tab.press("ctrl+z")
+  (taps, points) = each(("", ", with points"), ("++", ""))
+  keys(tab, taps)
+  tab.press("ctrl+z")
+  expect answer(tab)[0] == "No. 3 is in Bag 1, and can’t be undone"
+  keys(tab, "\n")
+  expect answer(tab)[0] == "No. 4 Bea, 13 × 13”{points}"
+}
+
+test "a refused Undo gives way to the next bag or block, from this tab or another" {
+  set_time_limit(120s)
+  (first, second) = (open_tab("/"), open_tab("/"))
+  for name in ["Poppy", "Plum"] { make_pile_of_two(first, name) }
+  for side in ["10 4", "6 4"] { stack(first, side, 2) }
+  bag_by_keys(first)
+  acting = if each(true, false) { first } else { second }
+  first.click("Undo")
+  clicks(acting, "Set up,2”,Sort")
+  expect answer(first)[0] == "No. 4 is in Bag 1, and can’t be undone"
+  bag(acting)
+  expect answer(first)[0] == "Bag 2"
+  first.click("Undo")
+  stack(acting, "12", 1)
+  expect answer(first)[0] == "No. 5 Ann, 12 × 12”"
+}
+
+test "points that are tapped after a bag aren't offered to the block above" {
+  tab = open_tab("/")
+  make_pile_of_two(tab, "Plum")
+  stack(tab, "6 4", 2)
+  keys(tab, "+")
+  expect tab.has_text(css(".hint"), "For the one above")
+  bag(tab)
+  expect not tab.has_text(css(".hint"), "For the one above")
+}

@@ -15,7 +15,11 @@ pub const commands: List<Command<Shortcut>> = [
     label: "Undo the last block, while nothing is typed",
     keys: "mod+z",
   },
-  Command { id: Shortcut.bag, label: "Bag the full pile in the answer, or else the first", keys: bag_keys },
+  Command {
+    id: Shortcut.bag,
+    label: "Bag the full pile in the answer, or else the first",
+    keys: bag_keys,
+  },
   Command { id: Shortcut.clear, label: "Clear what’s typed", keys: "escape" },
   Command { id: Shortcut.help, label: "Show this card", keys: "?" },
 ]

@@ -19,15 +19,21 @@ pub data Removal { entry: Entry, pile_name: Text?, blocks_left: List<Block> }
 // What Undo has just removed, until the day's blocks next change.
 pub var undone: Removal? = none
 
+// The bagged block that Undo has just stopped at, until the next block or bag.
+var refused: Entry? = none
+var last_bag_at_refusal = 0
+
 // The block that Enter repeats. After an undo it's the one that was removed, so that it can be
 // corrected without being credited to the person before.
 live latest: Entry? = if @undone is none { @day.entries.last() } else { @undone?.entry }
 pub live last_block = @latest?.block
 
 // What the answer is about.
-pub type News = nothing | sorted(Entry) | undone(Removal) | bagged(Bagging)
+pub type News = nothing | sorted(Entry) | undone(Removal) | bagged(Bagging) | stays_bagged(Entry)
 
-pub live news: News = if @day.bagging is some(bagging) {
+pub live news: News = if @refused is some(entry) {
+  :stays_bagged(entry)
+} else if @day.bagging is some(bagging) {
   :bagged(bagging)
 } else if @undone is some(removal) {
   :undone(removal)
@@ -39,7 +45,7 @@ pub live news: News = if @day.bagging is some(bagging) {
 
 pub fn News.is_about(self, pile_id: Int) -> Bool {
   match self {
-    :nothing => false
+    :nothing | :stays_bagged(_) => false
     :sorted(entry) => entry.is_in(pile_id)
     :undone(removal) => removal.entry.is_in(pile_id)
     :bagged(bagging) => bagging.pile_id == pile_id
@@ -55,17 +61,29 @@ fn starting_day() -> Day {
 // Another tab has changed the day.
 fn catch_up() {
   if @undone?.blocks_left != @blocks { @undone = none }
+  if @refused != @day.entries.last() or @last_bag_at_refusal != @day.last_bag { @refused = none }
+}
+
+fn forget_undo() {
+  @undone = none
+  @refused = none
 }
 
 pub fn hand_in(block: Block) {
-  @undone = none
+  forget_undo()
   @saved.change(it => it.hand_in(block))
 }
 
 // Does nothing if another tab has got ahead of this one, whose last block then isn't the last.
 pub fn undo() {
   shown = copy @day.entries
-  if shown.is_empty() { return }
+  last = shown.last() else return
+  if last.bag is not none {
+    @refused = last
+    @last_bag_at_refusal = @day.last_bag
+    return
+  }
+
   entry = @saved.change(it => if it.entries == shown { it.undo() } else { none }) else return
   pile_name: Text? = entry.placement.map(place => @day.pile(place.pile_id).name)
   @undone = Removal { entry, pile_name, blocks_left: @blocks }
@@ -80,6 +98,7 @@ pub fn rescue(index: Int) {
 // Does nothing if another tab has changed the pile since it was `shown`, as it may be another quilt.
 pub fn bag(id: Int, shown: Day) {
   (pile, entries) = (copy shown.piles.get(id), shown.entries_in(id))
+  @refused = none
   @saved.change(it => if it.piles.get(id) == pile and it.entries_in(id) == entries { it.bag(id) })
 }
 
@@ -103,6 +122,6 @@ pub fn set_most_trim(most_trim: Allowance) {
 }
 
 pub fn clear_blocks() {
-  @undone = none
+  forget_undo()
   @saved.change(it => it.clear_blocks())
 }

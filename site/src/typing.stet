@@ -59,9 +59,10 @@ pub fn is_points_key(field: Field, key: Str) -> Bool {
 }
 
 pub fn undo() {
-  // An unmarking was meant for some other block than the one that's now undone.
-  @draft.end_taps(keeps_unmarking: false)
   store.undo()
+
+  // An unmarking was meant for some other block than the one that's now undone, if one is.
+  @draft.end_taps(keeps_unmarking: store.news is :stays_bagged(_))
   restore_cursor()
 }
 
