@@ -118,7 +118,7 @@ view UndoButton() {
   <button
     type="button"
     class="undo"
-    disabled={store.day.entries.is_empty()}
+    disabled={store.day.last_today() is none}
     on.click={if event.click_count <= 1 { typing.undo() } else { typing.restore_cursor() }}
   >
     <Icon name={icons.undo_2}/>

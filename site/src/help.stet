@@ -27,6 +27,10 @@ pub view Help(on.close) {
         "When a pile is full, press " <b>"Bag it"</b>
         ". That’s final, so it asks first, and Tab then Enter says yes. Put the pile in a bag with that number on it, and fetch the spares that the answer lists."
       </p>
+      <p>
+        "On the next sewing day, choose " <b>"Start the next day…"</b>
+        " in Set up. It forgets the bags, so print their sheets first. The piles and the spares stay, with their numbers."
+      </p>
       <shortcuts.Sheet commands={field_keys}/>
       <shortcuts.Sheet commands={keyboard.commands}/>
       <button class="primary" on.click={on.close()}>"Back to the table"</button>

@@ -1,4 +1,4 @@
-// The screen for the piles, the limits, and starting a new day.
+// The screen for the piles, the limits, the next day, and starting from nothing.
 import widgets/dialog
 import ./pile_editor { PileEditor }
 import ./rules/fit { Allowance, Dimensions }
@@ -14,7 +14,8 @@ pub view Setup() {
     <PilesSheet/>
     <div class="stack">
       <LimitsSheet/>
-      <NewDaySheet/>
+      <NextDaySheet/>
+      <ClearSheet/>
     </div>
   </div>
 }
@@ -99,29 +100,74 @@ view AllowanceField(label: Str, choices: [Allowance], chosen: Allowance, on.choo
   </fieldset>
 }
 
-view NewDaySheet() {
+view NextDaySheet() {
+  var has_started = false
+
+  action ask() {
+    skip if running
+
+    // It asks again if another tab has made a bag that the question didn't name.
+    loop {
+      bags = copy store.day.bags
+      if not await dialog.confirm(
+        "Start the next day?",
+        detail: "{wording.going_home(bags)} Every block in a pile or the spare basket stays.",
+        accept: "Start it",
+        is_destructive: bags.size > 0,
+      ) {
+        return
+      }
+
+      if store.start_next_day(bags) { break }
+    }
+
+    @has_started = true
+  }
+
   <section class="sheet">
     <header>
-      <h2>"A new sewing day"</h2>
-      <button class="danger" disabled={store.day.entries.is_empty()} on.click={ask_to_clear()}>
+      <h2>"The next sewing day"</h2>
+      <button class="primary" on.click={ask()}>"Start the next day…"</button>
+    </header>
+    <p>
+      <b>"Keeps the piles and the spares,"</b>
+      " with their numbers and trims, so nothing is measured twice. Only the bags are forgotten, since they’ve gone home."
+    </p>
+    if @has_started {
+      <p class="alert success" role="status">
+        "The next day has begun. The next block will be No. {store.day.next_number}."
+      </p>
+    }
+  </section>
+}
+
+view ClearSheet() {
+  <section class="sheet">
+    <header>
+      <h2>"Starting from nothing"</h2>
+      <button class="danger" disabled={store.day.next_number == 1} on.click={ask_to_clear()}>
         "Clear all blocks…"
       </button>
     </header>
-    <p>"This empties the piles and the spare basket, and keeps the rest of this set-up."</p>
+    <p>
+      <b>"Forgets every block,"</b>
+      " in the piles, the spare basket and the bags. Blocks and bags are numbered from 1 again. The rest of this set-up stays."
+    </p>
   </section>
 }
 
 action ask_to_clear() {
   skip if running
 
-  blocks = store.day.entries.size.with_noun("block", "blocks")
-  detail = "This can’t be undone, so print or download what you need first."
-  if await dialog.confirm(
-    "Clear {blocks}?",
-    detail: detail,
-    accept: "Clear",
-    is_destructive: true,
-  ) {
+  count = store.day.entries.size
+  title: Text = if count == 0 {
+    "Clear the numbering?"
+  } else {
+    "Clear {count.with_noun("block", "blocks")}?"
+  }
+
+  detail = "No block or bag is kept, and the numbers start again at 1. This can’t be undone, so print or download what you need first. To carry on another day, cancel and choose Start the next day."
+  if await dialog.confirm(title, detail: detail, accept: "Clear", is_destructive: true) {
     store.clear_blocks()
   }
 }

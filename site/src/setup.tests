@@ -1,5 +1,5 @@
-import test_tabs { css, open_tab }
-import ./volunteer { answer, keys }
+import test_tabs { css, open_tab, role }
+import ./volunteer { answer, bag, clicks, keys, make_pile_of_two, numbered, on_sheet, stack }
 
 with test_tabs
 
@@ -69,4 +69,105 @@ test "with every pile removed, a block goes to the spare basket" {
   tab.reload()
   keys(tab, "Ann\n12\n12\n")
   expect answer(tab)[1..] == ["Spare basket", "There are no piles yet"]
+}
+
+test "the next day carries the unbagged blocks, and numbers on from those that went home" {
+  set_time_limit(120s)
+  tab = open_tab("/")
+  keys(tab, "Ann\n12 4\n12 4\n11\n10 4\n5\n5\n")
+  stack(tab, "12 4", 19)
+  bag(tab)
+  before = tab.stored(:unsent, "day")
+  clicks(tab, "Set up,Start the next day…")
+  expect tab.has_text(css("dialog"), "The sheet for Bag 1 (Indigo) will go, so print it first.")
+  tab.click("Cancel")
+  expect tab.stored(:unsent, "day") == before
+  clicks(tab, "Start the next day…,Start it")
+  expect tab.is_visible("The next day has begun. The next block will be No. 23.")
+  tab.click("All blocks")
+  expect tab.texts(css("tbody tr")) == [
+    "3 Ann 5 × 5” No Spare basket 1½” too small for Plum",
+    "2 Ann 11 × 10½” No Poppy Trim ½” off width",
+  ]
+
+  if each(true, false) { tab.reload() } else { tab.click("Sort") }
+  carried = tab.stored(:unsent, "day")
+  for key in ["enter", "ctrl+z"] { tab.press(key) }
+  expect answer(tab)[1] == "First block, please" and tab.is_disabled("Undo")
+  expect tab.stored(:unsent, "day") == carried
+  keys(tab, "Bea\n10 4\n10 4\n")
+  expect answer(tab)[0] == "No. 23 Bea, 10½ × 10½”"
+  expect tab.texts(css(".dye-poppy .needs")) == ["needs 18 of 20"]
+  for _ in 0..2 { tab.press("ctrl+z") }
+  expect tab.stored(:unsent, "day") == carried
+
+  for (title, first) in [("Bag 2 (Indigo)", 23), ("Bag 1 (Indigo)", 1)] {
+    stack(tab, "12 4", 20)
+    bag(tab)
+    tab.click("Take home")
+    expect tab.texts(css("article h2"))[0] == title
+      and on_sheet(tab, 1) == numbered(first, first + 19)
+    clicks(tab, "Set up,Clear all blocks…,Clear,Sort")
+  }
+}
+
+test "a full pile is carried, and carried spares are fetched and moved under their own numbers" {
+  set_time_limit(120s)
+  tab = open_tab("/")
+  make_pile_of_two(tab, "Plum")
+  stack(tab, "6 4", 5)
+  stack(tab, "14", 1)
+  bag(tab)
+  clicks(tab, "Set up,Start the next day…,Start it,2”,Spares (2),Move No. 6")
+  expect tab.texts(css(".spare")) == [
+    "No. 5 Ann, 6½ × 6½” Plum is full",
+    "No. 6 Ann, 14 × 14” ✓ Moved to Indigo. Trim 1½” off width, 1½” off height",
+  ]
+  tab.click("Sort")
+  bag(tab)
+  tab.press("ctrl+z")
+  expect answer(tab)
+    == ["Bag 2", "Plum goes into it", "Fetch No. 5 from the spare basket, for the next quilt."]
+  keys(tab, "\n")
+  expect tab.texts(role(:alert)) == ["Type the maker’s name first."]
+  tab.click("Take home")
+  expect on_sheet(tab, 1) == numbered(3, 4)
+}
+
+test "an undone block isn't repeated on the next day, whichever tab began it" {
+  (first, second) = (open_tab("/"), open_tab("/"))
+  stack(first, "13", each(1, 2))
+  first.click("Undo")
+  clicks(if each(true, false) { first } else { second }, "Set up,Start the next day…,Start it,Sort")
+  keys(first, "\n")
+  expect answer(first)[1] == "First block, please"
+}
+
+test "the next day asks again if another tab has made a bag that it didn't name" {
+  set_time_limit(120s)
+  (first, second) = (open_tab("/"), open_tab("/"))
+  make_pile_of_two(first, "Plum")
+  stack(first, "6 4", 4)
+  bag(first)
+  clicks(first, "Set up,Start the next day…")
+  bag(second)
+  first.click("Start it")
+  expect first.has_text(css("dialog"), "The sheets for Bag 1 (Plum) and Bag 2 (Plum) will go")
+  expect answer(second)[0] == "Bag 2"
+  first.click("Start it")
+  expect answer(second)[1] == "First block, please"
+}
+
+test "the numbering can be cleared once every block has gone home" {
+  tab = open_tab("/")
+  make_pile_of_two(tab, "Plum")
+  stack(tab, "6 4", 2)
+  bag(tab)
+  clicks(tab, "Set up,Start the next day…,Start it,Clear all blocks…")
+  expect tab.is_visible("Clear the numbering?")
+  tab.click("Clear")
+  expect tab.is_disabled("Clear all blocks…")
+  tab.click("Sort")
+  stack(tab, "6 4", 1)
+  expect answer(tab)[0] == "No. 1 Ann, 6½ × 6½”"
 }

@@ -14,9 +14,9 @@ pub live is_unreadable = @saved.is_unreadable
 live blocks = @day.entries.map(entry => entry.block)
 
 // The pile's name is kept here, since the pile may be removed once it's empty.
-pub data Removal { entry: Entry, pile_name: Text?, blocks_left: List<Block> }
+pub data Removal { entry: Entry, pile_name: Text?, blocks_left: List<Block>, sewing_day: Int }
 
-// What Undo has just removed, until the day's blocks next change.
+// What Undo has just removed, until the blocks next change or the next day begins.
 pub var undone: Removal? = none
 
 // The bagged block that Undo has just stopped at, until the next block or bag.
@@ -25,7 +25,7 @@ var last_bag_at_refusal = 0
 
 // The block that Enter repeats. After an undo it's the one that was removed, so that it can be
 // corrected without being credited to the person before.
-live latest: Entry? = if @undone is none { @day.entries.last() } else { @undone?.entry }
+live latest: Entry? = if @undone is none { @day.last_today() } else { @undone?.entry }
 pub live last_block = @latest?.block
 
 // What the answer is about.
@@ -60,8 +60,8 @@ fn starting_day() -> Day {
 
 // Another tab has changed the day.
 fn catch_up() {
-  if @undone?.blocks_left != @blocks { @undone = none }
-  if @refused != @day.entries.last() or @last_bag_at_refusal != @day.last_bag { @refused = none }
+  if @undone?.blocks_left != @blocks or @undone?.sewing_day != @day.sewing_day { @undone = none }
+  if @refused != @day.last_today() or @last_bag_at_refusal != @day.last_bag { @refused = none }
 }
 
 fn forget_undo() {
@@ -77,7 +77,7 @@ pub fn hand_in(block: Block) {
 // Does nothing if another tab has got ahead of this one, whose last block then isn't the last.
 pub fn undo() {
   shown = copy @day.entries
-  last = shown.last() else return
+  last = copy (@day.last_today() else return)
   if last.bag is not none {
     @refused = last
     @last_bag_at_refusal = @day.last_bag
@@ -86,7 +86,7 @@ pub fn undo() {
 
   entry = @saved.change(it => if it.entries == shown { it.undo() } else { none }) else return
   pile_name: Text? = entry.placement.map(place => @day.pile(place.pile_id).name)
-  @undone = Removal { entry, pile_name, blocks_left: @blocks }
+  @undone = Removal { entry, pile_name, blocks_left: @blocks, sewing_day: @day.sewing_day }
 }
 
 // Does nothing if another tab has since put a different block at this position.
@@ -95,7 +95,8 @@ pub fn rescue(index: Int) {
   @saved.change(it => if it.entries.get(index) == shown { it.rescue(index) })
 }
 
-// Does nothing if another tab has changed the pile since it was `shown`, as it may be another quilt.
+// Does nothing if another tab has changed the pile since it was `shown`, as it may be another
+// quilt.
 pub fn bag(id: Int, shown: Day) {
   (pile, entries) = (copy shown.piles.get(id), shown.entries_in(id))
   @refused = none
@@ -119,6 +120,18 @@ pub fn set_tolerance(tolerance: Allowance) {
 
 pub fn set_most_trim(most_trim: Allowance) {
   @saved.change(it => it.set_limits(Limits { ..it.limits, most_trim }))
+}
+
+// Returns false, and does nothing, if another tab has changed the bags since they were `shown`.
+pub fn start_next_day(shown: Map<Int, Pile>) -> Bool {
+  has_started = @saved.change(it => {
+    if it.bags != shown { return false }
+    it.start_next_day()
+    true
+  })
+
+  if has_started { forget_undo() }
+  has_started
 }
 
 pub fn clear_blocks() {

@@ -257,6 +257,7 @@ test "a double click changes the day just as one click does" {
     "Set up,2”,Spares (2),Move No. 1",
     "Set up,Add a pile,Save pile",
     "Set up,Remove Indigo,Remove it",
+    "Set up,Start the next day…,Start it",
     "Set up,Clear all blocks…,Clear",
   )
     .split(',')
@@ -305,4 +306,8 @@ test "a day that was saved before there were bags opens with the same numbers" {
   tab.reload()
   expect answer(tab) == last
   expect saved_day(tab).entries.map(entry => entry.number) == List.filled_by(21, at => at + 1)
+  expect saved_day(tab).bags.size == 0
+  volunteer.bag(tab)
+  expect answer(tab)
+    == ["Bag 1", "Indigo goes into it", "Fetch No. 21 from the spare basket, for the next quilt."]
 }

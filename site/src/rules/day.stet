@@ -37,6 +37,10 @@ pub type Day {
   pub readonly last_bag: Int = 0,
   // Kept until the next block, undo or bag, so that a reload doesn't lose the spares to fetch.
   pub readonly bagging: Bagging? = none,
+  pub readonly sewing_day: Int = 1,
+  // Blocks with a lower number than `first_number` were handed in on an earlier day.
+  pub readonly first_number: Int = 1,
+  pub readonly next_number: Int = 1,
   next_pile_id: Int = 1,
 }
   // No block is in a pile or a bag that it's too small for, none is left too large to sew in, and
@@ -63,10 +67,23 @@ pub type Day {
   claim every number, _ in @bags { number <= @last_bag }
   claim if @bagging is some(latest) { @bags.has(latest.bag) }
   claim @limits.tolerance <= most_tolerance
-  claim every at, entry in @entries { entry.number == at + 1 }
-  // A sorted block may already have been cut. So only Undo and a new day take one away, and nothing
-  // changes its number, its pile, its trim or its pile's size.
-  claim every method except [undo, clear_blocks] {
+  // No two blocks have the same number. Today's come last, and skip none.
+  claim every at in 1..@entries.size { @entries[at - 1].number < @entries[at].number }
+  claim 1 <= @first_number <= @next_number and @next_number - @first_number <= @entries.size
+  claim every at, entry in @entries {
+    if_unskipped = @next_number - (@entries.size - at)
+    if if_unskipped < @first_number {
+      entry.number < @first_number
+    } else {
+      entry.number == if_unskipped
+    }
+  }
+  // A number is only given back by Undo, and by clearing all the blocks.
+  claim every method except [undo, clear_blocks] { @next_number >= old @next_number }
+  claim every method except [clear_blocks] { @last_bag >= old @last_bag }
+  // A sorted block may already have been cut. So only Undo, the next day and clearing take one
+  // away, and nothing changes its number, its pile, its trim or its pile's size.
+  claim every method except [undo, start_next_day, clear_blocks] {
     every at, before in old @entries {
       @entries.get(at)?.block == before.block
         and @entries[at].number == before.number
@@ -77,12 +94,13 @@ pub type Day {
     }
   }
   // Nothing changes a bag, or any block in it.
-  claim every method except [clear_blocks] {
+  claim every method except [start_next_day, clear_blocks] {
     (every number, pile in old @bags { @bags.get(number) == pile })
       and every at, before in old @entries { before.bag is none or @entries.get(at) == before }
   }
-  // However a block comes to join a pile, it's held to the limits of that moment.
-  claim every method {
+  // However a block comes to join a pile, it's held to the limits of that moment. The next day
+  // moves blocks up the list, and has its own claim that it changes none.
+  claim every method except [start_next_day] {
     every at, entry in @entries {
       if entry.placement is some(placement) and entry.is_newly_placed((old @entries).get(at)) {
         @piles.get(placement.pile_id) is some(pile)
@@ -91,7 +109,7 @@ pub type Day {
     }
   }
   // Nor is it sent for trimming if any pile, full or not, would take it as it is.
-  claim every method {
+  claim every method except [start_next_day] {
     every at, entry in @entries {
       if entry.placement is some(placement) and entry.is_newly_placed((old @entries).get(at)) {
         placement.finish == :as_is
@@ -109,7 +127,14 @@ pub Day is Json {
       Entry { number: at + 1, block: old.entries[at].block, placement: old.entries[at].placement }
     })
 
-    Day { piles: old.piles, entries, limits: old.limits, next_pile_id: old.next_pile_id }
+    next_number = entries.size + 1
+    Day {
+      piles: old.piles,
+      entries,
+      limits: old.limits,
+      next_number,
+      next_pile_id: old.next_pile_id,
+    }
   }
 }
 
@@ -133,7 +158,13 @@ pub fn Day.entry(self, number: Int) -> read Entry {
   @entries.first_where(entry => entry.number == number) else panic("no block has this number")
 }
 
-pub fn Day.next_number(self) -> Int { @entries.size + 1 }
+// The last block that was handed in, unless that was on an earlier day.
+pub fn Day.last_today(self) -> read Entry? {
+  claim result
+    == if @entries.any(entry => entry.number >= @first_number) { @entries.last() } else { none }
+
+  if @next_number == @first_number { none } else { @entries.last() }
+}
 
 pub fn Day.count_in(self, pile_id: Int) -> Int {
   claim result == @entries.count(entry => entry.bag is none and entry.placement?.pile_id == pile_id)
@@ -241,18 +272,18 @@ pub fn Day.find_place(self, block: Block) -> Placement? {
 pub fn Day.hand_in(edit self, block: Block) {
   claim never panics
   claim @entries
-    == old @entries
-      + [Entry { number: old @next_number(), block, placement: old @find_place(block) }]
+    == old @entries + [Entry { number: old @next_number, block, placement: old @find_place(block) }]
   claim identical(@piles, old @piles) and @limits == old @limits
 
   placement = @find_place(block)
-  @entries.push(Entry { number: @next_number(), block, placement })
+  @entries.push(Entry { number: @next_number, block, placement })
+  @next_number += 1
   @bagging = none
 }
 
-// Removes the last block and returns it, unless it's in a bag.
+// Removes the last block and returns it, unless it's in a bag or from an earlier day.
 pub fn Day.undo(edit self) -> Entry? {
-  claim (result is none) == old (@entries.is_empty() or @entries.last()?.bag is not none)
+  claim (result is none) == old (@last_today() is none or @last_today()?.bag is not none)
   claim if result is some(last) {
     @entries + [last] == old @entries
   } else {
@@ -261,7 +292,9 @@ pub fn Day.undo(edit self) -> Entry? {
 
   claim identical(@piles, old @piles) and @limits == old @limits
 
-  if @entries.last()?.bag is not none { return none }
+  last = try @last_today()
+  if last.bag is not none { return none }
+  @next_number -= 1
   @bagging = none
   @entries.pop()
 }
@@ -372,8 +405,22 @@ fn Day.fetch(edit self, pile_id: Int, needs_trimming: Bool) -> List<Int> {
   fetched
 }
 
+// Forgets the bags and their blocks, which have gone home. Both numberings carry on.
+pub fn Day.start_next_day(edit self) {
+  claim @entries == (old @entries).filter(entry => entry.bag is none) and @bags.size == 0
+  claim identical(@piles, old @piles) and @limits == old @limits
+  claim @next_number == old @next_number and @last_bag == old @last_bag
+  claim @last_today() is none and @bagging is none
+
+  @entries.retain(entry => entry.bag is none)
+  @bags = Map()
+  @bagging = none
+  @first_number = @next_number
+  @sewing_day += 1
+}
+
 pub fn Day.clear_blocks(edit self) {
-  claim @entries.is_empty() and @bags.size == 0 and @next_number() == 1 and @last_bag == 0
+  claim @entries.is_empty() and @bags.size == 0 and @next_number == 1 and @last_bag == 0
   claim identical(@piles, old @piles)
     and @limits == old @limits
     and @next_pile_id == old @next_pile_id

@@ -210,3 +210,19 @@ test "a spare isn't fetched if it's waiting uncut for another pile, or would be 
   day.bag(1)
   expect day.bagging?.fetched.size == 0 and pile_ids(day)[4..] == [0, 0]
 }
+
+test "the next day forgets only the bags, and both numberings carry on" {
+  var day = day_with_piles([100, 96])
+  for side in [100, 96, 40, 100] { day.hand_in(plain(side, side)) }
+  day.bag(1)
+  day.start_next_day()
+  expect numbers(day.entries) == [2, 3] and day.bags.size == 0 and day.undo() is none
+  expect json.try_decode<Day>(json.encode(day)) == day
+
+  day.hand_in(plain(96, 96))
+  day.bag(2)
+  expect numbers(day.entries_in_bag(2)) == [2, 5]
+  day.start_next_day()
+  day.clear_blocks()
+  expect day == day_with_piles([100, 96])
+}

@@ -39,6 +39,15 @@ pub fn to_fetch(numbers: [Int]) -> Text {
   }
 }
 
+pub fn going_home(bags: Map<Int, Pile>) -> Text {
+  names = listed(bags.map((number, pile) => bag(number, pile)))
+  match bags.size {
+    0 => "There are no bags, so no sheet will go."
+    1 => "The sheet for {names} will go, so print it first."
+    else => "The sheets for {names} will go, so print them first."
+  }
+}
+
 fn listed(items: [Text]) -> Text {
   if items.size < 2 { return items.join("") }
   "{items[..items.size - 1].join(", ")} and {items[items.size - 1]}"
