@@ -1,3 +1,4 @@
+import random
 import ./samples { day_with_piles, pile_of_two, plain, pointed }
 
 // The pile that each block is in, with 0 for the spare basket.
@@ -225,4 +226,87 @@ test "the next day forgets only the bags, and both numberings carry on" {
   day.start_next_day()
   day.clear_blocks()
   expect day == day_with_piles([100, 96])
+}
+
+// A line of the list that a volunteer would keep by hand. A pile or a bag of 0 is none.
+data Row { number: Int, block: Block, pile: Int, bag: Int = 0, is_carried: Bool = false }
+type Paper { rows: List<Row> = [], last_number: Int = 0, last_bag: Int = 0 }
+
+fn Paper.unbagged(self) -> List<Int> { @rows.filter(row => row.bag == 0).map(row => row.pile) }
+
+fn Paper.pile_for(self, block: Block) -> Int {
+  sort_by_hand(@unbagged(), block.size.width, block.size.height, block.has_points)
+}
+
+// Returns the numbers of the spares to fetch, or none if the pile isn't full.
+fn Paper.bag(edit self, pile: Int) -> List<Int>? {
+  if @unbagged().count(other => other == pile) < 2 { return none }
+  @last_bag += 1
+  for edit row in @rows {
+    if row.pile == pile and row.bag == 0 { row.bag = @last_bag }
+  }
+
+  whole = if pile == 1 { 97 } else { 101 }
+  fetched = @rows
+    .filter(row => row.pile == 0 and @pile_for(row.block) == pile)
+    .sorted_by(row => (max(row.block.size.width, row.block.size.height) > whole, row.number))
+    .map(row => row.number)
+  chosen = fetched[..min(2, fetched.size)]
+  for edit row in @rows {
+    if chosen.has(row.number) { row.pile = pile }
+  }
+
+  chosen.sorted()
+}
+
+test "long runs of blocks, undos, moves, bags and days agree with a paper list" {
+  var rng = random.new(each(1..=20))
+  var day = day_with_piles([96, 100, 100]), paper = Paper {}
+  for _ in 0..200 {
+    match rng.below(100) {
+      0..=54 => {
+        side = [95, 96, 98, 100, 103][rng.below(5)]
+        block = Block { ..plain(side, side + rng.below(3)), has_points: rng.below(4) == 0 }
+        day.hand_in(block)
+        paper.last_number += 1
+        paper.rows.push(Row { number: paper.last_number, block, pile: paper.pile_for(block) })
+      }
+      55..=69 => {
+        _ = day.undo()
+        last = paper.rows.last() else continue
+        if last.bag == 0 and not last.is_carried {
+          paper.rows.pop()
+          paper.last_number -= 1
+        }
+      }
+      70..=84 => {
+        pile = 1 + rng.below(3)
+        day.bag(pile)
+        if paper.bag(pile) is some(fetched) {
+          expect day.bagging == Bagging { bag: paper.last_bag, pile_id: pile, fetched }
+        }
+      }
+      85..=94 => {
+        at = rng.below(paper.rows.size + 1)
+        day.rescue(at)
+        if paper.rows.get(at)?.pile == 0 {
+          paper.rows[at].pile = paper.pile_for(paper.rows[at].block)
+        }
+      }
+      95..=98 => {
+        day.start_next_day()
+        paper.rows =
+          paper.rows.filter(row => row.bag == 0).map(row => Row { ..row, is_carried: true })
+      }
+      else => {
+        day.clear_blocks()
+        paper = Paper {}
+      }
+    }
+
+    expect json.try_decode<Day>(json.encode(day)) == day
+    expect pile_ids(day) == paper.rows.map(row => row.pile)
+    expect day.entries.map(entry => (entry.number, entry.block, entry.bag else 0))
+      == paper.rows.map(row => (row.number, row.block, row.bag))
+  }
 }
