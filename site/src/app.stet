@@ -95,10 +95,7 @@ view Page() {
 }
 
 view Sorting() {
-  <div
-    class="sorting"
-    on.mousedown={bagging.ignore_leftover_press(event)}
-  >
+  <div class="sorting" on.mousedown={bagging.ignore_leftover_press(event)}>
     <Answer/> <EntryForm/> <Piles/>
   </div>
 }

@@ -15,9 +15,13 @@ const field_keys: List<Command<Int>> = [
 ]
 
 pub view Help(on.close) {
-  <dialog.Dialog aria-label="How to sort" on.close={on.close()}>
+  <dialog.Dialog class="help" aria-label="How to sort" on.close={on.close()}>
     <div class="stack">
-      <h2>"How to sort"</h2>
+      // The button takes the focus, so at the bottom it would scroll the card's top out of view.
+      <header>
+        <h2>"How to sort"</h2>
+        <button class="primary" on.click={on.close()}>"Back to the table"</button>
+      </header>
       <p>
         "Measure from raw edge to raw edge. Type inches, a space, then eighths, so that "
         <b>"12 3"</b>
@@ -25,7 +29,7 @@ pub view Help(on.close) {
       </p>
       <p>
         "When a pile is full, press " <b>"Bag it"</b>
-        ". That’s final, so it asks first, and Tab then Enter says yes. Put the pile in a bag with that number on it, and fetch the spares that the answer lists."
+        ". That’s final, so it asks first, and Tab then Enter says yes. The answer gives the bag’s number, and the spares to fetch for that pile’s next quilt."
       </p>
       <p>
         "On the next sewing day, choose " <b>"Start the next day…"</b>
@@ -33,7 +37,6 @@ pub view Help(on.close) {
       </p>
       <shortcuts.Sheet commands={field_keys}/>
       <shortcuts.Sheet commands={keyboard.commands}/>
-      <button class="primary" on.click={on.close()}>"Back to the table"</button>
     </div>
   </dialog.Dialog>
 }

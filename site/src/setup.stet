@@ -133,7 +133,7 @@ view NextDaySheet() {
       <b>"Keeps the piles and the spares,"</b>
       " with their numbers and trims, so nothing is measured twice. Only the bags are forgotten, since they’ve gone home."
     </p>
-    if @has_started {
+    if @has_started and store.day.sewing_day > 1 {
       <p class="alert success" role="status">
         "The next day has begun. The next block will be No. {store.day.next_number}."
       </p>

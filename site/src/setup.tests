@@ -166,7 +166,7 @@ test "the numbering can be cleared once every block has gone home" {
   clicks(tab, "Set up,Start the next day…,Start it,Clear all blocks…")
   expect tab.is_visible("Clear the numbering?")
   tab.click("Clear")
-  expect tab.is_disabled("Clear all blocks…")
+  expect tab.is_disabled("Clear all blocks…") and tab.count(css(".alert")) == 0
   tab.click("Sort")
   stack(tab, "6 4", 1)
   expect answer(tab)[0] == "No. 1 Ann, 6½ × 6½”"
