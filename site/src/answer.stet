@@ -44,7 +44,9 @@ view Undone(removal: store.Removal) {
 
   <div class="answer dye-wicker">
     <div class="words">
-      <p class="about"><b>"No. {removal.entry.number}"</b> " {wording.block(removal.entry.block)}"</p>
+      <p class="about">
+        <b>"No. {removal.entry.number}"</b> " {wording.block(removal.entry.block)}"
+      </p>
       <h2>"Undone"</h2>
       <p class="advice">"Take it back out of {place}"</p>
       <p class="more">

@@ -14,8 +14,10 @@ import ./typing
 live repeated = if typing.draft.is_repeat() { store.last_block } else { none }
 
 // Someone who taps the points key just after Enter may think that it marks the block before.
-live may_be_late_points =
-  typing.draft.points == true and @repeated?.has_points == false and store.news is :sorted(last) and last.bag is none
+live may_be_late_points = typing.draft.points == true
+  and @repeated?.has_points == false
+  and store.news is :sorted(last)
+  and last.bag is none
 
 pub view EntryForm() {
   <form

@@ -5,9 +5,7 @@ import ./typing
 
 pub type Shortcut = points | undo | bag | clear | help
 
-const bag_keys = "mod+enter"
-
-pub const commands: List<Command<Shortcut>> = [
+pub live commands: List<Command<Shortcut>> = [
   Command { id: Shortcut.points, label: "Mark points. Twice in a row unmarks them", keys: "plus" },
   Command { id: Shortcut.points, label: "The same, without Shift", keys: "=" },
   Command {
@@ -18,14 +16,14 @@ pub const commands: List<Command<Shortcut>> = [
   Command {
     id: Shortcut.bag,
     label: "Bag the full pile in the answer, or else the first",
-    keys: bag_keys,
+    keys: "mod+enter",
   },
   Command { id: Shortcut.clear, label: "Clear what’s typed", keys: "escape" },
   Command { id: Shortcut.help, label: "Show this card", keys: "?" },
 ]
 
 // While something is typed, Ctrl+Z is left to undo the typing.
-live available = commands.filter(command => command.id != :undo or typing.draft.is_repeat())
+live available = @commands.filter(command => command.id != :undo or typing.draft.is_repeat())
 
 var listener = shortcuts.Listener()
 
@@ -74,4 +72,4 @@ pub fn keep_own_keys(event: KeyEvent) {
 }
 
 // Whatever takes Enter for itself has to let this one by.
-pub fn is_bag_key(event: KeyEvent) -> Bool { shortcuts.keys_of(event) == bag_keys }
+pub fn is_bag_key(event: KeyEvent) -> Bool { shortcuts.keys_of(event) == "mod+enter" }

@@ -39,7 +39,7 @@ pub type Day {
   pub readonly bagging: Bagging? = none,
   pub readonly sewing_day: Int = 1,
   // Blocks with a lower number than `first_number` were handed in on an earlier day.
-  pub readonly first_number: Int = 1,
+  pub readonly first_number: Size = 1,
   pub readonly next_number: Int = 1,
   next_pile_id: Int = 1,
 }
@@ -81,6 +81,7 @@ pub type Day {
   // A number is only given back by Undo, and by clearing all the blocks.
   claim every method except [undo, clear_blocks] { @next_number >= old @next_number }
   claim every method except [clear_blocks] { @last_bag >= old @last_bag }
+  claim every method except [start_next_day, clear_blocks] { @first_number == old @first_number }
   // A sorted block may already have been cut. So only Undo, the next day and clearing take one
   // away, and nothing changes its number, its pile, its trim or its pile's size.
   claim every method except [undo, start_next_day, clear_blocks] {
@@ -92,6 +93,10 @@ pub type Day {
             and @pile_of(@entries[at])?.block_size == (old self).pile_of(before)?.block_size
         }
     }
+  }
+  // Only bagging makes a bag.
+  claim every method except [bag, pack] {
+    every number, _ in @bags { (old @bags).has(number) }
   }
   // Nothing changes a bag, or any block in it.
   claim every method except [start_next_day, clear_blocks] {
@@ -150,6 +155,12 @@ pub fn Day.pile(self, id: Int) -> read Pile {
 
 // The pile that a block is in, or that its bag was filled from. It's none for a spare.
 pub fn Day.pile_of(self, entry: Entry) -> read Pile? {
+  claim if entry.placement is none { result is none }
+  claim every id, pile in @piles { not entry.is_in(id) or result == pile }
+  claim every number, pile in @bags {
+    entry.placement is none or entry.bag != number or result == pile
+  }
+
   placement = try entry.placement
   if entry.bag is some(number) { @bags.get(number) } else { @piles.get(placement.pile_id) }
 }
@@ -292,6 +303,9 @@ pub fn Day.undo(edit self) -> Entry? {
 
   claim identical(@piles, old @piles) and @limits == old @limits
 
+  // Its number is given back, and is never one from an earlier day.
+  claim if result is some(last) { @next_number == last.number >= old @first_number }
+
   last = try @last_today()
   if last.bag is not none { return none }
   @next_number -= 1
@@ -374,35 +388,92 @@ pub fn Day.rescue(edit self, index: Int) {
 // Puts a full pile's blocks in the next bag, and leaves the pile in its place for the next quilt.
 // That begins with the spares that `rescue` would move to it.
 pub fn Day.bag(edit self, pile_id: Int) {
+  spec was_full = old @is_full(pile_id)
+  spec number = old @last_bag + 1
+  claim if not was_full { identical(self, old self) }
+  claim identical(@piles, old @piles)
+    and @limits == old @limits
+    and @next_number == old @next_number
+  claim @entries.size == old @entries.size
+  claim if was_full {
+    @last_bag == number
+      and @bags.size == old @bags.size + 1
+      and @bags.get(number) == @pile(pile_id)
+      and @bagging?.bag == number
+      and @bagging?.pile_id == pile_id
+  }
+
+  // The pile's blocks go into the bag, spares may join the pile, and every other block stays put.
+  claim if was_full {
+    every at, before in old @entries {
+      if before.is_in(pile_id) {
+        @entries[at] == Entry { ..before, bag: number }
+      } else {
+        @entries[at] == before or (before.placement is none and @entries[at].is_in(pile_id))
+      }
+    }
+  }
+
+  // The spares to fetch are just the blocks that are now in the pile, lowest first.
+  claim if was_full {
+    @bagging?.fetched == @entries_in(pile_id).map(entry => entry.number)
+  }
+
   if not @is_full(pile_id) { return }
   @pack(pile_id)
-  fetched = @fetch(pile_id, needs_trimming: false) + @fetch(pile_id, needs_trimming: true)
-  @bagging = Bagging { bag: @last_bag, pile_id, fetched: fetched.sorted() }
+  @fetch(pile_id, needs_trimming: false)
+  @fetch(pile_id, needs_trimming: true)
+  fetched = @entries_in(pile_id).map(entry => entry.number)
+  @bagging = Bagging { bag: @last_bag, pile_id, fetched }
 }
 
 fn Day.pack(edit self, pile_id: Int) {
   require @is_full(pile_id)
 
   number = @last_bag + 1
+  spec earlier = @entries
+  prove every entry in earlier { entry.bag != number }
   @bags[number] = @pile(pile_id)
   @last_bag = number
   @entries =
     @entries.map(entry => if entry.is_in(pile_id) { Entry { ..entry, bag: number } } else { entry })
+  prove @entries.count(entry => entry.bag == number) == earlier.count(entry => entry.is_in(pile_id))
+  prove every other, _ in old @bags {
+    @entries.count(entry => entry.bag == other) == earlier.count(entry => entry.bag == other)
+  }
 }
 
-// Moves the spares of one kind that would go to this pile, earliest first, and gives their numbers.
-fn Day.fetch(edit self, pile_id: Int, needs_trimming: Bool) -> List<Int> {
-  var fetched = List<Int>()
+// Moves the spares of one kind that would go to this pile, lowest number first.
+fn Day.fetch(edit self, pile_id: Int, needs_trimming: Bool) {
+  claim @has_only_fetched(old self, pile_id)
+
   for index in 0..@entries.size {
+    invariant @has_only_fetched(old self, pile_id)
+
     if @entries[index].placement is not none { continue }
     place = @find_place(@entries[index].block) else continue
-    if place.pile_id == pile_id and (place.finish != :as_is) == needs_trimming {
-      @rescue(index)
-      fetched.push(@entries[index].number)
-    }
+    if place.pile_id == pile_id and (place.finish != :as_is) == needs_trimming { @rescue(index) }
   }
+}
 
-  fetched
+// Whether all that has happened since the earlier day is that spares have joined this pile, each as
+// it could have been handed in.
+spec fn Day.has_only_fetched(self, earlier: Day, pile_id: Int) -> Bool {
+  identical(@piles, earlier.piles)
+    and identical(@bags, earlier.bags)
+    and @limits == earlier.limits
+    and @next_number == earlier.next_number
+    and @last_bag == earlier.last_bag
+    and @entries.size == earlier.entries.size
+    and every at, before in earlier.entries {
+      @entries[at] == before
+        or (before.placement is none
+          and @entries[at].placement is some(placement)
+          and @entries[at] == Entry { ..before, placement }
+          and placement.pile_id == pile_id
+          and @piles.has(pile_id)
+          and @finish_for(@pile(pile_id).block_size, before.block) == placement.finish)
+    }
 }
 
 // Forgets the bags and their blocks, which have gone home. Both numberings carry on.
