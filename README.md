@@ -23,7 +23,7 @@ Type the name, Enter, the width, Enter, the height, Enter. A length is inches, a
 
 ### Bagging a finished quilt
 
-A full pile has a **Bag it** button. Bagging is final, so it asks first, and nothing is bagged unasked. The blocks go into a numbered bag, and the pile stays in its place, empty, for the next quilt.
+A full pile has a **Bag it** button. Bagging is final, so it asks first, and nothing is bagged unasked. By keyboard, that's Ctrl+Enter, Tab, Enter, and Esc says no. The blocks go into a numbered bag, and the pile stays in its place, empty, for the next quilt.
 
 The spares that Move would now send to that pile then join it, until it's full: first those that need no trimming, then the rest, each by lowest number. The answer gives the bag's number and the spares to fetch, until the next block, Undo or bag. What's half typed, the cursor, the block that Enter would repeat and an undone block's points all stay.
 
@@ -50,13 +50,19 @@ A bag keeps the name, color, size and layout that its pile had, and reads "Bag 1
 - A spare's reason is about the piles as they are now. It stays in the basket until someone moves it.
 - Where a reason says too small, and the other side is over that pile's size by more than both the tolerance and the trim limit, it gives both amounts.
 - A suggested pile is never an oblong whose sides differ by less than 1”, unless that size is already on the table. In a tie, a size on the table wins, and then a square. Set up accepts any size.
+- The question about bagging starts on Cancel, so that an Enter from habit bags nothing.
+- For Ctrl+Enter, a spare's reason names a pile too, as in "Marigold is full", and so does the answer about a bag.
+- The answer about a bag outlasts a reload, so the numbers to fetch aren't lost. Their trims are on Take home.
+- An Undo that stops at a bag keeps a block that was undone just before, so Enter still puts that one back.
+- If another tab changes the pile while the question about bagging it is open, a yes does nothing. If it makes a bag while the question about the next day is open, that's asked again.
 - Names that differ only by capitals or extra spaces are the same maker, and can't be given to two piles.
 
 ## Limits
 
-- A second Undo or a reload forgets an undone block and its points, so it has to be typed again.
+- Undoing a second block, a reload or the next day forgets an undone block and its points, so it has to be typed again.
 - `+`, `=` and `?` are shortcuts in every field, so they can't be typed in a name. `Ann + Bea` loses its plus and is marked as having points. `Ann & Bea` works.
 - Typing is for one tab. If two save within a few milliseconds of each other, one change may be lost without a warning.
+- A day that's saved by this version can't be read by one from before bags, so close any tab that still has the old page.
 - If a saved day is refused, the page says so and starts a fresh one. It offers no download of the old one.
 
 ## The rules, and how they're kept
@@ -69,10 +75,10 @@ These hold for any blocks, piles and trim limit, and any tolerance up to ½”.
 
 **Sorting**
 
-- No block is ever in a pile that it's too small for, and none with points is ever marked for trimming.
+- No block is ever in a pile or a bag that it's too small for, and none with points is ever marked for trimming.
 - Taking off a block's trim leaves exactly its pile's size. One that's sewn as it is is never more than ½” over.
-- When a block joins a pile, it's within the tolerance or the trim limit of that moment, and it isn't cut at all if any pile, full or not, would take it whole. That holds whether it's handed in or moved from the basket.
-- It joins the nearest pile that can take it, or the earliest of those, and goes to the spare basket only if none can.
+- When a block joins a pile, it's within the tolerance or the trim limit of that moment, and it isn't cut at all if any pile, full or not, would take it whole. That holds whether it's handed in, moved from the basket or fetched after a bag.
+- One that's handed in or moved joins the nearest pile that can take it, or the earliest of those, and goes to the spare basket only if none can.
 - No pile has more blocks than its quilt uses, and what it still needs is the number of its empty places.
 
 **Spares**
@@ -84,12 +90,20 @@ These hold for any blocks, piles and trim limit, and any tolerance up to ½”.
 
 **Changing the day**
 
-- Undo removes the last block, and leaves every other block, the piles and the limits as they were.
-- A new day removes all the blocks, and keeps the piles and the limits.
-- No other change removes a block or alters its number, maker, measurements or points. Nor does one alter a sorted block's pile or trim, or the size of a pile that has blocks.
+- Undo removes the last block and gives its number back, and leaves every other block, the piles and the limits as they were. It changes nothing exactly when there's no block from today, or the last is in a bag.
+- The next day forgets the bags and their blocks. It keeps every other block as it was, the piles, the limits and both numberings.
+- Clearing removes all the blocks and bags, starts both numberings again, and keeps the piles and the limits.
+- No two blocks have the same number. Only Undo and clearing let a block's number be given again, and only clearing does that for a bag's.
+- No other change removes a block or alters its number, maker, measurements or points. Nor does one alter a sorted block's trim, or its pile except by bagging it, or the size of a pile that has blocks.
 - Adding, changing or removing a pile leaves the blocks, the limits, and the other piles and their order as they were. A change to a pile is refused only if the pile has gone, or if it has blocks and would be resized or left with too few places. A pile is removed exactly when it's empty.
-- Handing in a block, moving a spare or changing the limits changes nothing else.
-- The page calls for all blocks to be cleared, or a pile to be removed, only after someone has said yes to a question.
+- Handing in a block, moving a spare or changing the limits changes no other block, pile, bag or limit.
+- The page calls for all blocks to be cleared, the next day to be started, or a pile to be bagged or removed, only after someone has said yes to a question.
+
+**Bags**
+
+- Bagging a full pile puts just its blocks in a bag with the next number, under the pile's name, color, size and layout. Bagging any other pile changes nothing.
+- It loses no block, and leaves the piles and the limits as they were. The only other blocks that move are spares, into that pile, and they're exactly the ones that are listed to fetch. Which spares those are is only tested.
+- A bag holds exactly as many blocks as its quilt uses. Nothing changes it or any block in it, until the next day or clearing.
 
 **Typing**
 
@@ -105,15 +119,17 @@ These hold for any blocks, piles and trim limit, and any tolerance up to ½”.
 The proofs stop at the rules' arguments and answers. They don't cover which rule a key or a button calls, what it's given, or what's then shown, and they wouldn't notice store.stet replacing the whole day. So these are only tested:
 
 - The keys and the cursor, which taps count as being in a row, which block Enter repeats, whether a block follows an undo, how long an unmarking lasts, and that one press of Undo undoes one block. Long runs of typing, repeats, undos and reloads are compared with a plain list.
+- Which spares are fetched after a bag: those that Move would send, with the untrimmed ones first. Long runs of blocks, undos, moves, bags and days are compared with a plain list.
+- Which pile Ctrl+Enter asks about, what bagging keeps of the typing, and how long the answer about a bag stays.
 - All that's worded or drawn, including the sentence made from a trim or a reason, the questions that are asked, the cutting sheets and the spreadsheet.
 - That other spellings of a length, such as `12 1/2` or `6"4`, are accepted.
 - Which of two equally good sizes is suggested, that extra spaces in a name are ignored, and that the set-up form compares a name with all the other piles.
-- Saving, loading a day from the first release, and sharing a day between tabs.
+- Saving, loading a day from the first release, numbering one that was saved before there were bags, and sharing a day between tabs.
 - Opening without a network. test/offline.py visits the built page in Chromium, stops the server, restarts the browser and sorts another block.
 
 ### Checked as the page runs
 
-- A saved day is refused when it's loaded if a pile is overfull, the tolerance is over ½”, or a block is too small, wrongly trimmed, or left whole though more than ½” over. The limits that a block was sorted under aren't saved, so it isn't checked against those again.
+- A saved day is refused when it's loaded if a pile is overfull, a bag isn't exactly full, the numbers are out of order, the tolerance is over ½”, or a block is too small, wrongly trimmed, or left whole though more than ½” over. The limits that a block was sorted under aren't saved, so it isn't checked against those again.
 - A tolerance over ½” can't be set. Set up offers none.
 
 ## Working on it
@@ -124,7 +140,7 @@ The proofs stop at the rules' arguments and answers. They don't cover which rule
     stet prove            # proves the claims
     stet release          # writes the site to site/dist
 
-In site/src, store.stet holds the saved day, typing.stet the block that's being typed, and keyboard.stet the shortcuts. The other .stet files are views, with their styles and tests beside them.
+In site/src, store.stet holds the saved day, typing.stet the block that's being typed, keyboard.stet the shortcuts, and bagging.stet the question before a bag. The other .stet files are views, with their styles and tests beside them.
 
 The page uses Stet's look, icons, tabs, dialog, combobox, shortcuts and data_table. It leaves out these parts:
 

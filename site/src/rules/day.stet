@@ -37,6 +37,7 @@ pub type Day {
   pub readonly last_bag: Int = 0,
   // Kept until the next block, undo or bag, so that a reload doesn't lose the spares to fetch.
   pub readonly bagging: Bagging? = none,
+  // Tells another tab that the next day has begun, even if no block or bag shows it.
   pub readonly sewing_day: Int = 1,
   // Blocks with a lower number than `first_number` were handed in on an earlier day.
   pub readonly first_number: Size = 1,
