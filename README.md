@@ -29,6 +29,14 @@ The spares that Move would now send to that pile then join it, until it's full: 
 
 A bag keeps the name, color, size and layout that its pile had, and reads "Bag 1 (Indigo)" everywhere. It plays no part in sorting. If the last block is in a bag, Undo says so and changes nothing.
 
+### Handing a block back
+
+Each row of **All blocks** and of **Spares** has a **Hand back** button, for a maker who wants a block again. It's final, so it asks first, and gives the block's size and where to find it. The question starts on Cancel, so by keyboard a yes is Tab, Enter. A block from an earlier day can be handed back too. **One that's in a bag can't,** since a bag always holds one whole quilt, and its row says so in place of the button.
+
+The block is then gone from every count, picture, suggestion, list and sheet, and from the spreadsheet. Every other block keeps its number, its pile and its trim. Its quilt needs one more, and a spare that could take the place reads "Now fits Indigo", and waits for Move.
+
+If the answer was about that block, it says "Handed back", with the number, until the next block, Undo, bag or day. The answer about a bag stays, and no longer lists the block to fetch. If Enter would have repeated the block, there's nothing to repeat, so that the person before isn't credited.
+
 ### The next day
 
 **Start the next day…**, in Set up, forgets the bags and their blocks, which have gone home. So print their sheets first. The limits, the piles and the spares stay, and each block keeps its number and its trim. New blocks and bags are numbered on from the last. Undo never reaches an earlier day's block, and Enter never repeats one.
@@ -55,6 +63,9 @@ A bag keeps the name, color, size and layout that its pile had, and reads "Bag 1
 - The answer about a bag outlasts a reload, so the numbers to fetch aren't lost. Their trims are on Take home.
 - An Undo that stops at a bag keeps a block that was undone just before, so Enter still puts that one back.
 - If another tab changes the pile while the question about bagging it is open, a yes does nothing. If it makes a bag while the question about the next day is open, that's asked again.
+- A handed-back block's number may still be pinned to it, so it isn't given again until all blocks are cleared. If No. 2 is handed back and No. 1 undone, the next two blocks are Nos. 1 and 3.
+- Undo never brings a handed-back block back. It takes the last of today's blocks that's still here, even straight after "Handed back", and Enter then puts that one back as usual.
+- If another tab moves a block while the question about handing it back is open, that's asked again, with the new place. If it bags or removes the block, a yes does nothing.
 - Names that differ only by capitals or extra spaces are the same maker, and can't be given to two piles.
 
 ## Limits
