@@ -42,6 +42,8 @@ pub type Day {
   // Blocks with a lower number than `first_number` were handed in on an earlier day.
   pub readonly first_number: Size = 1,
   pub readonly next_number: Int = 1,
+  // The numbers of the blocks that have gone back to their makers, and may still be pinned to them.
+  pub readonly handed_back: Set<Int> = Set(),
   next_pile_id: Int = 1,
 }
   // No block is in a pile or a bag that it's too small for, none is left too large to sew in, and
@@ -68,24 +70,28 @@ pub type Day {
   claim every number, _ in @bags { number <= @last_bag }
   claim if @bagging is some(latest) { @bags.has(latest.bag) }
   claim @limits.tolerance <= most_tolerance
-  // No two blocks have the same number. Today's come last, and skip none.
+  // No two blocks have the same number, even if one has been handed back.
   claim every at in 1..@entries.size { @entries[at - 1].number < @entries[at].number }
-  claim 1 <= @first_number <= @next_number and @next_number - @first_number <= @entries.size
-  claim every at, entry in @entries {
-    if_unskipped = @next_number - (@entries.size - at)
-    if if_unskipped < @first_number {
-      entry.number < @first_number
-    } else {
-      entry.number == if_unskipped
-    }
+  claim every entry in @entries {
+    entry.number < @next_number and not @handed_back.has(entry.number)
+  }
+  claim 1 <= @first_number <= @next_number and not @handed_back.has(@next_number)
+  // Today's numbers skip only those that were handed back.
+  claim every at in 0..=@entries.size {
+    from = if at == 0 { @first_number } else { max(@first_number, @entries[at - 1].number + 1) }
+    to = if at == @entries.size { @next_number } else { @entries[at].number }
+    every skipped in from..to { @handed_back.has(skipped) }
+  }
+  claim every method except [clear_blocks] {
+    every number in old @handed_back { @handed_back.has(number) }
   }
   // A number is only given back by Undo, and by clearing all the blocks.
   claim every method except [undo, clear_blocks] { @next_number >= old @next_number }
   claim every method except [clear_blocks] { @last_bag >= old @last_bag }
   claim every method except [start_next_day, clear_blocks] { @first_number == old @first_number }
-  // A sorted block may already have been cut. So only Undo, the next day and clearing take one
-  // away, and nothing changes its number, its pile, its trim or its pile's size.
-  claim every method except [undo, start_next_day, clear_blocks] {
+  // A sorted block may already have been cut. So only Undo, handing back, the next day and
+  // clearing take one away, and nothing changes its number, its pile, its trim or its pile's size.
+  claim every method except [undo, hand_back, start_next_day, clear_blocks] {
     every at, before in old @entries {
       @entries.get(at)?.block == before.block
         and @entries[at].number == before.number
@@ -102,11 +108,11 @@ pub type Day {
   // Nothing changes a bag, or any block in it.
   claim every method except [start_next_day, clear_blocks] {
     (every number, pile in old @bags { @bags.get(number) == pile })
-      and every at, before in old @entries { before.bag is none or @entries.get(at) == before }
+      and every before in old @entries { before.bag is none or @entries.has(before) }
   }
-  // However a block comes to join a pile, it's held to the limits of that moment. The next day
-  // moves blocks up the list, and has its own claim that it changes none.
-  claim every method except [start_next_day] {
+  // However a block comes to join a pile, it's held to the limits of that moment. Handing back and
+  // the next day move blocks up the list, and have their own claims that they change none.
+  claim every method except [hand_back, start_next_day] {
     every at, entry in @entries {
       if entry.placement is some(placement) and entry.is_newly_placed((old @entries).get(at)) {
         @piles.get(placement.pile_id) is some(pile)
@@ -115,7 +121,7 @@ pub type Day {
     }
   }
   // Nor is it sent for trimming if any pile, full or not, would take it as it is.
-  claim every method except [start_next_day] {
+  claim every method except [hand_back, start_next_day] {
     every at, entry in @entries {
       if entry.placement is some(placement) and entry.is_newly_placed((old @entries).get(at)) {
         placement.finish == :as_is
@@ -170,12 +176,13 @@ pub fn Day.entry(self, number: Int) -> read Entry {
   @entries.first_where(entry => entry.number == number) else panic("no block has this number")
 }
 
-// The last block that was handed in, unless that was on an earlier day.
+// The last block that's still here, unless it was handed in on an earlier day.
 pub fn Day.last_today(self) -> read Entry? {
   claim result
     == if @entries.any(entry => entry.number >= @first_number) { @entries.last() } else { none }
 
-  if @next_number == @first_number { none } else { @entries.last() }
+  last = try @entries.last()
+  if last.number < @first_number { none } else { last }
 }
 
 pub fn Day.count_in(self, pile_id: Int) -> Int {
@@ -290,6 +297,9 @@ pub fn Day.hand_in(edit self, block: Block) {
   placement = @find_place(block)
   @entries.push(Entry { number: @next_number, block, placement })
   @next_number += 1
+
+  // Undo may have gone back past blocks that were handed back.
+  while @handed_back.has(@next_number) { @next_number += 1 }
   @bagging = none
 }
 
@@ -309,9 +319,30 @@ pub fn Day.undo(edit self) -> Entry? {
 
   last = try @last_today()
   if last.bag is not none { return none }
-  @next_number -= 1
+  @next_number = last.number
   @bagging = none
   @entries.pop()
+}
+
+// Removes a block for good, if it's still just as it was `shown`, and returns whether it did. A bag
+// holds a whole quilt, so a block that's in one stays there.
+pub fn Day.hand_back(edit self, shown: Entry) -> Bool {
+  claim result == ((old @entries).has(shown) and shown.bag is none)
+  claim if result {
+    @entries == (old @entries).filter(entry => entry != shown) and @handed_back.has(shown.number)
+  } else {
+    identical(self, old self)
+  }
+
+  claim identical(@piles, old @piles) and @limits == old @limits
+  claim @next_number == old @next_number
+
+  at = @entries.find(shown) else return false
+  if shown.bag is not none { return false }
+  _ = @entries.remove(at)
+  @handed_back.add(shown.number)
+  if edit @bagging is some(latest) { latest.fetched.retain(number => number != shown.number) }
+  true
 }
 
 pub fn Day.add_pile(edit self, pile: Pile) {
@@ -497,5 +528,5 @@ pub fn Day.clear_blocks(edit self) {
     and @limits == old @limits
     and @next_pile_id == old @next_pile_id
 
-  self = Day { piles: @piles, limits: @limits, next_pile_id: @next_pile_id }
+  self = Day { piles: @piles, limits: @limits, next_pile_id: @next_pile_id, handed_back: Set() }
 }

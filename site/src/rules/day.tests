@@ -228,9 +228,71 @@ test "the next day forgets only the bags, and both numberings carry on" {
   expect day == day_with_piles([100, 96])
 }
 
+// Hands back the block with this number, as it is now.
+fn give_back(edit day: Day, number: Int) -> Bool { day.hand_back(copy day.entry(number)) }
+
+test "handing back frees one place, and moves no other block into it" {
+  var day = day_with_piles([100])
+  for side in [100, 103, 100] { day.hand_in(plain(side, side)) }
+  before = copy day.entries
+  expect give_back(edit day, 1)
+  expect day.entries == before[1..] and day.still_needed(1) == 1
+  expect not day.hand_back(before[0]) and day.entries == before[1..]
+}
+
+test "a block isn't handed back from a bag, or if it isn't the one that was shown" {
+  var day = day_with_a_bag()
+  day.hand_in(plain(96, 96))
+  before = copy day
+  expect not give_back(edit day, 1)
+  expect not day.hand_back(Entry { ..before.entry(1), bag: none })
+  expect not day.hand_back(Entry { ..before.entry(3), block: plain(97, 96) })
+  expect day == before
+}
+
+test "a handed-back number is skipped, even after Undo and on the next day, until a clear" {
+  var day = day_with_piles([100])
+  for _ in 0..3 { day.hand_in(plain(100, 100)) }
+  for number in [3, 2] { expect give_back(edit day, number) }
+  expect day.undo()?.number == 1 and day.undo() is none
+  if each(true, false) { day.start_next_day() }
+  for _ in 0..2 { day.hand_in(plain(100, 100)) }
+  expect numbers(day.entries) == [1, 4]
+  day.clear_blocks()
+  expect day == day_with_piles([100])
+}
+
+test "Undo doesn't reach an earlier day's block once all of today's are handed back" {
+  var day = day_with_piles([100])
+  day.hand_in(plain(100, 100))
+  day.start_next_day()
+  day.hand_in(plain(100, 100))
+  expect give_back(edit day, 2) and day.undo() is none and numbers(day.entries) == [1]
+}
+
+test "a saved day isn't loaded if a number is missing, or belongs to a handed-back block too" {
+  var day = day_with_piles([100])
+  for _ in 0..3 { day.hand_in(plain(100, 100)) }
+  expect give_back(edit day, 2)
+  saved = json.encode(day)
+  expect json.try_decode<Day>(saved) == day
+  for broken in ["[]", "[2,3]", "[2,4]"] {
+    expect json.try_decode<Day>(saved.replace("[2]", broken)) is none
+  }
+}
+
 // A line of the list that a volunteer would keep by hand. A pile or a bag of 0 is none.
 data Row { number: Int, block: Block, pile: Int, bag: Int = 0, is_carried: Bool = false }
-type Paper { rows: List<Row> = [], last_number: Int = 0, last_bag: Int = 0 }
+
+// `used` has every number that was pinned to a block, unless that block was undone.
+type Paper { rows: List<Row> = [], used: List<Int> = [], last_bag: Int = 0 }
+
+fn Paper.take_number(edit self) -> Int {
+  var number = 1
+  while @used.has(number) { number += 1 }
+  @used.push(number)
+  number
+}
 
 fn Paper.unbagged(self) -> List<Int> { @rows.filter(row => row.bag == 0).map(row => row.pile) }
 
@@ -259,24 +321,24 @@ fn Paper.bag(edit self, pile: Int) -> List<Int>? {
   chosen.sorted()
 }
 
-test "long runs of blocks, undos, moves, bags and days agree with a paper list" {
+test "long runs of blocks, undos, moves, bags, hand-backs and days agree with a paper list" {
   var rng = random.new(each(1..=20))
   var day = day_with_piles([96, 100, 100]), paper = Paper {}
-  for _ in 0..200 {
-    match rng.below(100) {
+  for _ in 0..230 {
+    match rng.below(115) {
       0..=54 => {
         side = [95, 96, 98, 100, 103][rng.below(5)]
         block = Block { ..plain(side, side + rng.below(3)), has_points: rng.below(4) == 0 }
         day.hand_in(block)
-        paper.last_number += 1
-        paper.rows.push(Row { number: paper.last_number, block, pile: paper.pile_for(block) })
+        number = paper.take_number()
+        paper.rows.push(Row { number, block, pile: paper.pile_for(block) })
       }
       55..=69 => {
         _ = day.undo()
         last = paper.rows.last() else continue
         if last.bag == 0 and not last.is_carried {
+          paper.used.retain(number => number != last.number)
           paper.rows.pop()
-          paper.last_number -= 1
         }
       }
       70..=84 => {
@@ -297,6 +359,15 @@ test "long runs of blocks, undos, moves, bags and days agree with a paper list" 
         day.start_next_day()
         paper.rows =
           paper.rows.filter(row => row.bag == 0).map(row => Row { ..row, is_carried: true })
+      }
+      99..=113 => {
+        // Half of these are among the last few blocks, where Undo will come to the gap.
+        reach = if rng.below(2) == 0 { 3 } else { paper.rows.size + 1 }
+        at = paper.rows.size - 1 - rng.below(reach)
+        row = copy (paper.rows.get(at) else continue)
+        expect give_back(edit day, row.number) == (row.bag == 0)
+        if row.bag == 0 { _ = paper.rows.remove(at) }
+        expect day.bagging?.fetched.has(row.number) != true or row.bag != 0
       }
       else => {
         day.clear_blocks()
