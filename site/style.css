@@ -15,6 +15,7 @@
 
 body { color: var(--ink); }
 h2 { font-family: var(--font-heading); }
+dialog h2, dialog p { overflow-wrap: anywhere; }
 kbd { border-color: currentColor; color: inherit; }
 :focus-visible { outline: 4px solid #2b59d9; outline-offset: 1px; }
 

@@ -2,6 +2,7 @@
 import browser
 import extra/data_table { DataTable, column }
 import ./advice { Advice }
+import ./hand_back { HandBack }
 import ./rules/ledger
 import ./rules/makers
 import ./store
@@ -9,11 +10,12 @@ import ./store
 pub view AllBlocks() {
   live columns = [
     column("number", "No."),
-    column("maker", "Maker"),
+    column("maker", "Maker", cell_class: "wrap"),
     column("measured", "Measured", sortable: false),
     column("points", "Points"),
     column("pile", "Pile", filter: true),
     column("advice", "Trim or reason", sortable: false, cell_class: "wrap"),
+    data_table.actions_column("Hand back", width: 140),
   ]
   live table = data_table.table(
     ledger.lines(store.day),
@@ -39,6 +41,8 @@ pub view AllBlocks() {
         view cell(line, field) {
           if field == "advice" {
             <span><Advice entry={store.day.entry(line.number)}/></span>
+          } else if field == "actions" {
+            <HandBack entry={store.day.entry(line.number)}/>
           } else {
             "{@table.cell_text(line, field)}"
           }

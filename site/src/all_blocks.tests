@@ -9,9 +9,9 @@ test "every block is listed, newest first, and downloaded in order" {
   tab.click("All blocks")
   expect tab.texts(css("h2")) == ["3 blocks from 2 makers"]
   expect tab.texts(css("tbody tr")) == [
-    "3 @Bea, Jr 6 × 6¼” No Spare basket ½” too small for Plum",
-    "2 ann 12 × 12⅛” Yes Marigold No trimming",
-    "1 Ann 12⅞ × 12½” No Indigo Trim ⅜” off width",
+    "3 @Bea, Jr 6 × 6¼” No Spare basket ½” too small for Plum Hand back",
+    "2 ann 12 × 12⅛” Yes Marigold No trimming Hand back",
+    "1 Ann 12⅞ × 12½” No Indigo Trim ⅜” off width Hand back",
   ]
   tab.click("Download a spreadsheet")
   expect tab.downloads()[0].text().lines()[1..] == [
@@ -32,5 +32,6 @@ test "a block that's undone in another tab leaves the list" {
   keys(sorting, "Ann\n12 7\n12 4\nBea\n12\n12\n")
   listing.click("All blocks")
   sorting.click("Undo")
-  expect listing.texts(css("tbody tr")) == ["1 Ann 12⅞ × 12½” No Indigo Trim ⅜” off width"]
+  expect listing.texts(css("tbody tr"))
+    == ["1 Ann 12⅞ × 12½” No Indigo Trim ⅜” off width Hand back"]
 }

@@ -26,9 +26,10 @@ claim before store.clear_blocks() { dialog.confirm returned true }
 claim before Day.clear_blocks(_) { dialog.confirm returned true }
 claim before Day.remove_empty_pile(_, _) { dialog.confirm returned true }
 
-// Bagging is final too, and so is the next day.
+// Bagging is final too, and so are the next day and handing a block back.
 claim before Day.start_next_day(_) { dialog.confirm returned true }
 claim before Day.bag(_, _) { dialog.confirm returned true }
+claim before Day.hand_back(_, _) { dialog.confirm returned true }
 
 table Screen | label: Str {
   sorting    | "Sort"

@@ -33,9 +33,9 @@ test "a full pile is bagged after a yes, and every screen agrees, also after a r
 
   clicks(tab, "All blocks,Download a spreadsheet")
   expect tab.texts(css("tbody tr"))[..3] == [
-    "22 Ann 5 × 5” No Spare basket 1½” too small for Plum",
-    "21 Ann 12⅝ × 12½” No Indigo No trimming",
-    "20 Ann 12½ × 12½” No Bag 1 (Indigo) No trimming",
+    "22 Ann 5 × 5” No Spare basket 1½” too small for Plum Hand back",
+    "21 Ann 12⅝ × 12½” No Indigo No trimming Hand back",
+    "20 Ann 12½ × 12½” No Bag 1 (Indigo) No trimming Stays in its bag",
   ]
   rows = tab.downloads()[0].text().lines()
   for number in 1..=20 {

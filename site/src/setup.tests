@@ -86,8 +86,8 @@ test "the next day carries the unbagged blocks, and numbers on from those that w
   expect tab.is_visible("The next day has begun. The next block will be No. 23.")
   tab.click("All blocks")
   expect tab.texts(css("tbody tr")) == [
-    "3 Ann 5 × 5” No Spare basket 1½” too small for Plum",
-    "2 Ann 11 × 10½” No Poppy Trim ½” off width",
+    "3 Ann 5 × 5” No Spare basket 1½” too small for Plum Hand back",
+    "2 Ann 11 × 10½” No Poppy Trim ½” off width Hand back",
   ]
 
   if each(true, false) { tab.reload() } else { tab.click("Sort") }

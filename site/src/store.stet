@@ -89,6 +89,9 @@ pub fn undo() {
   @undone = Removal { entry, pile_name, blocks_left: @blocks, sewing_day: @day.sewing_day }
 }
 
+// Returns false, and does nothing, if another tab has changed the block since it was `shown`.
+pub fn hand_back(shown: Entry) -> Bool { @saved.change(it => it.hand_back(shown)) }
+
 // Does nothing if another tab has since put a different block at this position.
 pub fn rescue(index: Int) {
   shown = copy @day.entries[index]

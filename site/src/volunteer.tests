@@ -30,6 +30,12 @@ pub fn bag(tab: BrowserTab) {
   for button in ["Bag it", "Yes, bag it"] { tab.click(button) }
 }
 
+// Hands a block back, from All blocks or from Spares.
+pub fn hand_back(tab: BrowserTab, number: Int) {
+  tab.click("Hand back No. {number}")
+  tab.click("Yes, hand it back")
+}
+
 // Changes the layout of one of the starting piles, so that it takes few blocks to fill.
 pub fn make_pile_of_two(tab: BrowserTab, name: Str) {
   clicks(tab, "Set up,Change {name}")
