@@ -2,7 +2,12 @@ svg { flex: none; width: 3.5rem; height: 3.5rem; }
 ul:empty { display: none; }
 button { min-height: 3rem; font-size: 1.1rem; }
 
-.spare { flex: 1; font-size: 1.15rem; overflow-wrap: anywhere; }
+li { display: flex; flex-flow: row wrap; align-items: center; }
+
+.spare { flex: 1 1 10rem; font-size: 1.15rem; overflow-wrap: anywhere; }
+
+/* Hand back keeps to the edge, so that it doesn't slide under the pointer when Move goes. */
+.buttons { flex: none; display: flex; align-items: center; gap: 0.5rem; margin-inline-start: auto; }
 
 .why {
   color: var(--deep);

@@ -1,5 +1,6 @@
 // The spare basket: why each block is there, and how it might still get into a quilt.
 import ./advice { Advice }
+import ./hand_back { HandBack }
 import ./patchwork { Patch, patch_side }
 import ./pile_editor { PileEditor }
 import ./rules/day { Entry }
@@ -48,9 +49,12 @@ view Spare(entry: Entry, on.move) {
         <Advice entry={entry}/>
       </p>
     </div>
-    if entry.placement is none and store.day.find_place(entry.block) is not none {
-      <button aria-label="Move No. {entry.number}" on.click={on.move()}>"Move"</button>
-    }
+    <div class="buttons">
+      if entry.placement is none and store.day.find_place(entry.block) is not none {
+        <button aria-label="Move No. {entry.number}" on.click={on.move()}>"Move"</button>
+      }
+      <HandBack entry={entry}/>
+    </div>
   </li>
 }
 

@@ -15,7 +15,7 @@ test "the basket lists each spare with its reason, and no other block" {
     "No. 3 Cy, 13 × 13”, with points ½” too big for Indigo, and trimming would cut its points",
     "No. 4 Di, 15 × 14” 2½” too big for Indigo, which is too much to trim",
   ]
-  expect tab.count(css(".sheet button")) == 0
+  expect tab.texts(css(".sheet button")) == ["Hand back", "Hand back", "Hand back"]
 }
 
 test "spares can start a pile of their own, and Undo still takes only the last block handed in" {
@@ -64,7 +64,7 @@ test "a block that a full pile would take as it is waits for another such pile, 
   expect answer(tab)[1..3] == ["Marigold", "Trim ¾” off width, ¾” off height"]
 
   tab.click("Spares (2)")
-  expect tab.texts(css(".sheet button")) == ["Start that pile"]
+  expect tab.texts(css(".sheet button")) == ["Start that pile", "Hand back", "Hand back"]
   expect tab.texts(css(".idea p")) == ["2 of these would suit a new pile of 12½” blocks."]
   for button in ["Start that pile", "Save pile", "Move No. 21", "Move No. 22"] { tab.click(button) }
   expect tab.texts(css(".why")) == ["✓ Moved to Teal. No trimming", "✓ Moved to Teal. No trimming"]

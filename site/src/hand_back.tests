@@ -67,6 +67,76 @@ test "the empty place waits for a spare to be moved, and the quilt is then bagge
   expect on_sheet(tab, 1) == numbered(1, 6) + numbered(8, 21)
 }
 
+// Presses Tab until this has the focus.
+fn tab_to(tab: BrowserTab, target: Str) {
+  for _ in 0..20 {
+    if not tab.is_focused(target) { tab.press("tab") }
+  }
+
+  expect tab.is_focused(target)
+}
+
+test "spares are handed back by keyboard or by a double click, and the suggestion follows" {
+  set_time_limit(120s)
+  tab = open_tab("/")
+  keys(tab, "Ann\n8\n8+\n\n\n12 4\n12 4\n")
+  tab.click("Spares (3)")
+  expect tab.texts(css(".idea p")) == ["3 of these would suit a new pile of 8” blocks."]
+  tab_to(tab, "Hand back No. 1")
+  tab.press(each("enter", "space"))
+  expect tab.has_text(css("dialog"), "It measured 8 × 8”. Take it out of the spare basket.")
+  for key in ["tab", "enter"] { tab.press(key) }
+  expect tab.is_visible("Spares (2)")
+  expect tab.texts(css(".idea p")) == ["2 of these would suit a new pile of 8” blocks."]
+
+  tab.press("tab")
+  expect tab.is_focused("Hand back No. 2")
+  tab.press("enter")
+  tab.double_click("Yes, hand it back")
+  expect tab.texts(css(".spare")) == ["No. 3 Ann, 8 × 8”, with points 1½” too small for Fern"]
+  expect tab.count(css(".idea")) == 0 and tab.count(css("dialog")) == 0
+}
+
+test "an Enter that's held or pressed twice doesn't say yes, and a held yes counts once" {
+  set_time_limit(120s)
+  tab = open_tab("/")
+  stack(tab, "5", 3)
+  before = tab.stored(:unsent, "day")
+  tab.click(each("Spares (3)", "All blocks"))
+  tab_to(tab, "Hand back No. 2")
+  tab.key_down("enter")
+  for _ in 0..3 { tab.key_repeat("enter") }
+  tab.key_up("enter")
+  expect tab.is_visible("Hand back No. 2 to Ann?")
+  tab.press("enter")
+  expect tab.stored(:unsent, "day") == before and tab.is_focused("Hand back No. 2")
+
+  for key in ["enter", "tab"] { tab.press(key) }
+  tab.key_down("enter")
+  for _ in 0..3 { tab.key_repeat("enter") }
+  tab.key_up("enter")
+  expect tab.is_visible("Spares (2)") and tab.count(css("dialog")) == 0
+  tab_to(tab, "Hand back No. 1")
+}
+
+test "on a phone, a spare that has just been moved is handed back from its new pile" {
+  set_time_limit(120s)
+  tab = open_tab("/")
+  tab.resize(360, 740)
+  stack(tab, "14", 2)
+  clicks(tab, "Set up,2”,Spares (2)")
+  left = tab.bounding_box("Hand back No. 1").x
+  expect not tab.overflows_horizontally(css("html"))
+  tab.double_click("Move No. 1")
+  expect tab.bounding_box("Hand back No. 1").x == left and tab.count(css("dialog")) == 0
+  tab.click("Hand back No. 1")
+  expect tab.has_text(css("dialog"), "Take it out of Indigo.")
+  tab.click("Yes, hand it back")
+  expect tab.texts(css(".spare b")) == ["No. 2"]
+  tab.click("Move No. 2")
+  expect tab.texts(css(".why")) == ["✓ Moved to Indigo. Trim 1½” off width, 1½” off height"]
+}
+
 test "a bag's answer no longer lists a spare that has been handed back" {
   set_time_limit(120s)
   tab = open_tab("/")
