@@ -22,6 +22,7 @@ pub view Answer() {
       :undone(removal) => <Undone key={removal.entry.number} removal={removal}/>
       :bagged(bagging) => <Bagged key={bagging.bag} bagging={bagging}/>
       :stays_bagged(entry) => <StaysBagged entry={entry}/>
+      :handed_back(number) => <HandedBack number={number}/>
     }
   </section>
 }
@@ -88,6 +89,16 @@ view Bagged(bagging: Bagging) {
       <h2>"Bag {bagging.bag}"</h2>
       <p class="advice">"{pile.name} goes into it"</p>
       <p class="more">{wording.to_fetch(bagging.fetched)}</p>
+    </div>
+  </div>
+}
+
+view HandedBack(number: Int) {
+  <div class="answer dye-wicker">
+    <div class="words">
+      <p class="about"><b>"No. {number}"</b></p>
+      <h2>"Handed back"</h2>
+      <p class="more">"There’s nothing to repeat, so type the next maker’s name."</p>
     </div>
   </div>
 }

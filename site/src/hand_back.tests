@@ -1,4 +1,4 @@
-import test_tabs { BrowserTab, css, open_tab }
+import test_tabs { BrowserTab, css, open_tab, role }
 import ./volunteer {
   answer, bag, clicks, hand_back, keys, make_pile_of_two, numbered, on_sheet, stack,
 }
@@ -211,4 +211,83 @@ test "a bagged block's row says that it stays, in place of the button" {
   expect tab.texts(css("tbody td:last-child"))
     == ["Hand back", "Stays in its bag", "Stays in its bag"]
   expect tab.count(css("tbody button")) == 1
+}
+
+fn handed_back(number: Int) -> List<Text> {
+  ["No. {number}", "Handed back", "There’s nothing to repeat, so type the next maker’s name."]
+}
+
+fn hand_back_from_sort(tab: BrowserTab, number: Int) {
+  tab.click("All blocks")
+  hand_back(tab, number)
+  tab.click("Sort")
+}
+
+fn expect_nothing_to_repeat(tab: BrowserTab) {
+  before = tab.stored(:unsent, "day")
+  keys(tab, "\n")
+  for field in ["Width", "Height"] { tab.type(field, "12") }
+  tab.click("Sort it")
+  expect tab.texts(role(:alert)) == ["Type the maker’s name first."]
+  expect tab.stored(:unsent, "day") == before
+  tab.press("escape")
+}
+
+test "once the last block is handed back, the answer says so and Enter sorts nothing" {
+  tab = open_tab("/")
+  keys(tab, "Ann\n12 4\n12 4\nBea\n5\n5\n")
+  hand_back_from_sort(tab, 2)
+  if each(true, false) { tab.reload() }
+  expect_nothing_to_repeat(tab)
+  expect answer(tab) == handed_back(2) and needs(tab, "indigo") == ["needs 19 of 20"]
+  keys(tab, "Cy\n12\n12\n\n")
+  expect answer(tab)[..2] == ["No. 4 Cy, 12 × 12”", "Marigold"]
+}
+
+test "the answer stays about the last block, whichever others follow it back" {
+  tab = open_tab("/")
+  stack(tab, "12 4", 3)
+  for number in [3, 2, 1] {
+    hand_back_from_sort(tab, number)
+    expect_nothing_to_repeat(tab)
+    expect answer(tab) == handed_back(3)
+  }
+
+  expect tab.is_disabled("Undo")
+  clicks(
+    tab,
+    each("Set up,Start the next day…,Start it,Sort", "Set up,Clear all blocks…,Clear,Sort"),
+  )
+  expect answer(tab)[1] == "First block, please"
+}
+
+test "Undo then takes the last block that's left, and the handed-back number is skipped" {
+  tab = open_tab("/")
+  keys(tab, "Ann\n12 4\n12 4\nBea\n5\n5\n")
+  hand_back_from_sort(tab, 2)
+  tab.click("Undo")
+  expect answer(tab)[..3] == ["No. 1 Ann, 12½ × 12½”", "Undone", "Take it back out of Indigo"]
+  clears = each(true, false)
+  if clears { clicks(tab, "Set up,Clear all blocks…,Clear,Sort") }
+  for number in [1, if clears { 2 } else { 3 }] {
+    if clears { stack(tab, "12 4", 1) } else { keys(tab, "\n") }
+    expect answer(tab)[0] == "No. {number} Ann, 12½ × 12½”"
+  }
+}
+
+test "a bag or a refused Undo takes the answer, but gives Enter nothing to repeat" {
+  set_time_limit(120s)
+  tab = open_tab("/")
+  make_pile_of_two(tab, "Plum")
+  keys(tab, "Ann\n6 4\n6 4\n\nBea\n6 4\n6 4\n")
+  is_bagged_first = each(true, false)
+  if is_bagged_first { bag(tab) }
+  hand_back_from_sort(tab, 3)
+  if not is_bagged_first { bag(tab) }
+  if each(true, false) { tab.reload() }
+  expect_nothing_to_repeat(tab)
+  expect answer(tab) == ["Bag 1", "Plum goes into it", "There are no spares to fetch."]
+  tab.click("Undo")
+  expect_nothing_to_repeat(tab)
+  expect answer(tab)[0] == "No. 2 is in Bag 1, and can’t be undone"
 }

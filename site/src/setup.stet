@@ -142,10 +142,12 @@ view NextDaySheet() {
 }
 
 view ClearSheet() {
+  live is_unused = store.day.next_number == 1 and store.day.handed_back.is_empty()
+
   <section class="sheet">
     <header>
       <h2>"Starting from nothing"</h2>
-      <button class="danger" disabled={store.day.next_number == 1} on.click={ask_to_clear()}>
+      <button class="danger" disabled={@is_unused} on.click={ask_to_clear()}>
         "Clear all blocks…"
       </button>
     </header>

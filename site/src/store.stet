@@ -25,11 +25,11 @@ var last_bag_at_refusal = 0
 
 // The block that Enter repeats. After an undo it's the one that was removed, so that it can be
 // corrected without being credited to the person before.
-live latest: Entry? = if @undone is none { @day.last_today() } else { @undone?.entry }
+live latest: Entry? = if @undone is none { @day.to_repeat() } else { @undone?.entry }
 pub live last_block = @latest?.block
 
 // What the answer is about.
-pub type News = nothing | sorted(Entry) | undone(Removal) | bagged(Bagging) | stays_bagged(Entry)
+pub type News = nothing | sorted(Entry) | undone(Removal) | bagged(Bagging) | stays_bagged(Entry) | handed_back(number: Int)
 
 pub live news: News = if @refused is some(entry) {
   :stays_bagged(entry)
@@ -37,6 +37,8 @@ pub live news: News = if @refused is some(entry) {
   :bagged(bagging)
 } else if @undone is some(removal) {
   :undone(removal)
+} else if @day.last_gone is some(number) {
+  :handed_back(number)
 } else if @latest is some(entry) {
   :sorted(entry)
 } else {
@@ -45,7 +47,7 @@ pub live news: News = if @refused is some(entry) {
 
 pub fn News.is_about(self, pile_id: Int) -> Bool {
   match self {
-    :nothing | :stays_bagged(_) => false
+    :nothing | :stays_bagged(_) | :handed_back(_) => false
     :sorted(entry) => entry.is_in(pile_id)
     :undone(removal) => removal.entry.is_in(pile_id)
     :bagged(bagging) => bagging.pile_id == pile_id

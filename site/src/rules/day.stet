@@ -44,6 +44,8 @@ pub type Day {
   pub readonly next_number: Int = 1,
   // The numbers of the blocks that have gone back to their makers, and may still be pinned to them.
   pub readonly handed_back: Set<Int> = Set(),
+  // The number of today's last block, if that has been handed back, until the next block or undo.
+  pub readonly last_gone: Int? = none,
   next_pile_id: Int = 1,
 }
   // No block is in a pile or a bag that it's too small for, none is left too large to sew in, and
@@ -69,6 +71,7 @@ pub type Day {
   }
   claim every number, _ in @bags { number <= @last_bag }
   claim if @bagging is some(latest) { @bags.has(latest.bag) }
+  claim if @last_gone is some(number) { @handed_back.has(number) }
   claim @limits.tolerance <= most_tolerance
   // No two blocks have the same number, even if one has been handed back.
   claim every at in 1..@entries.size { @entries[at - 1].number < @entries[at].number }
@@ -183,6 +186,11 @@ pub fn Day.last_today(self) -> read Entry? {
 
   last = try @entries.last()
   if last.number < @first_number { none } else { last }
+}
+
+// Once the last block has been handed back there's none, or the person before would be credited.
+pub fn Day.to_repeat(self) -> read Entry? {
+  if @last_gone is none { @last_today() } else { none }
 }
 
 pub fn Day.count_in(self, pile_id: Int) -> Int {
@@ -301,6 +309,7 @@ pub fn Day.hand_in(edit self, block: Block) {
   // Undo may have gone back past blocks that were handed back.
   while @handed_back.has(@next_number) { @next_number += 1 }
   @bagging = none
+  @last_gone = none
 }
 
 // Removes the last block and returns it, unless it's in a bag or from an earlier day.
@@ -321,6 +330,7 @@ pub fn Day.undo(edit self) -> Entry? {
   if last.bag is not none { return none }
   @next_number = last.number
   @bagging = none
+  @last_gone = none
   @entries.pop()
 }
 
@@ -339,6 +349,7 @@ pub fn Day.hand_back(edit self, shown: Entry) -> Bool {
 
   at = @entries.find(shown) else return false
   if shown.bag is not none { return false }
+  if @to_repeat()?.number == shown.number { @last_gone = shown.number }
   _ = @entries.remove(at)
   @handed_back.add(shown.number)
   if edit @bagging is some(latest) { latest.fetched.retain(number => number != shown.number) }
@@ -518,6 +529,7 @@ pub fn Day.start_next_day(edit self) {
   @entries.retain(entry => entry.bag is none)
   @bags = Map()
   @bagging = none
+  @last_gone = none
   @first_number = @next_number
   @sewing_day += 1
 }
@@ -528,5 +540,11 @@ pub fn Day.clear_blocks(edit self) {
     and @limits == old @limits
     and @next_pile_id == old @next_pile_id
 
-  self = Day { piles: @piles, limits: @limits, next_pile_id: @next_pile_id, handed_back: Set() }
+  self = Day {
+    piles: @piles,
+    limits: @limits,
+    next_pile_id: @next_pile_id,
+    handed_back: Set(),
+    last_gone: none,
+  }
 }
