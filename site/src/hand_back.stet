@@ -17,7 +17,14 @@ pub view HandBack(entry: Entry) {
 action ask_to_hand_back(entry: Entry) {
   skip if running
 
-  if await is_agreed(entry) { _ = store.hand_back(entry) }
+  // It asks again if another tab has moved the block from where the question said it was.
+  var shown = entry
+  while await is_agreed(shown) {
+    if store.hand_back(shown) { return }
+    shown = store.day.entries.first_where(other => {
+      other.number == entry.number and other.block == entry.block and other.bag is none
+    }) else return
+  }
 }
 
 fn is_agreed(entry: Entry) -> Bool {

@@ -291,3 +291,49 @@ test "a bag or a refused Undo takes the answer, but gives Enter nothing to repea
   expect_nothing_to_repeat(tab)
   expect answer(tab)[0] == "No. 2 is in Bag 1, and can’t be undone"
 }
+
+test "an undone star is still the one to repeat, whichever tab hands back the block before it" {
+  set_time_limit(120s)
+  (first, second) = (open_tab("/"), open_tab("/"))
+  keys(first, "Ann\n12\n12\nBea\n12\n12\nCy\n13\n13+\n")
+  first.click("Undo")
+  hand_back_from_sort(if each(true, false) { first } else { second }, each(1, 2))
+  clicks(second, "Set up,2”")
+  expect answer(first)[..2] == ["No. 3 Cy, 13 × 13”, with points", "Undone"]
+  keys(first, "\n")
+  expect answer(first)[0] == "No. 3 Cy, 13 × 13”, with points"
+}
+
+test "a yes removes nothing if another tab has bagged, replaced or handed back that block" {
+  set_time_limit(120s)
+  (first, second) = (open_tab("/"), open_tab("/"))
+  make_pile_of_two(first, "Plum")
+  stack(first, "6 4", 2)
+  clicks(first, "All blocks,Hand back No. 2")
+  match each("bagged", "replaced", "handed back") {
+    "bagged" => bag(second)
+    "replaced" => {
+      second.click("Undo")
+      keys(second, "Bea\n6 4\n6 4\n")
+    }
+    else => {
+      hand_back_from_sort(second, 2)
+      stack(second, "6 4", 1)
+    }
+  }
+
+  before = second.stored(:unsent, "day")
+  first.click("Yes, hand it back")
+  expect first.stored(:unsent, "day") == before and first.count(css("dialog")) == 0
+}
+
+test "the question is asked again if another tab has moved the block" {
+  (first, second) = (open_tab("/"), open_tab("/"))
+  stack(first, "14", 2)
+  clicks(first, "Set up,2”,Spares (2),Hand back No. 1")
+  clicks(second, "Spares (2),Move No. 1,All blocks")
+  first.click("Yes, hand it back")
+  expect first.has_text(css("dialog"), "Take it out of Indigo.") and listed(second) == ["2", "1"]
+  first.click("Yes, hand it back")
+  expect listed(second) == ["2"]
+}

@@ -11,12 +11,19 @@ live saved = storage.slot("day", starting_day(), area: :unsent, on.outside_chang
 pub live day = @saved.value
 pub live is_unreadable = @saved.is_unreadable
 
-live blocks = @day.entries.map(entry => entry.block)
-
 // The pile's name is kept here, since the pile may be removed once it's empty.
-pub data Removal { entry: Entry, pile_name: Text?, blocks_left: List<Block>, sewing_day: Int }
+pub data Removal { entry: Entry, pile_name: Text?, entries_left: List<Entry>, sewing_day: Int }
 
-// What Undo has just removed, until the blocks next change or the next day begins.
+// Whether no block has been sorted, undone or cleared since, and no day begun. Blocks may have been
+// moved or handed back.
+fn Removal.is_latest(self, now: Day) -> Bool {
+  left = @entries_left.filter(entry => not now.handed_back.has(entry.number))
+  left.map(entry => entry.block) == now.entries.map(entry => entry.block)
+    and @entry.number == now.next_number
+    and @sewing_day == now.sewing_day
+}
+
+// What Undo has just removed, until the next block, undo or day.
 pub var undone: Removal? = none
 
 // The bagged block that Undo has just stopped at, until the next block or bag.
@@ -29,7 +36,13 @@ live latest: Entry? = if @undone is none { @day.to_repeat() } else { @undone?.en
 pub live last_block = @latest?.block
 
 // What the answer is about.
-pub type News = nothing | sorted(Entry) | undone(Removal) | bagged(Bagging) | stays_bagged(Entry) | handed_back(number: Int)
+pub type News =
+  | nothing
+  | sorted(Entry)
+  | undone(Removal)
+  | bagged(Bagging)
+  | stays_bagged(Entry)
+  | handed_back(number: Int)
 
 pub live news: News = if @refused is some(entry) {
   :stays_bagged(entry)
@@ -62,7 +75,7 @@ fn starting_day() -> Day {
 
 // Another tab has changed the day.
 fn catch_up() {
-  if @undone?.blocks_left != @blocks or @undone?.sewing_day != @day.sewing_day { @undone = none }
+  if @undone is some(removal) and not removal.is_latest(@day) { @undone = none }
   if @refused != @day.last_today() or @last_bag_at_refusal != @day.last_bag { @refused = none }
 }
 
@@ -88,7 +101,7 @@ pub fn undo() {
 
   entry = @saved.change(it => if it.entries == shown { it.undo() } else { none }) else return
   pile_name: Text? = entry.placement.map(place => @day.pile(place.pile_id).name)
-  @undone = Removal { entry, pile_name, blocks_left: @blocks, sewing_day: @day.sewing_day }
+  @undone = Removal { entry, pile_name, entries_left: @day.entries, sewing_day: @day.sewing_day }
 }
 
 // Returns false, and does nothing, if another tab has changed the block since it was `shown`.

@@ -138,6 +138,18 @@ test "a pile isn't removed if another tab has just put a block in it" {
   expect needs(tab) == ["19", "19", "20", "16", "30"]
 }
 
+test "an undone block is forgotten if another tab has just sorted one and handed it back" {
+  tab = open_tab("/")
+  keys(tab, "Ann\n13\n13\n")
+  tab.click("Undo")
+  var elsewhere = saved_day(tab)
+  elsewhere.hand_in(plain(96, 96))
+  expect elsewhere.hand_back(copy elsewhere.entry(1))
+  tab.store(:unsent, "day", json.encode(elsewhere))
+  keys(tab, "\n")
+  expect answer(tab)[..2] == ["No. 1", "Handed back"]
+}
+
 test "an undone block is kept if another tab has just removed its pile" {
   tab = open_tab("/")
   keys(tab, "Ann\n13\n13\n")
