@@ -168,6 +168,7 @@ type Step =
   | measure(maker: Maker?, width: Length, height: Length, taps_points: Bool)
   | repeat(taps_points: Bool)
   | take_back
+  | hand_back(from_end: Int)
   | reload
 
 // The sizes are near two of the starting piles, so blocks are trimmed, left whole and refused.
@@ -175,23 +176,24 @@ fn random_step(edit rng: random.Rng) -> Step {
   maker: Maker? = Maker.all.get(rng.below(3))
   (width, height) = (94 + rng.below(16), 94 + rng.below(16))
   taps_points = rng.below(3) == 0
-  match rng.below(8) {
-    0 | 1 => :measure(maker, width, height, taps_points)
-    2 | 3 => :repeat(taps_points)
-    4..=6 => :take_back
+  match rng.below(12) {
+    0..=2 => :measure(maker, width, height, taps_points)
+    3..=5 => :repeat(taps_points)
+    6..=8 => :take_back
+    9 | 10 => :hand_back(rng.below(3))
     else => :reload
   }
 }
 
-test "a long run of typing, repeats, undos and reloads agrees with a paper list" {
+test "a long run of typing, repeats, undos, hand-backs and reloads agrees with a paper list" {
   set_time_limit(120s)
   var rng = random.new(each(1, 2, 3))
   tab = open_tab("/")
   keys(tab, "Ann\n12\n12\n")
-  var paper: List<Block> = [plain(96, 96)], crossed_out: Block? = none
-  for _ in 0..60 {
-    before = saved_day(tab).entries
-    last: Block? = if crossed_out is none { paper.last() } else { crossed_out }
+  var paper: List<Block> = [plain(96, 96)], crossed_out: Block? = none, is_last_gone = false
+  for _ in 0..72 {
+    var before = saved_day(tab).entries
+    last: Block? = if crossed_out is none and not is_last_gone { paper.last() } else { crossed_out }
     match random_step(edit rng) {
       :measure(maker, width, height, taps_points) => {
         name: Text = if maker is some(person) { person.typed } else { last?.maker else continue }
@@ -200,17 +202,28 @@ test "a long run of typing, repeats, undos and reloads agrees with a paper list"
         keys(tab, if taps_points { "+\n" } else { "\n" })
         has_points = taps_points or (maker is none and crossed_out?.has_points == true)
         paper.push(Block { ..plain(width, height), maker: name, has_points })
-        crossed_out = none
+        (crossed_out, is_last_gone) = (none, false)
       }
       :repeat(taps_points) => {
-        again = last else continue
         keys(tab, if taps_points { "+\n" } else { "\n" })
-        paper.push(Block { ..again, has_points: again.has_points or taps_points })
-        crossed_out = none
+        if last is some(again) {
+          paper.push(Block { ..again, has_points: again.has_points or taps_points })
+          (crossed_out, is_last_gone) = (none, false)
+        } else {
+          tab.press("escape")
+        }
       }
       :take_back => if not paper.is_empty() {
         tab.click("Undo")
-        crossed_out = paper.pop()
+        (crossed_out, is_last_gone) = (paper.pop(), false)
+      }
+      :hand_back(from_end) => if from_end < paper.size {
+        at = paper.size - 1 - from_end
+        tab.click("All blocks")
+        volunteer.hand_back(tab, before.remove(at).number)
+        tab.click("Sort")
+        _ = paper.remove(at)
+        if from_end == 0 { is_last_gone = true }
       }
       :reload => {
         tab.reload()
@@ -222,6 +235,7 @@ test "a long run of typing, repeats, undos and reloads agrees with a paper list"
     kept = min(before.size, after.size)
     expect after.map(entry => entry.block) == paper
     expect after[..kept] == before[..kept]
+    expect (answer(tab)[1] == "Handed back") == (is_last_gone and crossed_out is none)
   }
 }
 

@@ -281,6 +281,18 @@ test "a saved day isn't loaded if a number is missing, or belongs to a handed-ba
   }
 }
 
+// The release before handing back saved this, with a carried spare, a bag and a block to fetch.
+const before_handing_back: [u8] = embed "before_handing_back.json"
+
+test "a day that was saved before blocks could be handed back loads, and they can be" {
+  var day = json.decode_saved<Day>(before_handing_back.utf8_lossy())
+  expect numbers(day.entries) == [1, 4, 5, 6] and day.to_repeat()?.number == 6
+  for number in [1, 6] { expect give_back(edit day, number) }
+  expect day.bagging == Bagging { bag: 2, pile_id: 1, fetched: [] } and day.to_repeat() is none
+  day.hand_in(plain(100, 100))
+  expect numbers(day.entries) == [4, 5, 7]
+}
+
 // A line of the list that a volunteer would keep by hand. A pile or a bag of 0 is none.
 data Row { number: Int, block: Block, pile: Int, bag: Int = 0, is_carried: Bool = false }
 
