@@ -34,11 +34,13 @@ test "random use never breaks the page" {
   tab.run_random_steps(120)
 }
 
-test "the help card opens at its top, and explains bagging and the next day" {
+test "the help card opens at its top, and explains bagging, handing back and the next day" {
   set_time_limit(120s)
   tab = open_tab("/")
   tab.resize(each(1280, 360), 740)
   tab.click("Help")
   expect tab.bounding_box(css("dialog h2")).y > tab.bounding_box(css("dialog.help")).y
-  for words in ["Bag it", "Start the next day…"] { expect tab.has_text(css("dialog.help"), words) }
+  for words in ["Bag it", "Hand back", "Start the next day…"] {
+    expect tab.has_text(css("dialog.help"), words)
+  }
 }

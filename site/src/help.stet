@@ -32,6 +32,10 @@ pub view Help(on.close) {
         ". That’s final, so it asks first, and Tab then Enter says yes. The answer gives the bag’s number, and the spares to fetch for that pile’s next quilt."
       </p>
       <p>
+        "If a maker wants a block again, press " <b>"Hand back"</b>
+        " in its row of All blocks or Spares. That’s final too, and the question says where to find the block. Its number isn’t used again. A block in a bag stays there."
+      </p>
+      <p>
         "On the next sewing day, choose " <b>"Start the next day…"</b>
         " in Set up. It forgets the bags, so print their sheets first. The piles and the spares stay, with their numbers."
       </p>
