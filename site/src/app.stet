@@ -7,6 +7,7 @@ import ./answer { Answer }
 import ./bagging
 import ./basket { Basket }
 import ./entry_form { EntryForm }
+import ./hand_back
 import ./help { Help }
 import ./keyboard
 import ./piles { Piles }
@@ -30,6 +31,9 @@ claim before Day.remove_empty_pile(_, _) { dialog.confirm returned true }
 claim before Day.start_next_day(_) { dialog.confirm returned true }
 claim before Day.bag(_, _) { dialog.confirm returned true }
 claim before Day.hand_back(_, _) { dialog.confirm returned true }
+
+// The block that's handed back is one that the question was about.
+claim before Day.hand_back(_, entry) { hand_back.is_agreed(entry) returned true }
 
 table Screen | label: Str {
   sorting    | "Sort"

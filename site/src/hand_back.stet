@@ -28,6 +28,8 @@ action ask_to_hand_back(entry: Entry) {
 }
 
 fn is_agreed(entry: Entry) -> Bool {
+  claim if result { dialog.confirm returned true }
+
   place = store.day.pile_of(entry)?.name else "the spare basket"
   size = wording.dimensions(entry.block.size)
   await dialog.confirm(

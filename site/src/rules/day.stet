@@ -23,6 +23,16 @@ spec fn Entry.is_newly_placed(self, before: Entry?) -> Bool {
   before?.block != @block or before?.placement != @placement
 }
 
+// Whether each of these numbers is on a block that's either here or handed back.
+spec fn has_no_gaps(entries: [Entry], handed_back: Set<Int>, from: Int, to: Int) -> Bool {
+  after_last = if entries.is_empty() { from } else { entries[entries.size - 1].number + 1 }
+  (every number in max(from, after_last)..to { handed_back.has(number) })
+    and every at, entry in entries {
+      after_previous = if at == 0 { from } else { entries[at - 1].number + 1 }
+      every number in max(from, after_previous)..entry.number { handed_back.has(number) }
+    }
+}
+
 // A pile that has gone into a bag, and the numbers of the spares that then joined it.
 pub data Bagging { bag: Int, pile_id: Int, fetched: List<Int> }
 
@@ -80,11 +90,7 @@ pub type Day {
   }
   claim 1 <= @first_number <= @next_number and not @handed_back.has(@next_number)
   // Today's numbers skip only those that were handed back.
-  claim every at in 0..=@entries.size {
-    from = if at == 0 { @first_number } else { max(@first_number, @entries[at - 1].number + 1) }
-    to = if at == @entries.size { @next_number } else { @entries[at].number }
-    every skipped in from..to { @handed_back.has(skipped) }
-  }
+  claim has_no_gaps(@entries, @handed_back, @first_number, @next_number)
   claim every method except [clear_blocks] {
     every number in old @handed_back { @handed_back.has(number) }
   }
@@ -190,6 +196,8 @@ pub fn Day.last_today(self) -> read Entry? {
 
 // Once the last block has been handed back there's none, or the person before would be credited.
 pub fn Day.to_repeat(self) -> read Entry? {
+  claim result is none or result == @last_today()
+
   if @last_gone is none { @last_today() } else { none }
 }
 
@@ -302,14 +310,50 @@ pub fn Day.hand_in(edit self, block: Block) {
     == old @entries + [Entry { number: old @next_number, block, placement: old @find_place(block) }]
   claim identical(@piles, old @piles) and @limits == old @limits
 
+  proof numbers_are_few(self, @next_number)
   placement = @find_place(block)
   @entries.push(Entry { number: @next_number, block, placement })
   @next_number += 1
 
   // Undo may have gone back past blocks that were handed back.
-  while @handed_back.has(@next_number) { @next_number += 1 }
+  while @handed_back.has(@next_number) {
+    invariant @next_number - @first_number
+      <= @entries.size + count_below(@handed_back.keys(), @next_number)
+    invariant @next_number > old @next_number
+    invariant every skipped in (old @next_number + 1)..@next_number { @handed_back.has(skipped) }
+
+    proof count_grows(@handed_back.keys(), @next_number)
+    @next_number += 1
+  }
+
   @bagging = none
   @last_gone = none
+}
+
+spec fn count_below(numbers: [Int], limit: Int) -> Int { numbers.count(number => number < limit) }
+
+proof fn count_grows(numbers: [Int], limit: Int) {
+  claim count_below(numbers, limit + 1) >= count_below(numbers, limit) + Int(numbers.has(limit))
+
+  if numbers.size > 0 { count_grows(numbers[1..], limit) }
+}
+
+// Each of today's numbers is on a block that's here or handed back, so they can't run out.
+proof fn numbers_are_few(day: Day, limit: Int) {
+  require day.first_number <= limit <= day.next_number
+
+  spec here = day.entries.map(entry => entry.number)
+  claim limit - day.first_number
+    <= count_below(here, limit) + count_below(day.handed_back.keys(), limit)
+
+  decreases limit - day.first_number
+
+  if limit == day.first_number { return }
+  at = day.entries.find_where(entry => entry.number >= limit - 1) else day.entries.size
+  prove day.handed_back.has(limit - 1) or (at < here.size and here[at] == limit - 1)
+  numbers_are_few(day, limit - 1)
+  count_grows(here, limit - 1)
+  count_grows(day.handed_back.keys(), limit - 1)
 }
 
 // Removes the last block and returns it, unless it's in a bag or from an earlier day.
@@ -346,6 +390,28 @@ pub fn Day.hand_back(edit self, shown: Entry) -> Bool {
 
   claim identical(@piles, old @piles) and @limits == old @limits
   claim @next_number == old @next_number
+
+  // Just one block goes, and only its own quilt needs one more.
+  claim if result { @entries.size == old @entries.size - 1 }
+  claim every id, _ in @piles {
+    @count_in(id) == old @count_in(id) - (if result and shown.is_in(id) { 1 } else { 0 })
+  }
+
+  // The person before is never credited, and the other spares are still to be fetched.
+  claim if result {
+    @to_repeat() == if old @to_repeat() == shown { none } else { old @to_repeat() }
+  }
+
+  claim if result and old @to_repeat() == shown {
+    @last_gone == shown.number
+  } else {
+    @last_gone == old @last_gone
+  }
+
+  claim if result and old @bagging is some(before) {
+    @bagging
+      == Bagging { ..before, fetched: before.fetched.filter(number => number != shown.number) }
+  }
 
   at = @entries.find(shown) else return false
   if shown.bag is not none { return false }
@@ -525,6 +591,10 @@ pub fn Day.start_next_day(edit self) {
   claim identical(@piles, old @piles) and @limits == old @limits
   claim @next_number == old @next_number and @last_bag == old @last_bag
   claim @last_today() is none and @bagging is none
+
+  prove every later in 0..@entries.size {
+    every earlier in 0..later { @entries[earlier].number < @entries[later].number }
+  }
 
   @entries.retain(entry => entry.bag is none)
   @bags = Map()
