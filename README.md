@@ -73,7 +73,7 @@ If the answer was about that block, it says "Handed back", with the number, unti
 - Undoing a second block, a reload or the next day forgets an undone block and its points, so it has to be typed again.
 - `+`, `=` and `?` are shortcuts in every field, so they can't be typed in a name. `Ann + Bea` loses its plus and is marked as having points. `Ann & Bea` works.
 - Typing is for one tab. If two save within a few milliseconds of each other, one change may be lost without a warning.
-- A day that's saved by this version can't be read by one from before bags, so close any tab that still has the old page.
+- Once a block has been handed back, an earlier version of the page may refuse the saved day, or give that number again. So close any tab that still has the old page.
 - If a saved day is refused, the page says so and starts a fresh one. It offers no download of the old one.
 
 ## The rules, and how they're kept
@@ -101,20 +101,28 @@ These hold for any blocks, piles and trim limit, and any tolerance up to ½”.
 
 **Changing the day**
 
-- Undo removes the last block and gives its number back, and leaves every other block, the piles and the limits as they were. It changes nothing exactly when there's no block from today, or the last is in a bag.
+- Undo removes the last block that's still here and gives its number back, and leaves every other block, the piles and the limits as they were. It changes nothing exactly when there's no block left from today, or the last is in a bag.
 - The next day forgets the bags and their blocks. It keeps every other block as it was, the piles, the limits and both numberings.
 - Clearing removes all the blocks and bags, starts both numberings again, and keeps the piles and the limits.
-- No two blocks have the same number. Only Undo and clearing let a block's number be given again, and only clearing does that for a bag's.
-- No other change removes a block or alters its number, maker, measurements or points. Nor does one alter a sorted block's trim, or its pile except by bagging it, or the size of a pile that has blocks.
+- No two blocks have the same number. Only Undo and clearing let a block's number be given again, and only clearing does that for a bag's or a handed-back block's.
+- Apart from handing back, no other change removes a block. None alters its number, maker, measurements or points. Nor does one alter a sorted block's trim, or its pile except by bagging it, or the size of a pile that has blocks.
 - Adding, changing or removing a pile leaves the blocks, the limits, and the other piles and their order as they were. A change to a pile is refused only if the pile has gone, or if it has blocks and would be resized or left with too few places. A pile is removed exactly when it's empty.
 - Handing in a block, moving a spare or changing the limits changes no other block, pile, bag or limit.
-- The page calls for all blocks to be cleared, the next day to be started, or a pile to be bagged or removed, only after someone has said yes to a question.
+- The page calls for all blocks to be cleared, the next day to be started, a block to be handed back, or a pile to be bagged or removed, only after someone has said yes to a question.
 
 **Bags**
 
 - Bagging a full pile puts just its blocks in a bag with the next number, under the pile's name, color, size and layout. Bagging any other pile changes nothing.
 - It loses no block, and leaves the piles and the limits as they were. The only other blocks that move are spares, into that pile, and they're exactly the ones that are listed to fetch. Which spares those are is only tested.
 - A bag holds exactly as many blocks as its quilt uses. Nothing changes it or any block in it, until the next day or clearing.
+
+**Handing back**
+
+- A block is handed back only after a yes to a question about that very block. What the question says is only tested.
+- It goes exactly when it's still as it was when the question was asked, and isn't in a bag. Otherwise nothing changes.
+- Just that block goes. Every other keeps its number, its pile and its trim, and the piles, the bags and the limits stay as they were. Its own pile has one block fewer, and no other count changes.
+- It's taken off the list of spares to fetch, and the rest of that list stays.
+- If it was the saved day's block to repeat, there's then none, and otherwise that's the same block. How long that lasts, and that an undone block comes first, are only tested.
 
 **Typing**
 
@@ -129,18 +137,19 @@ These hold for any blocks, piles and trim limit, and any tolerance up to ½”.
 
 The proofs stop at the rules' arguments and answers. They don't cover which rule a key or a button calls, what it's given, or what's then shown, and they wouldn't notice store.stet replacing the whole day. So these are only tested:
 
-- The keys and the cursor, which taps count as being in a row, which block Enter repeats, whether a block follows an undo, how long an unmarking lasts, and that one press of Undo undoes one block. Long runs of typing, repeats, undos and reloads are compared with a plain list.
-- Which spares are fetched after a bag: those that Move would send, with the untrimmed ones first. Long runs of blocks, undos, moves, bags and days are compared with a plain list.
+- The keys and the cursor, which taps count as being in a row, which block Enter repeats, whether a block follows an undo, how long an unmarking lasts, and that one press of Undo undoes one block. Long runs of typing, repeats, undos, hand-backs and reloads are compared with a plain list.
+- Which spares are fetched after a bag: those that Move would send, with the untrimmed ones first. Long runs of blocks, undos, moves, bags, hand-backs and days are compared with a plain list.
 - Which pile Ctrl+Enter asks about, what bagging keeps of the typing, and how long the answer about a bag stays.
+- Which block each Hand back button asks about, that the screen and the search stay, and how long "Handed back" does.
 - All that's worded or drawn, including the sentence made from a trim or a reason, the questions that are asked, the cutting sheets and the spreadsheet.
 - That other spellings of a length, such as `12 1/2` or `6"4`, are accepted.
 - Which of two equally good sizes is suggested, that extra spaces in a name are ignored, and that the set-up form compares a name with all the other piles.
-- Saving, loading a day from the first release, numbering one that was saved before there were bags, and sharing a day between tabs.
+- Saving, loading a day from an earlier release, numbering one that was saved before there were bags, and sharing a day between tabs.
 - Opening without a network. test/offline.py visits the built page in Chromium, stops the server, restarts the browser and sorts another block.
 
 ### Checked as the page runs
 
-- A saved day is refused when it's loaded if a pile is overfull, a bag isn't exactly full, the numbers are out of order, the tolerance is over ½”, or a block is too small, wrongly trimmed, or left whole though more than ½” over. The limits that a block was sorted under aren't saved, so it isn't checked against those again.
+- A saved day is refused when it's loaded if a pile is overfull, a bag isn't exactly full, the numbers are out of order, one of today's is missing but wasn't handed back, a handed-back one is in use, the tolerance is over ½”, or a block is too small, wrongly trimmed, or left whole though more than ½” over. The limits that a block was sorted under aren't saved, so it isn't checked against those again.
 - A tolerance over ½” can't be set. Set up offers none.
 
 ## Working on it
@@ -151,7 +160,7 @@ The proofs stop at the rules' arguments and answers. They don't cover which rule
     stet prove            # proves the claims
     stet release          # writes the site to site/dist
 
-In site/src, store.stet holds the saved day, typing.stet the block that's being typed, keyboard.stet the shortcuts, and bagging.stet the question before a bag. The other .stet files are views, with their styles and tests beside them.
+In site/src, store.stet holds the saved day, typing.stet the block that's being typed, keyboard.stet the shortcuts, bagging.stet the question before a bag, and hand_back.stet the Hand back button and its question. The other .stet files are views, with their styles and tests beside them.
 
 The page uses Stet's look, icons, tabs, dialog, combobox, shortcuts and data_table. It leaves out these parts:
 
