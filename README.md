@@ -82,33 +82,34 @@ The rules are in site/src/rules, which has no vars or views.
 
 ### Proved
 
-These hold for any blocks, piles and trim limit, and any tolerance up to ½”.
+These hold for any blocks, piles and trim limit, and any tolerance up to ½”. They're about the day as it's recorded. That each key and button uses the right rule on the right block, and that the screen and the sheets show its answer truly, are only tested.
 
 **Sorting**
 
 - No block is ever in a pile or a bag that it's too small for, and none with points is ever marked for trimming.
 - Taking off a block's trim leaves exactly its pile's size. One that's sewn as it is is never more than ½” over.
-- When a block joins a pile, it's within the tolerance or the trim limit of that moment, and it isn't cut at all if any pile, full or not, would take it whole. That holds whether it's handed in, moved from the basket or fetched after a bag.
-- One that's handed in or moved joins the nearest pile that can take it, or the earliest of those, and goes to the spare basket only if none can.
+- When a block joins a pile, it's within the tolerance or the trim limit that's set then. It isn't cut at all if any pile, full or not, would take it whole. Both hold whether it's handed in, moved from the basket or fetched after a bag.
+- A block that's handed in or moved joins the pile nearest its size that can take it, or the earlier in a tie. It goes to the spare basket only if none can.
 - No pile has more blocks than its quilt uses, and what it still needs is the number of its empty places.
 
 **Spares**
 
-- A block is judged too small for a pile exactly when it is, and too big only if it's past both limits. Its points are blamed only if it has them and could otherwise be trimmed to fit. A pile is blamed for being full only if it is.
-- The amount in a reason is how far the worse side is short or over, with the block turned the better way. One that's too small gets a second amount exactly when it's also over by more than both limits, and that amount is how far it's over.
-- A reason is about a full pile that would take the block as it is, or else a full one that it could be trimmed for, or else one that its points keep it from, or else any pile. Among those it's the one that was missed by least, or the earliest of them.
-- A suggested new pile is a square, a size on the table, or an oblong whose sides differ by 1” or more. It suits as many of the spares that have nowhere to go as it says, and no such size would suit more. There's a suggestion exactly when one would suit two.
+- A block is judged too small for a pile exactly when it is, and too big only if it's past both the tolerance and the trim limit. Its points are blamed only if it has them and could otherwise be trimmed to fit. A pile is blamed for being full only if it is.
+- The amount in a reason is how far the worse side is short or over, with the block turned the better way. If one side is short and the other is over by more than both limits, the reason has both amounts.
+- A reason names the first of these that there is: a full pile that would take the block as it is, a full pile that it could be trimmed for, a pile that its points keep it from, or any other pile. Among several, it names the nearest miss, or the earlier in a tie.
+- A suggested new pile is a square, a size on the table, or an oblong whose sides differ by 1” or more. Counting only the spares that no pile can take now, it suits as many as it says, and no other such size suits more. There's a suggestion exactly when such a size would suit two or more.
 
 **Changing the day**
 
 - Undo removes the last block that's still here and gives its number back, and leaves every other block, the piles and the limits as they were. It changes nothing exactly when there's no block left from today, or the last is in a bag.
 - The next day forgets the bags and their blocks. It keeps every other block as it was, the piles, the limits and both numberings.
 - Clearing removes all the blocks and bags, starts both numberings again, and keeps the piles and the limits.
-- No two blocks have the same number. Only Undo and clearing let a block's number be given again, and only clearing does that for a bag's or a handed-back block's.
-- Apart from handing back, no other change removes a block. None alters its number, maker, measurements or points. Nor does one alter a sorted block's trim, or its pile except by bagging it, or the size of a pile that has blocks.
-- Adding, changing or removing a pile leaves the blocks, the limits, and the other piles and their order as they were. A change to a pile is refused only if the pile has gone, or if it has blocks and would be resized or left with too few places. A pile is removed exactly when it's empty.
+- No two blocks have the same number. A block's number is given again only after Undo or clearing. A bag's number, or a handed-back block's, is given again only after clearing.
+- Only Undo, handing back, the next day and clearing remove a block. Nothing changes a block's number, maker, measurements or points.
+- A block that's in a pile keeps its trim, and moves only into a bag. A pile that has blocks keeps its size.
+- Adding, changing or removing a pile leaves the blocks, the limits, and the other piles and their order as they were. A change to a pile is refused only if the pile has gone, or if it has blocks and would be resized or left with too few places. Remove works on any empty pile, and on no other.
 - Handing in a block, moving a spare or changing the limits changes no other block, pile, bag or limit.
-- The page calls for all blocks to be cleared, the next day to be started, a block to be handed back, or a pile to be bagged or removed, only after someone has said yes to a question.
+- Clearing, starting the next day, handing back, bagging and removing a pile each happen only after a yes to a question. That the question names what will go, and that one yes affects just that, are only tested. If another tab causes it to be asked again, a no the second time also stops it, but that has only been tried by hand.
 
 **Bags**
 
@@ -118,32 +119,32 @@ These hold for any blocks, piles and trim limit, and any tolerance up to ½”.
 
 **Handing back**
 
-- A block is handed back only after a yes to a question about that very block. What the question says is only tested.
-- It goes exactly when it's still as it was when the question was asked, and isn't in a bag. Otherwise nothing changes.
-- Just that block goes. Every other keeps its number, its pile and its trim, and the piles, the bags and the limits stay as they were. Its own pile has one block fewer, and no other count changes.
+- Only a block that was asked about can go. It goes if it hasn't changed since the question and isn't in a bag. Otherwise nothing changes.
+- Just that block goes. Every other keeps its number, its pile and its trim, and the piles, the bags and the limits stay as they were. If it was in a pile, that needs one more, and the other piles need what they did.
 - It's taken off the list of spares to fetch, and the rest of that list stays.
-- If it was the saved day's block to repeat, there's then none, and otherwise that's the same block. How long that lasts, and that an undone block comes first, are only tested.
+- If it was the block to repeat, there's then none. Otherwise the block to repeat doesn't change. Which block Enter repeats, as after an Undo, is only tested.
 
 **Typing**
 
 - A length is only ever read as what its text says. Every length from ⅛” to 99⅞” is accepted in each of the forms `12 3`, `12-3`, `12 3/8`, `12⅜` and `12.375`.
-- A block with a maker and two readable lengths is accepted. It has those lengths, the name that was typed or else the last maker, and points only if they were marked or kept from an undone block. Any other that isn't a repeat is stopped at its first wrong field.
-- After an undo, a block with no name typed has the undone block's points unless they're unmarked.
-- A repeat has the maker and measurements of the block that it repeats, and its points too unless the key was tapped.
-- A tap of the points key marks points, unless it comes straight after one that marked them.
-- A pile from the set-up form has the color, size and layout that were given. The form is accepted exactly when those can be read, and its name isn't empty, "Spare basket", or that of a pile that it's compared with.
+- A block with a maker and two readable lengths is accepted. It has those lengths, and the name that was typed or else the last maker. It has points exactly when they were marked or kept from an undone block.
+- Any other block, unless it's a repeat, is stopped at its first wrong field.
+- A correction of an undone block, with no name typed, keeps its points unless they're unmarked. That the page remembers the undo, and any mark, until Enter is only tested.
+- A repeat has the maker and measurements of the block that it repeats, and its points too, unless they've been marked or unmarked since.
+- A tap of the points key marks points, and a second in a row unmarks them. Which taps count as being in a row is only tested, and so is the Has points box.
+- A pile from the set-up form has the color, size and layout that were given. The form is accepted exactly when those can be read, and its name isn't empty, "Spare basket" or already taken. That the name is checked against every other pile is only tested.
 
 ### Only tested
 
-The proofs stop at the rules' arguments and answers. They don't cover which rule a key or a button calls, what it's given, or what's then shown, and they wouldn't notice store.stet replacing the whole day. So these are only tested:
+The proofs wouldn't notice store.stet replacing the whole day. Along with the gaps named above, these are only tested:
 
-- The keys and the cursor, which taps count as being in a row, which block Enter repeats, whether a block follows an undo, how long an unmarking lasts, and that one press of Undo undoes one block. Long runs of typing, repeats, undos, hand-backs and reloads are compared with a plain list.
+- The keys and the cursor, how long an unmarking lasts, and that one press of Undo undoes one block. Long runs of typing, repeats, undos, hand-backs and reloads are compared with a plain list.
 - Which spares are fetched after a bag: those that Move would send, with the untrimmed ones first. Long runs of blocks, undos, moves, bags, hand-backs and days are compared with a plain list.
 - Which pile Ctrl+Enter asks about, what bagging keeps of the typing, and how long the answer about a bag stays.
 - Which block each Hand back button asks about, that the screen and the search stay, and how long "Handed back" does.
 - All that's worded or drawn, including the sentence made from a trim or a reason, the questions that are asked, the cutting sheets and the spreadsheet.
 - That other spellings of a length, such as `12 1/2` or `6"4`, are accepted.
-- Which of two equally good sizes is suggested, that extra spaces in a name are ignored, and that the set-up form compares a name with all the other piles.
+- Which of two equally good sizes is suggested, and that extra spaces in a name are ignored.
 - Saving, loading a day from an earlier release, numbering one that was saved before there were bags, and sharing a day between tabs.
 - Opening without a network. test/offline.py visits the built page in Chromium, stops the server, restarts the browser and sorts another block.
 
