@@ -34,3 +34,39 @@ All of it was on the built page, in Chromium, by keys, mouse and emulated touch.
 - Double clicks and double taps, with a question's yes under the pointer too. Handing back from a sorted table and from its last page, and while another tab replaced the block.
 - A killed browser, full storage, a save that was cut short, and nine saves that each break a rule.
 - A quilt of 20 by 20, and 2,000 spares of random sizes. The slowest step, handing one of those back from Spares, took under 2 seconds.
+
+## 2027-01-08, of 6fdb829
+
+This review looked where the one above didn't, and found two more bugs. Both are in the typing and the screen, and neither is in a proved rule. The code hasn't changed, so all that's listed above is still open.
+
+### Bug 1: after a stray click, Backspace is lost, and a block joins a pile that it's too small for
+
+- **Input.** Ann's block is 12½ × 12”. On a fresh page, type `Ann`, Enter, `12 4`, Enter, and by mistake `12 4` again. Click the answer, as a brush of the trackpad would. Press Backspace twice to leave `12`, and then Enter.
+- **Right answer.** "12½ × 12”", Marigold, "Trim ½” off width", which the same keys give without the click. After such a click the page still takes digits, spaces, the points key and Enter, so a volunteer who's looking at the ruler has no cause to think that a key was missed.
+- **What it did.** It ignored both Backspaces, took the Enter, and answered "12½ × 12½”", Indigo, "No trimming", with no warning. The cloth is ½” too small for that quilt.
+
+### Bug 2: in a short window, sorting a block leaves its answer out of sight
+
+- **Input.** Open a fresh page in a window of 844 × 390, which is a phone on its side. Type `Ann`, Enter, `12 7`, Enter, `12 6`, Enter.
+- **Right answer.** "No. 1", "Indigo" and "Trim ⅜” off width, ¼” off height" are in view. SPEC.md says that the page answers in huge letters, and there's room for the whole answer with Maker below it.
+- **What it did.** The page scrolled down during the typing, and stayed there. The number, the pile and the trim are all above the top edge, and only "Cut it to 12½ × 12½”. This quilt needs 19 more." shows. For a spare, such as `13` by `13+`, none of the answer can be read. Scroll up to read it, and the next typed block hides it again. The button now says "Same again", so someone who saw no answer and presses Enter again adds a block that doesn't exist.
+
+It's the same at 780 × 371, a small laptop zoomed to 175%, and at 390 × 400, about what a phone's keyboard leaves. The answer was in view at 911 × 433 and 375 × 553. At 844 × 390, tapping each field and Sort it hid the number but left the pile and the trim.
+
+### For the owner to decide
+
+1. **Should `+` mark points on a phone's own keyboard?** Android keyboards usually send text without naming the key, which I emulated. `Bea+`, 13 by 13, is then credited to "Bea+", has no points, and gets "Trim ½” off width, ½” off height". In Height, the plus stops the block. This needs trying on a real phone.
+2. **Should Enter on the Sort tab sort a block?** Sort one, Shift+Tab to the tabs, and go to Spares and back by the arrow keys. Enter on Spares does nothing, but Enter on Sort adds a copy of the last block.
+3. **Should Esc close just the menu in All blocks?** Search for a maker, open Pile, tick one, and press Esc to close the menu. The page goes to Sort, and the search and the filter are lost. Esc in Columns goes to Sort too.
+4. **Should a block be found by its pinned number?** Searching for `No. 2` finds nothing, and `2` also finds every 12” and 12½” block. `12 4` doesn't find 12½”.
+5. **Should a sheet's second page name its quilt?** A full Plum from 30 makers prints on two pages, and the second has no heading. With long names, 11 blocks and their trims were on it.
+
+### What I tried
+
+All of it was on the built page, in Chromium. I had no real phone, printer or other browser. Apart from what's above, each of these worked.
+
+- Printing to PDF on Letter and A4, windows from 320 to 1366 wide, 14 piles, dark mode and high contrast.
+- The points key as German and Swiss layouts and a number pad send it, Ctrl+Z with Caps Lock and in Russian, and a composed Japanese name. Entry by Tab, undoing and redoing typed text, keys pressed during a question, and six blocks typed ahead of a processor that was slowed 12 times.
+- Suggested makers under the pointer, searches with accents and apostrophes, sorting by maker, and handing back the only block that a filter shows.
+- Opening with a server that hangs, drops the call or answers 503, and offline with a query or index.html in the address. A Wi-Fi login page that's served in its place doesn't spoil the offline copy.
+- A tab that was frozen, or left and returned to by Back, while another sorted. Two copies of the page in different folders of one site share one day.
