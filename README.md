@@ -19,6 +19,8 @@ Type the name, Enter, the width, Enter, the height, Enter. A length is inches, a
 | Esc | Clears what's typed, or comes back from another screen |
 | `?` | Shows the help card |
 
+On Sort, a click on anything that isn't a control leaves the cursor just where it is. After a look at another screen, typing goes on in the field that was left, after its text, or in Maker if nothing is typed. Coming back by the arrow keys leaves the focus on the tabs, until a key types or erases.
+
 **Spares** gives each misfit's reason, suggests a new pile that would use the most of them, and moves those that now fit. **All blocks** can be searched, or downloaded as a spreadsheet. **Take home** prints a cutting sheet for each bag and each pile. **Set up** has the piles, the tolerance, and the way to the next day.
 
 ### Bagging a finished quilt

@@ -1,3 +1,4 @@
+import browser
 import icons { Icon }
 import site
 import widgets/dialog
@@ -16,6 +17,7 @@ import ./rules/spares
 import ./setup { Setup }
 import ./store
 import ./take_home { TakeHome }
+import ./typing
 
 // There may be no signal at an outdoor table, so the page keeps a copy of itself.
 const config = site.Config { base: "./", offline: site.Offline { files: ["icon.svg"] } }
@@ -45,6 +47,11 @@ table Screen | label: Str {
 
 var screen = Screen.sorting
 
+fn show(next: Screen) {
+  if next != :sorting { typing.leave() }
+  @screen = next
+}
+
 fn press(event: KeyEvent) {
   if @screen == :sorting {
     keyboard.press(event)
@@ -67,7 +74,7 @@ view Page() {
         aria-label="Screens"
         items={Screen.all}
         selected={@screen}
-        on.select={@screen = value}
+        on.select={show(value)}
       >
         view label(screen) {
           {screen.label}
@@ -100,7 +107,12 @@ view Page() {
 }
 
 view Sorting() {
-  <div class="sorting" on.mousedown={bagging.ignore_leftover_press(event)}>
+  // The margins are outside every view, so it's the document that listens for a stray press.
+  <div
+    class="sorting"
+    on.mount={document.on_mousedown(pressed => keyboard.ignore_stray_press(pressed))}
+    on.mousedown={bagging.ignore_leftover_press(event)}
+  >
     <Answer/> <EntryForm/> <Piles/>
   </div>
 }

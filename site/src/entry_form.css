@@ -67,6 +67,9 @@ kbd, .keys { margin-inline-start: auto; }
 
 .undo { height: 2.5rem; border-width: 1px; font-size: 1.05rem; }
 
+/* A press on a disabled button would take the cursor, and the page wouldn't hear of it. */
+.undo:disabled { pointer-events: none; }
+
 .hint {
   grid-column: 1 / -2;
   align-self: center;

@@ -44,7 +44,7 @@ view MakerField() {
     <combobox.Combobox
       id="maker"
       aria-label="Maker"
-      autofocus
+      autofocus={typing.cursor == :maker}
       autocapitalize="words"
       spellcheck="false"
       placeholder={store.last_block?.maker}
@@ -69,6 +69,7 @@ view LengthField(field: Field, label: Str, last: Length?) {
       {label}
       <input
         id={field.name}
+        autofocus={typing.cursor == field}
         placeholder={last.map(eighths => inches.show(eighths))}
         aria-invalid={typing.stuck_at == field}
         value={text}

@@ -1,4 +1,5 @@
 // The keys that work anywhere on the sorting screen.
+import browser
 import widgets/shortcuts { Command }
 import ./bagging
 import ./typing
@@ -52,17 +53,26 @@ pub fn press(event: KeyEvent) {
   }
 }
 
-// A brush of the trackpad can take the cursor out of the fields, and a volunteer who's looking at
-// the ruler won't notice. So typing carries on where it left off.
+// A brush of the trackpad mustn't take the cursor out of its field, since a volunteer who's looking
+// at the ruler won't notice.
+pub fn ignore_stray_press(press: MouseEvent) {
+  if press.target?.as<Element>()?.closest("input, button") is none { press.prevent_default() }
+}
+
+// The focus may still be on a control, such as the tabs. A key that types or erases is then sent to
+// the field that had the cursor, which takes it because it has the focus before the browser acts.
 fn catch_stray(event: KeyEvent) {
   if event.in_text_field or event.ctrl or event.meta or event.alt or event.repeat { return }
 
   if event.key == "Enter" {
     event.prevent_default()
-    typing.enter(none)
-  } else if event.key.char_count() == 1 {
-    event.prevent_default()
-    typing.resume(event.key)
+    typing.enter(typing.cursor)
+  } else if event.key.char_count() == 1 or event.key is "Backspace" | "Delete" {
+    typing.restore_cursor()
+    if typing.is_points_key(typing.cursor, event.key) {
+      event.prevent_default()
+      typing.tap_points()
+    }
   }
 }
 

@@ -12,13 +12,18 @@ pub live is_marked = @draft.is_marked(store.last_block, @follows_undo)
 pub var stuck_at: Field? = none
 
 // The field that last had the cursor.
-var cursor = Field.maker
+pub var cursor = Field.maker
 
 pub fn note_cursor(field: Field) { @cursor = field }
 
 pub fn focus(field: Field) { Window.focus(field.name) }
 
 pub fn restore_cursor() { focus(@cursor) }
+
+// With nothing typed, there's no place to come back to from another screen.
+pub fn leave() {
+  if @draft.is_repeat() { @cursor = :maker }
+}
 
 pub fn set_text(field: Field, text: Str) {
   @stuck_at = none
@@ -43,14 +48,6 @@ pub fn pick_maker(name: Str) {
 // A digit in place of a name begins the width of another block from the last maker.
 fn begins_new_size(text: Str) -> Bool {
   text.size == 1 and text[0].is_digit() and @draft.is_repeat() and store.last_block is not none
-}
-
-// Takes a character that was typed while no field had the cursor.
-pub fn resume(character: Str) {
-  field = @cursor
-  focus(field)
-  if is_points_key(field, character) { return tap_points() }
-  set_text(field, "{@draft.text(field)}{character}")
 }
 
 // P marks points too, except where it could be part of a name.
