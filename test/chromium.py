@@ -7,6 +7,7 @@ import shutil
 import signal
 import subprocess
 import sys
+import tempfile
 import threading
 import time
 
@@ -89,6 +90,12 @@ class Browser:
             if reply.get("id") == self.last_id:
                 return reply.get("result", reply)
 
+    def evaluate(self, expression):
+        reply = self.call("Runtime.evaluate", expression=expression, returnByValue=True)
+        if "result" not in reply or "exceptionDetails" in reply:
+            sys.exit(f"{expression}\n  gave {reply}")
+        return reply["result"].get("value")
+
     def expect(self, expression, wanted):
         deadline = time.monotonic() + 60
         while True:
@@ -104,12 +111,29 @@ class Browser:
         if error := self.call("Page.navigate", url=address).get("errorText"):
             sys.exit(f"The page didn't open: {error}")
 
+    def press(self, key):
+        """Presses a key by its name, as a laptop's keyboard does."""
+        text = key if len(key) == 1 else ""
+        code = {"Backspace": 8, "Tab": 9, "Enter": 13, "Escape": 27, "ArrowLeft": 37}.get(key, 0)
+        self.call("Input.dispatchKeyEvent", type="keyDown", key=key, text=text,
+                  windowsVirtualKeyCode=code)
+        self.call("Input.dispatchKeyEvent", type="keyUp", key=key, windowsVirtualKeyCode=code)
+
     def hand_in(self, **fields):
         for field, text in fields.items():
             self.expect("document.activeElement.id", field)
             self.call("Input.insertText", text=text)
             for kind in ["keyDown", "keyUp"]:
                 self.call("Input.dispatchKeyEvent", type=kind, key="Enter", code="Enter")
+
+
+@contextlib.contextmanager
+def fresh_page(address):
+    with tempfile.TemporaryDirectory(ignore_cleanup_errors=True) as profile:
+        with Browser(profile) as browser:
+            browser.open(address)
+            browser.expect("document.activeElement.id", "maker")
+            yield browser
 
 
 def limit_time(seconds):
