@@ -3,7 +3,17 @@
 
 Page tests name every key, so this drives a real Chromium.
 """
+import random
+
 from chromium import ANSWER, fresh_page, limit_time, serving
+
+FORM = """[
+  ...['maker', 'width', 'height'].map(id => document.getElementById(id).value),
+  document.querySelector('.points input').checked,
+  document.activeElement.id,
+  document.activeElement.selectionStart,
+  document.activeElement.selectionEnd,
+]"""
 
 
 def named_keys(page, text):
@@ -16,6 +26,18 @@ def text_by_letter(page, text):
         page.call("Input.dispatchKeyEvent", type="rawKeyDown", key="Unidentified",
                   windowsVirtualKeyCode=229)
         page.call("Input.insertText", text=letter)
+
+
+def text_at_once(page, text):
+    page.call("Input.insertText", text=text)
+
+
+def composed_word(page, text):
+    """Sends the whole word so far for each letter, and once more when it's finished."""
+    for size in range(1, len(text) + 1):
+        page.call("Input.imeSetComposition", text=text[:size], selectionStart=size,
+                  selectionEnd=size)
+    page.call("Input.insertText", text=text)
 
 
 def send(page, keyboard, typed):
@@ -41,13 +63,57 @@ def sort_six_blocks(page, keyboard):
         page.expect(f"{ANSWER}.slice(0, 3)", answer)
 
 
+def random_text(draw, field):
+    plain = ["Bea", "Pip", "é", " "] if field == "maker" else ["1", "3", "12", "13", " 4"]
+    pieces = [plain, plain, ["+", "=", "p", "P", "++"]]
+    return "".join(draw.choice(draw.choice(pieces)) for _ in range(draw.randint(1, 3)))
+
+
+def compare_with_named_keys(page, keyboard, laptop):
+    draw = random.Random(keyboard.__name__)
+    for _ in range(250):
+        if draw.random() < 0.5:
+            text = random_text(draw, laptop.evaluate("document.activeElement.id"))
+            keyboard(page, text)
+            named_keys(laptop, text)
+        else:
+            key = draw.choice(["Enter"] * 5 + ["Backspace", "ArrowLeft", "Escape"])
+            for each in [page, laptop]:
+                each.press(key)
+        page.expect(f"[{FORM}, {ANSWER}]", laptop.evaluate(f"[{FORM}, {ANSWER}]"))
+
+
+def keep_selected_text(page):
+    page.press("Escape")
+    send(page, text_by_letter, "Ann\n13\n13")
+    page.evaluate("document.activeElement.select()")
+    text_by_letter(page, "+")
+    page.expect(FORM, ["Ann", "13", "13", True, "height", 0, 2])
+
+
+def sort_while_composing(page):
+    page.press("Escape")
+    send(page, text_by_letter, "Ann\n13\n13")
+    page.call("Input.imeSetComposition", text="p", selectionStart=1, selectionEnd=1)
+    page.expect("document.querySelector('.points input').checked", True)
+    page.evaluate("document.querySelector('.entry .primary').click()")
+    page.expect(f"{ANSWER}[0].endsWith('Ann, 13 × 13”, with points')", True)
+    page.expect(FORM, ["", "", "", False, "maker", 0, 0])
+
+
 def main():
     limit_time(300)
     with serving() as address:
-        for keyboard in [named_keys, text_by_letter]:
+        for keyboard in [text_by_letter, text_at_once, composed_word]:
             print(keyboard.__name__, flush=True)
-            with fresh_page(address) as page:
+            with fresh_page(address) as page, fresh_page(address) as laptop:
+                sort_six_blocks(laptop, named_keys)
                 sort_six_blocks(page, keyboard)
+                compare_with_named_keys(page, keyboard, laptop)
+
+        with fresh_page(address) as page:
+            keep_selected_text(page)
+            sort_while_composing(page)
 
 
 main()

@@ -12,6 +12,23 @@ test "one key marks points, and isn't typed into the field" {
   expect answer(tab)[..2] == ["No. 1 Pippa, 13 × 13”, with points", "Spare basket"]
 }
 
+test "pasted text counts as if it had been typed" {
+  tab = open_tab("/")
+  (maker, height, block) = each(
+    ("Pip=", "13", "Pip, 13 × 13”, with points"),
+    ("Pip", "1P3", "Pip, 13 × 13”, with points"),
+    ("+Pip", "13+", "Pip, 13 × 13”, with points"),
+    ("Pip＋", "13", "Pip, 13 × 13”, with points"),
+    ("Pip", "13+p", "Pip, 13 × 13”"),
+  )
+  for (field, text) in [("Maker", maker), ("Width", "13"), ("Height", height)] {
+    tab.paste(field, text)
+  }
+
+  keys(tab, "\n")
+  expect answer(tab)[0] == "No. 1 {block}"
+}
+
 test "a stack of stars keeps its points, whether or not the key is tapped for each" {
   tab = open_tab("/")
   keys(tab, "Ann\n13\n13+\n\n+\n")
