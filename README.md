@@ -19,6 +19,8 @@ Type the name, Enter, the width, Enter, the height, Enter. A length is inches, a
 | Esc | Clears what's typed, or comes back from another screen |
 | `?` | Shows the help card |
 
+The points keys count as one tap each on any keyboard, even one that sends text without naming the key, as Android's usually do. **Pasted text counts as if it had been typed,** so each points key in it is a tap, and is left out.
+
 On Sort, a click on anything that isn't a control leaves the cursor just where it is. After a look at another screen, typing goes on in the field that was left, after its text, or in Maker if nothing is typed. Coming back by the arrow keys leaves the focus on the tabs, until a key types or erases.
 
 **Spares** gives each misfit's reason, suggests a new pile that would use the most of them, and moves those that now fit. **All blocks** can be searched, or downloaded as a spreadsheet. **Take home** prints a cutting sheet for each bag and each pile. **Set up** has the piles, the tolerance, and the way to the next day.
@@ -73,7 +75,8 @@ If the answer was about that block, it says "Handed back", with the number, unti
 ## Limits
 
 - Undoing a second block, a reload or the next day forgets an undone block and its points, so it has to be typed again.
-- `+`, `=` and `?` are shortcuts in every field, so they can't be typed in a name. `Ann + Bea` loses its plus and is marked as having points. `Ann & Bea` works.
+- `+`, `=` and `?` are shortcuts in every field, so they can't be typed in a name. `Ann + Bea` loses its plus and is marked as having points, even if it's pasted. `Ann & Bea` works. A keyboard that doesn't name its keys does type `?`, so use the Help button.
+- **Nothing has been tried on a real phone.** Its keyboard was emulated in Chromium, sending text by the letter, all at once, and as a word that's being composed. Autocorrect, swiping and dictation weren't tried. A points key that's part of a composed word counts at once, but shows in the field until the word is finished.
 - Typing is for one tab. If two save within a few milliseconds of each other, one change may be lost without a warning.
 - Once a block has been handed back, an earlier version of the page may refuse the saved day, or give that number again. So close any tab that still has the old page.
 - If a saved day is refused, the page says so and starts a fresh one. It offers no download of the old one.

@@ -89,6 +89,8 @@ def keep_selected_text(page):
     page.evaluate("document.activeElement.select()")
     text_by_letter(page, "+")
     page.expect(FORM, ["Ann", "13", "13", True, "height", 0, 2])
+    composed_word(page, "p")
+    page.expect(f"{FORM}.slice(0, 4)", ["Ann", "13", "13", False])
 
 
 def sort_while_composing(page):

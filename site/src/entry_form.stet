@@ -1,4 +1,5 @@
 // The row of fields in which a block is typed.
+import browser
 import icons { Icon }
 import widgets/combobox
 import widgets/shortcuts
@@ -49,10 +50,13 @@ view MakerField() {
       spellcheck="false"
       placeholder={store.last_block?.maker}
       aria-invalid={typing.stuck_at == :maker}
-      text={typing.draft.maker}
+      text={typing.text_in(:maker)}
       options={makers.completing(store.day.entries, typing.draft.maker)}
       no_options=""
-      on.input={typing.set_text(:maker, value)}
+      on.beforeinput={catch_points_key(:maker, event)}
+      on.input={typing.take_text(:maker, value)}
+      on.compositionstart={typing.start_composing(:maker)}
+      on.compositionend={typing.end_composing()}
       on.pick={typing.pick_maker(value)}
       on.focus={typing.note_cursor(:maker)}
     >
@@ -72,8 +76,11 @@ view LengthField(field: Field, label: Str, last: Length?) {
         autofocus={typing.cursor == field}
         placeholder={last.map(eighths => inches.show(eighths))}
         aria-invalid={typing.stuck_at == field}
-        value={text}
-        on.input={typing.set_text(field, value)}
+        value={typing.text_in(field)}
+        on.beforeinput={catch_points_key(field, event)}
+        on.input={typing.take_text(field, value)}
+        on.compositionstart={typing.start_composing(field)}
+        on.compositionend={typing.end_composing()}
         on.focus={typing.note_cursor(field)}
         on.keydown={press_in(field, event)}
       />
@@ -161,13 +168,25 @@ view Hint() {
 }
 
 fn press_in(field: Field?, event: KeyEvent) {
-  marks_points = field is some(typed_in)
-    and typing.is_points_key(typed_in, event.key)
-    and not (event.ctrl or event.meta)
+  marks_points =
+    field is some(typed_in) and typed_in.is_points_key(event.key) and not (event.ctrl or event.meta)
   if (event.key != "Enter" and not marks_points) or keyboard.is_bag_key(event) { return }
   event.prevent_default()
+
+  // The page's shortcuts would count a plus as a second tap.
+  event.stop_propagation()
 
   // A key that's held down would otherwise hand in a stack of blocks that don't exist.
   if event.repeat { return }
   if marks_points { typing.tap_points() } else { typing.enter(field) }
+}
+
+// A points key that comes as text is stopped if it can be, or it would replace what's selected.
+fn catch_points_key(field: Field, event: TextEvent) {
+  if not field.is_points_key(event.text) or browser.event_of(event.handle)?.cancelable != true {
+    return
+  }
+
+  event.prevent_default()
+  typing.tap_points()
 }

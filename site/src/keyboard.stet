@@ -69,10 +69,6 @@ fn catch_stray(event: KeyEvent) {
     typing.enter(typing.cursor)
   } else if event.key.char_count() == 1 or event.key is "Backspace" | "Delete" {
     typing.restore_cursor()
-    if typing.is_points_key(typing.cursor, event.key) {
-      event.prevent_default()
-      typing.tap_points()
-    }
   }
 }
 

@@ -29,6 +29,15 @@ test "pasted text counts as if it had been typed" {
   expect answer(tab)[0] == "No. 1 {block}"
 }
 
+test "a marked size that's pasted over with a plus is still marked" {
+  tab = open_tab("/")
+  keys(tab, "Ann\n13\n13 4+")
+  tab.press("ctrl+a")
+  tab.paste("Height", "13+")
+  keys(tab, "\n")
+  expect answer(tab)[0] == "No. 1 Ann, 13 × 13”, with points"
+}
+
 test "a stack of stars keeps its points, whether or not the key is tapped for each" {
   tab = open_tab("/")
   keys(tab, "Ann\n13\n13+\n\n+\n")

@@ -1,5 +1,5 @@
 // The block that's being typed, and where the cursor goes next.
-import ./rules/draft { Draft, Field }
+import ./rules/draft { Draft, Field, keys_added }
 import ./store
 
 pub var draft = Draft {}
@@ -20,14 +20,48 @@ pub fn focus(field: Field) { Window.focus(field.name) }
 
 pub fn restore_cursor() { focus(@cursor) }
 
-// With nothing typed, there's no place to come back to from another screen.
+// Called on going to another screen. With nothing typed, there's no place to come back to.
 pub fn leave() {
+  end_composing()
   if @draft.is_repeat() { @cursor = :maker }
 }
 
-pub fn set_text(field: Field, text: Str) {
+// An input method sends its whole word again at each key, so a points key that's in the word stays
+// in the field until that's finished. It's never in the draft.
+data Composed { field: Field, text: Text }
+var composed: Composed? = none
+
+pub fn text_in(field: Field) -> Text {
+  if @composed is some(word) and word.field == field { word.text } else { @draft.text(field) }
+}
+
+pub fn start_composing(field: Field) { @composed = Composed { field, text: text_in(field) } }
+
+pub fn end_composing() { @composed = none }
+
+// Takes a field's new text, however it was sent or pasted, as if each new key had been pressed.
+pub fn take_text(field: Field, text: Str) {
+  before = text_in(field)
+  if edit @composed is some(word) {
+    if word.text == text { return }
+    word.text = text
+  }
+
+  // Points keys alone don't replace a field's text, which Tab leaves selected.
+  kept = field.without_points_keys(text)
+  is_only_taps = kept.is_empty() and not text.is_empty()
+  added = keys_added(before, text)
+  has_erased = added.is_empty() or text.char_count() < before.char_count() + added.size
+  if has_erased and not is_only_taps { end_taps() }
+  for key in added {
+    if field.is_points_key(key) { tap_points() } else { end_taps() }
+  }
+
+  if not is_only_taps { set_text(field, kept) }
+}
+
+fn set_text(field: Field, text: Str) {
   @stuck_at = none
-  end_taps()
   match field {
     :maker if begins_new_size(text) => {
       @draft.width = text
@@ -48,11 +82,6 @@ pub fn pick_maker(name: Str) {
 // A digit in place of a name begins the width of another block from the last maker.
 fn begins_new_size(text: Str) -> Bool {
   text.size == 1 and text[0].is_digit() and @draft.is_repeat() and store.last_block is not none
-}
-
-// P marks points too, except where it could be part of a name.
-pub fn is_points_key(field: Field, key: Str) -> Bool {
-  field != :maker and key.lower_ascii() == "p"
 }
 
 pub fn undo() {

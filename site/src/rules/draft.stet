@@ -14,6 +14,28 @@ pub data Draft {
 
 pub type Field = maker | width | height
 
+// P marks points too, except where it could be part of a name. An input method may send the wide
+// forms of + and =.
+pub fn Field.is_points_key(self, key: Str) -> Bool {
+  key is "+" | "=" | "＋" | "＝" or (self != :maker and key is "p" | "P")
+}
+
+pub fn Field.without_points_keys(self, text: Str) -> Text {
+  keys_of(text).filter(key => not @is_points_key(key)).join("")
+}
+
+fn keys_of(text: Str) -> List<Text> { text.chars.list().map(key => "{key}") }
+
+// The keys that a change to a field's text has put in it.
+pub fn keys_added(before: Str, after: Str) -> List<Text> {
+  (had, has) = (keys_of(before), keys_of(after))
+  most_kept = min(had.size, has.size)
+  var start = 0, end = 0
+  while start < most_kept and had[start] == has[start] { start += 1 }
+  while start + end < most_kept and had[had.size - 1 - end] == has[has.size - 1 - end] { end += 1 }
+  has[start..has.size - end].list()
+}
+
 // The first field that's missing or can't be read.
 pub data Incomplete { field: Field }
 
