@@ -1,5 +1,6 @@
+import random
 import test_tabs { BrowserTab, css, open_tab }
-import ./volunteer { answer, keys }
+import ./volunteer { answer, keys, make_pile_of_two }
 
 with test_tabs
 
@@ -28,4 +29,63 @@ test "in a short window the answer is in view after a block or an Undo, and so i
   expect answer(tab)[..2] == ["No. 2 Ann, 13 × 13”, with points", "Undone"]
   expect is_in_view(tab, css(words), height) and tab.is_focused("Maker")
   if height == 800 { expect scrolled(tab) == 0.0 }
+}
+
+// Takes one step, and then what it's `about` has to be in view. If that and the cursor's field
+// would both have been anyway, the page mustn't have moved.
+fn expect_to_show(tab: BrowserTab, about: Str, field: Str, height: Int, step: fn()) {
+  before = scrolled(tab)
+  step()
+  expect is_in_view(tab, about, height) and tab.is_focused(field)
+  moved = scrolled(tab) - before
+  boxes = tab.bounding_boxes(css(words)) + tab.bounding_boxes(field)
+  if boxes.all(box => box.y + moved >= 1.0 and box.y + box.height + moved <= F64(height - 1)) {
+    expect moved == 0.0
+  }
+}
+
+test "wherever any window has been scrolled to, each step shows its answer or its field" {
+  set_time_limit(120s)
+  (width, height) = each((844, 390), (390, 400), (320, 330), (1280, 500))
+  var rng = random.new(width)
+  tab = open_tab("/")
+  make_pile_of_two(tab, "Plum")
+  tab.resize(width, height)
+  for (key, about, field) in [
+    ("A", "Maker", "Maker"), ("enter", "Width", "Width"), ("7", "Width", "Width"),
+    ("enter", "Height", "Height"), ("7", "Height", "Height"), ("enter", "", "Maker"),
+    ("enter", "", "Maker"), ("enter", "", "Maker"), ("ctrl+z", "", "Maker"),
+    ("8", "Width", "Width"), ("tab", "Height", "Height"), ("bag", "", "Height"),
+    ("+", "Height", "Height"), ("8", "Height", "Height"), ("backspace", "Height", "Height"),
+    ("escape", "Maker", "Maker"), ("ctrl+z", "", "Maker"), ("+", "Maker", "Maker"),
+    ("enter", "", "Maker"),
+  ] {
+    // Some of these cut off just the answer's frame.
+    wanted = if rng.below(2) == 0 { 60 + rng.below(60) } else { rng.below(700) }
+    tab.scroll_by(css("html"), 0.0, F64(wanted) - scrolled(tab))
+    expect_to_show(
+      tab,
+      if about.is_empty() { css(words) } else { "{about}" },
+      field,
+      height,
+      () => {
+        for name in (if key == "bag" { "ctrl+enter tab enter" } else { key }).words() {
+          tab.press(name)
+        }
+      },
+    )
+  }
+}
+
+test "a double click that scrolls to the answer counts once, and leaves the cursor in Maker" {
+  set_time_limit(120s)
+  tab = open_tab("/")
+  (width, height) = each((844, 390), (390, 400))
+  tab.resize(width, height)
+  keys(tab, "Ann\n13\n13\nBea\n12\n12")
+  for (button, pile) in [("Sort it", "Marigold"), ("Undo", "Undone")] {
+    tab.double_click(button)
+    expect answer(tab)[..2] == ["No. 2 Bea, 12 × 12”", pile] and not tab.is_checked("Has points")
+    expect is_in_view(tab, css(words), height) and tab.is_focused("Maker")
+  }
 }
