@@ -23,6 +23,8 @@ The points keys count as one tap each on any keyboard, even one that sends text 
 
 On Sort, a click on anything that isn't a control leaves the cursor just where it is. After a look at another screen, typing goes on in the field that was left, after its text, or in Maker if nothing is typed. Coming back by the arrow keys leaves the focus on the tabs, until a key types or erases.
 
+A short window follows the work. It scrolls to the answer's words after a block, an Undo or a bag, and to the field while you type. The cursor stays where it would have been, and a window that already shows both doesn't move.
+
 **Spares** gives each misfit's reason, suggests a new pile that would use the most of them, and moves those that now fit. **All blocks** can be searched, or downloaded as a spreadsheet. **Take home** prints a cutting sheet for each bag and each pile. **Set up** has the piles, the tolerance, and the way to the next day.
 
 ### Bagging a finished quilt

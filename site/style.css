@@ -13,6 +13,9 @@
   --alarm: #a3160f;
 }
 
+/* A page scrolls by whole pixels, which could otherwise leave part of one out of view. */
+html { scroll-padding: 1px; }
+
 body { color: var(--ink); }
 h2 { font-family: var(--font-heading); }
 dialog h2, dialog p { overflow-wrap: anywhere; }

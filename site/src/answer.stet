@@ -29,7 +29,7 @@ pub view Answer() {
 
 view Welcome() {
   <div class="answer dye-indigo">
-    <div class="words">
+    <div id="words" class="words">
       <p class="about">"Ruler ready?"</p>
       <h2 class="long">"First block, please"</h2>
       <p class="advice">"Type the maker, width and height below."</p>
@@ -44,7 +44,7 @@ view Undone(removal: store.Removal) {
   keeps_points = removal.entry.block.has_points and typing.is_correction and typing.is_marked
 
   <div class="answer dye-wicker">
-    <div class="words">
+    <div id="words" class="words">
       <p class="about">
         <b>"No. {removal.entry.number}"</b> " {wording.block(removal.entry.block)}"
       </p>
@@ -69,7 +69,7 @@ view Sorted(entry: Entry) {
   live destination = wording.destination(store.day, entry)
 
   <div class="answer dye-{@dye?.name else "wicker"}">
-    <div class="words">
+    <div id="words" class="words">
       <p class="about"><b>"No. {entry.number}"</b> " {wording.block(entry.block)}"</p>
       <h2 class.long={@destination.char_count() > 12}>{@destination}</h2>
       <p class="advice" class.reason={entry.placement is none}>
@@ -85,7 +85,7 @@ view Bagged(bagging: Bagging) {
   pile = store.day.bags.get(bagging.bag) else return
 
   <div class="answer dye-{pile.dye.name}">
-    <div class="words">
+    <div id="words" class="words">
       <h2>"Bag {bagging.bag}"</h2>
       <p class="advice">"{pile.name} goes into it"</p>
       <p class="more">{wording.to_fetch(bagging.fetched)}</p>
@@ -95,7 +95,7 @@ view Bagged(bagging: Bagging) {
 
 view HandedBack(number: Int) {
   <div class="answer dye-wicker">
-    <div class="words">
+    <div id="words" class="words">
       <p class="about"><b>"No. {number}"</b></p>
       <h2>"Handed back"</h2>
       <p class="more">"There’s nothing to repeat, so type the next maker’s name."</p>
@@ -107,7 +107,7 @@ view StaysBagged(entry: Entry) {
   bag = entry.bag else return
 
   <div class="answer dye-wicker">
-    <div class="words">
+    <div id="words" class="words">
       <h2 class="long">"No. {entry.number} is in Bag {bag}, and can’t be undone"</h2>
       <p class="more">"Nothing has changed."</p>
     </div>

@@ -83,9 +83,13 @@ test "a double click that scrolls to the answer counts once, and leaves the curs
   (width, height) = each((844, 390), (390, 400))
   tab.resize(width, height)
   keys(tab, "Ann\n13\n13\nBea\n12\n12")
-  for (button, pile) in [("Sort it", "Marigold"), ("Undo", "Undone")] {
+  for (button, about, pile) in [
+    ("Sort it", "No. 2 Bea, 12 × 12”", "Marigold"),
+    ("Undo", "No. 2 Bea, 12 × 12”", "Undone"),
+    ("Undo", "No. 1 Ann, 13 × 13”", "Undone"),
+  ] {
     tab.double_click(button)
-    expect answer(tab)[..2] == ["No. 2 Bea, 12 × 12”", pile] and not tab.is_checked("Has points")
+    expect answer(tab)[..2] == [about, pile] and not tab.is_checked("Has points")
     expect is_in_view(tab, css(words), height) and tab.is_focused("Maker")
   }
 }

@@ -5,7 +5,6 @@ import widgets/dialog
 import widgets/tabs
 import ./all_blocks { AllBlocks }
 import ./answer { Answer }
-import ./bagging
 import ./basket { Basket }
 import ./entry_form { EntryForm }
 import ./hand_back
@@ -111,7 +110,6 @@ view Sorting() {
   <div
     class="sorting"
     on.mount={document.on_mousedown(pressed => keyboard.ignore_stray_press(pressed))}
-    on.mousedown={bagging.ignore_leftover_press(event)}
   >
     <Answer/> <EntryForm/> <Piles/>
   </div>

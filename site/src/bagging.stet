@@ -4,16 +4,6 @@ import ./rules/spares
 import ./store
 import ./typing
 
-// Whether the question has closed since the sorting screen last had a first click.
-var is_just_answered = false
-
-// The second half of a double click on the question's buttons lands on the form behind them. Stet
-// drops that click, but its press would still move the cursor.
-pub fn ignore_leftover_press(event: PointerEvent) {
-  if event.click_count < 2 { @is_just_answered = false }
-  if @is_just_answered { event.prevent_default() }
-}
-
 // Asks about the pile that the answer names, if that's full, or else about the first that is.
 pub fn offer_full_pile() {
   full = store.day.piles.keys().filter(id => store.day.is_full(id))
@@ -43,11 +33,8 @@ pub action ask_to_bag(id: Int) {
     accept: "Yes, bag it",
     is_destructive: true,
   )
-  @is_just_answered = true
   typing.restore_cursor()
   if not is_agreed { return }
   store.bag(id, shown)
-
-  // On a phone, the piles are a long way below the answer.
-  Window.scroll_into_view("answer")
+  typing.show_answer()
 }

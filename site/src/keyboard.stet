@@ -53,10 +53,16 @@ pub fn press(event: KeyEvent) {
   }
 }
 
+// The control that the last single click was on.
+var clicked: Element? = none
+
 // A brush of the trackpad mustn't take the cursor out of its field, since a volunteer who's looking
-// at the ruler won't notice.
+// at the ruler won't notice. Nor may the rest of a double click whose first half closed a question
+// or scrolled the page. Stet drops that click, but its press would still move the cursor.
 pub fn ignore_stray_press(press: MouseEvent) {
-  if press.target?.as<Element>()?.closest("input, button") is none { press.prevent_default() }
+  control = press.target?.as<Element>()?.closest("input, button")
+  if press.detail < 2 { @clicked = control }
+  if control is none or control != @clicked { press.prevent_default() }
 }
 
 // The focus may still be on a control, such as the tabs. A key that types or erases is then sent to

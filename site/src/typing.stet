@@ -1,4 +1,5 @@
 // The block that's being typed, and where the cursor goes next.
+import page
 import ./rules/draft { Draft, Field, keys_added }
 import ./store
 
@@ -16,7 +17,23 @@ pub var cursor = Field.maker
 
 pub fn note_cursor(field: Field) { @cursor = field }
 
-pub fn focus(field: Field) { Window.focus(field.name) }
+pub fn focus(field: Field) {
+  Window.focus(field.name)
+  show_field(field)
+}
+
+// A short window may have no room for both the answer and a field, so it follows whichever has just
+// changed. These scroll no further than they have to.
+fn show_field(field: Field) { Window.scroll_into_view(field.name) }
+
+pub action show_answer() {
+  restart if running
+
+  // If the page has to move for the words, it shows their frame too.
+  await next_draw()
+  if page.rect("#words") is some(words) and words.y < 0.0 { Window.scroll_into_view("answer") }
+  Window.scroll_into_view("words")
+}
 
 pub fn restore_cursor() { focus(@cursor) }
 
@@ -62,6 +79,7 @@ pub fn take_text(field: Field, text: Str) {
 
 fn set_text(field: Field, text: Str) {
   @stuck_at = none
+  show_field(field)
   match field {
     :maker if begins_new_size(text) => {
       @draft.width = text
@@ -90,12 +108,16 @@ pub fn undo() {
   // An unmarking was meant for some other block than the one that's now undone, if one is.
   @draft.end_taps(keeps_unmarking: store.news is :stays_bagged(_))
   restore_cursor()
+  show_answer()
 }
 
 // Taps before and after an interruption aren't in a row, but all that's typed or marked stays.
 pub fn interrupt() { @draft.end_taps(keeps_unmarking: true) }
 
-pub fn tap_points() { @draft.tap_points() }
+pub fn tap_points() {
+  @draft.tap_points()
+  show_field(@cursor)
+}
 
 // A correction stays unmarked while its size is typed, or it would get its points back.
 fn end_taps() { @draft.end_taps(keeps_unmarking: @is_correction) }
@@ -124,4 +146,5 @@ pub fn enter(pressed_in: Field?) {
 
   store.hand_in(block)
   start_over()
+  show_answer()
 }
