@@ -261,6 +261,51 @@ test "the answer stays about the last block, whichever others follow it back" {
   expect answer(tab)[1] == "First block, please"
 }
 
+fn expect_undo_to_stop_at(tab: BrowserTab, number: Int, by_key: Bool) {
+  before = tab.stored(:unsent, "day")
+  if by_key { tab.press("ctrl+z") } else { tab.click("Undo") }
+  expect answer(tab)
+    == ["No. {number} was handed back, and can’t be undone", "Nothing has changed."]
+  expect tab.stored(:unsent, "day") == before
+}
+
+test "once the last block is handed back, Undo changes nothing until another is sorted" {
+  tab = open_tab("/")
+  keys(tab, "Ann\n12 4\n12 4\nBea\n5\n5\n")
+  hand_back_from_sort(tab, 2)
+  expect_undo_to_stop_at(tab, 2, by_key: true)
+  expect needs(tab, "indigo") == ["needs 19 of 20"]
+  expect_nothing_to_repeat(tab)
+  tab.reload()
+  expect_undo_to_stop_at(tab, 2, by_key: false)
+  keys(tab, "Cy\n10 4\n10 4\n")
+  expect answer(tab)[..2] == ["No. 3 Cy, 10½ × 10½”", "Poppy"]
+  tab.click("Undo")
+  expect answer(tab)[..2] == ["No. 3 Cy, 10½ × 10½”", "Undone"]
+}
+
+test "a bag doesn't let Undo past a block that was handed back" {
+  set_time_limit(120s)
+  tab = open_tab("/")
+  stack(tab, "12 4", 20)
+  keys(tab, "Bea\n5\n5\nCy\n5\n5\n")
+  hand_back_from_sort(tab, 22)
+  bag(tab)
+  expect_undo_to_stop_at(tab, 22, by_key: true)
+  tab.click("Spares (1)")
+  expect tab.texts(css(".spare b")) == ["No. 21"]
+}
+
+test "handing back any other block leaves Undo as it is" {
+  tab = open_tab("/")
+  stack(tab, "12 4", 3)
+  hand_back_from_sort(tab, 2)
+  for number in [3, 1] {
+    tab.click("Undo")
+    expect answer(tab)[..2] == ["No. {number} Ann, 12½ × 12½”", "Undone"]
+  }
+}
+
 test "Undo then takes the last block that's left, and the handed-back number is skipped" {
   tab = open_tab("/")
   keys(tab, "Ann\n12 4\n12 4\nBea\n5\n5\n")
