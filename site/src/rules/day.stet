@@ -110,6 +110,14 @@ pub type Day {
         }
     }
   }
+  // Once today's last block has been handed back, no earlier one is taken in its place, and that
+  // lasts until another is sorted.
+  claim every method except [hand_back, start_next_day, clear_blocks] {
+    old @last_gone is none or @entries.size >= old @entries.size
+  }
+  claim every method except [hand_in, hand_back, start_next_day, clear_blocks] {
+    @last_gone == old @last_gone
+  }
   // Only bagging makes a bag.
   claim every method except [bag, pack] {
     every number, _ in @bags { (old @bags).has(number) }
@@ -420,6 +428,21 @@ pub fn Day.hand_back(edit self, shown: Entry) -> Bool {
   @handed_back.add(shown.number)
   if edit @bagging is some(latest) { latest.fetched.retain(number => number != shown.number) }
   true
+}
+
+spec fn Day.after_hand_back_and_undo(self, shown: Entry) -> Day {
+  var day = self
+  _ = day.hand_back(shown)
+  _ = day.undo()
+  day
+}
+
+// Whatever came before, handing back the last block and pressing Undo loses no other.
+pub proof fn undo_spares_earlier_blocks(day: Day, last: Entry) {
+  require day.last_today() == last
+  claim every entry in day.entries {
+    entry == last or day.after_hand_back_and_undo(last).entries.has(entry)
+  }
 }
 
 pub fn Day.add_pile(edit self, pile: Pile) {
