@@ -43,6 +43,8 @@ The block is then gone from every count, picture, suggestion, list and sheet, an
 
 If the answer was about that block, it says "Handed back", with the number, until the next block, Undo, bag or day. The answer about a bag stays, and no longer lists the block to fetch. If Enter would have repeated the block, there's nothing to repeat, so that the person before isn't credited.
 
+Once today's last block has been handed back, Undo changes nothing until another block is sorted, even after a reload or a bag. It says "No. 2 was handed back, and can’t be undone". Handing back any other block leaves Undo as it is.
+
 ### The next day
 
 **Start the next day…**, in Set up, forgets the bags and their blocks, which have gone home. So print their sheets first. The limits, the piles and the spares stay, and each block keeps its number and its trim. New blocks and bags are numbered on from the last. Undo never reaches an earlier day's block, and Enter never repeats one.
@@ -67,10 +69,10 @@ If the answer was about that block, it says "Handed back", with the number, unti
 - The question about bagging starts on Cancel, so that an Enter from habit bags nothing.
 - For Ctrl+Enter, a spare's reason names a pile too, as in "Marigold is full", and so does the answer about a bag.
 - The answer about a bag outlasts a reload, so the numbers to fetch aren't lost. Their trims are on Take home.
-- An Undo that stops at a bag keeps a block that was undone just before, so Enter still puts that one back.
+- An Undo that stops at a bag or a handed-back block keeps a block that was undone just before, so Enter still puts that one back.
 - If another tab changes the pile while the question about bagging it is open, a yes does nothing. If it makes a bag while the question about the next day is open, that's asked again.
-- A handed-back block's number may still be pinned to it, so it isn't given again until all blocks are cleared. If No. 2 is handed back and No. 1 undone, the next two blocks are Nos. 1 and 3.
-- Undo never brings a handed-back block back. It takes the last of today's blocks that's still here, even straight after "Handed back", and Enter then puts that one back as usual.
+- A handed-back block's number may still be pinned to it, so it isn't given again until all blocks are cleared. If No. 2 is handed back, and Nos. 3 and 1 are undone, the next two blocks are Nos. 1 and 3.
+- Undo never brings a handed-back block back. Once a later block has been sorted and undone, the next Undo goes past it to the one before.
 - If another tab moves a block while the question about handing it back is open, that's asked again, with the new place. If it bags or removes the block, a yes does nothing.
 - Names that differ only by capitals or extra spaces are the same maker, and can't be given to two piles.
 
@@ -108,7 +110,7 @@ These hold for any blocks, piles and trim limit, and any tolerance up to ½”. 
 
 **Changing the day**
 
-- Undo removes the last block that's still here and gives its number back, and leaves every other block, the piles and the limits as they were. It changes nothing exactly when there's no block left from today, or the last is in a bag.
+- Undo removes the last block that's still here and gives its number back, and leaves every other block, the piles and the limits as they were. It changes nothing exactly when there's no block left from today, or the last is in a bag or has been handed back.
 - The next day forgets the bags and their blocks. It keeps every other block as it was, the piles, the limits and both numberings.
 - Clearing removes all the blocks and bags, starts both numberings again, and keeps the piles and the limits.
 - No two blocks have the same number. A block's number is given again only after Undo or clearing. A bag's number, or a handed-back block's, is given again only after clearing.
@@ -129,6 +131,7 @@ These hold for any blocks, piles and trim limit, and any tolerance up to ½”. 
 - Only a block that was asked about can go. It goes if it hasn't changed since the question and isn't in a bag. Otherwise nothing changes.
 - Just that block goes. Every other keeps its number, its pile and its trim, and the piles, the bags and the limits stay as they were. If it was in a pile, that needs one more, and the other piles need what they did.
 - It's taken off the list of spares to fetch, and the rest of that list stays.
+- If it was today's last block, Undo takes no other in its place, until another block is sorted. Bagging, moving a spare, another hand-back and a change to the set-up don't end that. That a reload doesn't, and what Undo says, are only tested.
 - If it was the block to repeat, there's then none. Otherwise the block to repeat doesn't change. Which block Enter repeats, as after an Undo, is only tested.
 
 **Typing**

@@ -1,7 +1,7 @@
 // The answer for the last block or bag, in letters that can be read from across the table.
 import ./advice { Advice }
 import ./cutting_mat { CuttingMat }
-import ./rules/day { Bagging, Entry }
+import ./rules/day { Bagging, Entry, UndoRefusal }
 import ./rules/fit { Block, Dimensions }
 import ./rules/wording
 import ./store
@@ -21,7 +21,7 @@ pub view Answer() {
       :sorted(entry) => <Sorted key={entry.number} entry={entry}/>
       :undone(removal) => <Undone key={removal.entry.number} removal={removal}/>
       :bagged(bagging) => <Bagged key={bagging.bag} bagging={bagging}/>
-      :stays_bagged(entry) => <StaysBagged entry={entry}/>
+      :not_undone(refusal) => <NotUndone refusal={refusal}/>
       :handed_back(number) => <HandedBack number={number}/>
     }
   </section>
@@ -103,12 +103,10 @@ view HandedBack(number: Int) {
   </div>
 }
 
-view StaysBagged(entry: Entry) {
-  bag = entry.bag else return
-
+view NotUndone(refusal: UndoRefusal) {
   <div class="answer dye-wicker">
     <div id="words" class="words">
-      <h2 class="long">"No. {entry.number} is in Bag {bag}, and can’t be undone"</h2>
+      <h2 class="long">{wording.not_undone(refusal)}</h2>
       <p class="more">"Nothing has changed."</p>
     </div>
   </div>

@@ -128,7 +128,7 @@ view UndoButton() {
   <button
     type="button"
     class="undo"
-    disabled={store.day.last_today() is none}
+    disabled={store.day.last_today() is none and store.day.undo_refusal() is none}
     on.click={if event.click_count <= 1 { typing.undo() } else { typing.restore_cursor() }}
   >
     <Icon name={icons.undo_2}/>

@@ -253,12 +253,12 @@ test "the answer stays about the last block, whichever others follow it back" {
     expect answer(tab) == handed_back(3)
   }
 
-  expect tab.is_disabled("Undo")
+  expect_undo_to_stop_at(tab, 3, by_key: false)
   clicks(
     tab,
     each("Set up,Start the next day…,Start it,Sort", "Set up,Clear all blocks…,Clear,Sort"),
   )
-  expect answer(tab)[1] == "First block, please"
+  expect answer(tab)[1] == "First block, please" and tab.is_disabled("Undo")
 }
 
 fn expect_undo_to_stop_at(tab: BrowserTab, number: Int, by_key: Bool) {
@@ -306,11 +306,11 @@ test "handing back any other block leaves Undo as it is" {
   }
 }
 
-test "Undo then takes the last block that's left, and the handed-back number is skipped" {
+test "when Undo has gone back past a handed-back block, its number is skipped" {
   tab = open_tab("/")
-  keys(tab, "Ann\n12 4\n12 4\nBea\n5\n5\n")
+  keys(tab, "Ann\n12 4\n12 4\nBea\n5\n5\n\n")
   hand_back_from_sort(tab, 2)
-  tab.click("Undo")
+  for _ in 0..2 { tab.click("Undo") }
   expect answer(tab)[..3] == ["No. 1 Ann, 12½ × 12½”", "Undone", "Take it back out of Indigo"]
   clears = each(true, false)
   if clears { clicks(tab, "Set up,Clear all blocks…,Clear,Sort") }
@@ -334,7 +334,29 @@ test "a bag or a refused Undo takes the answer, but gives Enter nothing to repea
   expect answer(tab) == ["Bag 1", "Plum goes into it", "There are no spares to fetch."]
   tab.click("Undo")
   expect_nothing_to_repeat(tab)
-  expect answer(tab)[0] == "No. 2 is in Bag 1, and can’t be undone"
+  expect answer(tab)[0] == "No. 3 was handed back, and can’t be undone"
+}
+
+test "an Undo that stops at a handed-back block keeps an undone star, whichever tab handed it back" {
+  set_time_limit(120s)
+  (first, second) = (open_tab("/"), open_tab("/"))
+  keys(first, "Ann\n12\n12\nBea\n12\n12\nCy\n13\n13+\n")
+  first.click("Undo")
+  hand_back_from_sort(if each(true, false) { first } else { second }, 2)
+  expect_undo_to_stop_at(first, 2, by_key: true)
+  clicks(second, "Set up,2”,Sort")
+  expect answer(first)[0] == "No. 2 was handed back, and can’t be undone"
+  keys(first, "\n")
+  expect answer(first)[0] == "No. 3 Cy, 13 × 13”, with points"
+}
+
+test "a refusal about a handed-back block gives way to another tab's block" {
+  (first, second) = (open_tab("/"), open_tab("/"))
+  stack(first, "12", 2)
+  hand_back_from_sort(first, 2)
+  expect_undo_to_stop_at(first, 2, by_key: true)
+  stack(second, "13", 1)
+  expect answer(first)[0] == "No. 3 Ann, 13 × 13”"
 }
 
 test "an undone star is still the one to repeat, whichever tab hands back the block before it" {

@@ -1,7 +1,7 @@
 // The day, which is saved in the browser after each change. Other files change it only through
 // the functions here.
 import storage
-import ./rules/day { Bagging, Day, Entry }
+import ./rules/day { Bagging, Day, Entry, UndoRefusal }
 import ./rules/fit { Allowance, Block, Limits }
 import ./rules/pile { Pile }
 
@@ -26,8 +26,8 @@ fn Removal.is_latest(self, now: Day) -> Bool {
 // What Undo has just removed, until the next block, undo or day.
 pub var undone: Removal? = none
 
-// The bagged block that Undo has just stopped at, until the next block or bag.
-var refused: Entry? = none
+// Why Undo has just changed nothing, until the next block or bag.
+var refused: UndoRefusal? = none
 var last_bag_at_refusal = 0
 
 // The block that Enter repeats. After an undo it's the one that was removed, so that it can be
@@ -41,11 +41,11 @@ pub type News =
   | sorted(Entry)
   | undone(Removal)
   | bagged(Bagging)
-  | stays_bagged(Entry)
+  | not_undone(UndoRefusal)
   | handed_back(number: Int)
 
-pub live news: News = if @refused is some(entry) {
-  :stays_bagged(entry)
+pub live news: News = if @refused is some(refusal) {
+  :not_undone(refusal)
 } else if @day.bagging is some(bagging) {
   :bagged(bagging)
 } else if @undone is some(removal) {
@@ -60,7 +60,7 @@ pub live news: News = if @refused is some(entry) {
 
 pub fn News.is_about(self, pile_id: Int) -> Bool {
   match self {
-    :nothing | :stays_bagged(_) | :handed_back(_) => false
+    :nothing | :not_undone(_) | :handed_back(_) => false
     :sorted(entry) => entry.is_in(pile_id)
     :undone(removal) => removal.entry.is_in(pile_id)
     :bagged(bagging) => bagging.pile_id == pile_id
@@ -76,7 +76,7 @@ fn starting_day() -> Day {
 // Another tab has changed the day.
 fn catch_up() {
   if @undone is some(removal) and not removal.is_latest(@day) { @undone = none }
-  if @refused != @day.last_today() or @last_bag_at_refusal != @day.last_bag { @refused = none }
+  if @refused != @day.undo_refusal() or @last_bag_at_refusal != @day.last_bag { @refused = none }
 }
 
 fn forget_undo() {
@@ -91,14 +91,14 @@ pub fn hand_in(block: Block) {
 
 // Does nothing if another tab has got ahead of this one, whose last block then isn't the last.
 pub fn undo() {
-  shown = copy @day.entries
-  last = copy (@day.last_today() else return)
-  if last.bag is not none {
-    @refused = last
+  if @day.undo_refusal() is some(refusal) {
+    @refused = refusal
     @last_bag_at_refusal = @day.last_bag
     return
   }
 
+  if @day.last_today() is none { return }
+  shown = copy @day.entries
   entry = @saved.change(it => if it.entries == shown { it.undo() } else { none }) else return
   pile_name: Text? = entry.placement.map(place => @day.pile(place.pile_id).name)
   @undone = Removal { entry, pile_name, entries_left: @day.entries, sewing_day: @day.sewing_day }

@@ -191,6 +191,7 @@ test "a long run of typing, repeats, undos, hand-backs and reloads agrees with a
   tab = open_tab("/")
   keys(tab, "Ann\n12\n12\n")
   var paper: List<Block> = [plain(96, 96)], crossed_out: Block? = none, is_last_gone = false
+  var is_refused = false
   for _ in 0..72 {
     var before = saved_day(tab).entries
     last: Block? = if crossed_out is none and not is_last_gone { paper.last() } else { crossed_out }
@@ -213,9 +214,12 @@ test "a long run of typing, repeats, undos, hand-backs and reloads agrees with a
           tab.press("escape")
         }
       }
-      :take_back => if not paper.is_empty() {
+      :take_back => if is_last_gone {
         tab.click("Undo")
-        (crossed_out, is_last_gone) = (paper.pop(), false)
+        is_refused = true
+      } else if not paper.is_empty() {
+        tab.click("Undo")
+        crossed_out = paper.pop()
       }
       :hand_back(from_end) => if from_end < paper.size {
         at = paper.size - 1 - from_end
@@ -227,15 +231,18 @@ test "a long run of typing, repeats, undos, hand-backs and reloads agrees with a
       }
       :reload => {
         tab.reload()
-        crossed_out = none
+        (crossed_out, is_refused) = (none, false)
       }
     }
 
+    is_refused = is_refused and is_last_gone
     after = saved_day(tab).entries
     kept = min(before.size, after.size)
     expect after.map(entry => entry.block) == paper
     expect after[..kept] == before[..kept]
-    expect (answer(tab)[1] == "Handed back") == (is_last_gone and crossed_out is none)
+    expect (answer(tab)[1] == "Handed back")
+      == (is_last_gone and crossed_out is none and not is_refused)
+    expect answer(tab)[0].ends_with("was handed back, and can’t be undone") == is_refused
   }
 }
 

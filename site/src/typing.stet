@@ -106,7 +106,7 @@ pub fn undo() {
   store.undo()
 
   // An unmarking was meant for some other block than the one that's now undone, if one is.
-  @draft.end_taps(keeps_unmarking: store.news is :stays_bagged(_))
+  @draft.end_taps(keeps_unmarking: store.news is :not_undone(_))
   restore_cursor()
   show_answer()
 }

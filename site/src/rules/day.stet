@@ -54,7 +54,7 @@ pub type Day {
   pub readonly next_number: Int = 1,
   // The numbers of the blocks that have gone back to their makers, and may still be pinned to them.
   pub readonly handed_back: Set<Int> = Set(),
-  // The number of today's last block, if that has been handed back, until the next block or undo.
+  // The number of today's last block, if that has been handed back, until the next block or day.
   pub readonly last_gone: Int? = none,
   next_pile_id: Int = 1,
 }
@@ -317,6 +317,7 @@ pub fn Day.hand_in(edit self, block: Block) {
   claim @entries
     == old @entries + [Entry { number: old @next_number, block, placement: old @find_place(block) }]
   claim identical(@piles, old @piles) and @limits == old @limits
+  claim @undo_refusal() is none
 
   proof numbers_are_few(self, @next_number)
   placement = @find_place(block)
@@ -364,9 +365,19 @@ proof fn numbers_are_few(day: Day, limit: Int) {
   count_grows(day.handed_back.keys(), limit - 1)
 }
 
-// Removes the last block and returns it, unless it's in a bag or from an earlier day.
+pub type UndoRefusal = handed_back(number: Int) | in_bag(number: Int, bag: Int)
+
+// Why today's last block can't be undone, if there has been one and it can't.
+pub fn Day.undo_refusal(self) -> UndoRefusal? {
+  if @last_gone is some(number) { return :handed_back(number) }
+  last = try @last_today()
+  :in_bag(last.number, try last.bag)
+}
+
+// Removes today's last block and returns it, unless that's in a bag or has been handed back.
 pub fn Day.undo(edit self) -> Entry? {
-  claim (result is none) == old (@last_today() is none or @last_today()?.bag is not none)
+  claim (result is none)
+    == old (@last_gone is not none or @last_today() is none or @last_today()?.bag is not none)
   claim if result is some(last) {
     @entries + [last] == old @entries
   } else {
@@ -379,10 +390,9 @@ pub fn Day.undo(edit self) -> Entry? {
   claim if result is some(last) { @next_number == last.number >= old @first_number }
 
   last = try @last_today()
-  if last.bag is not none { return none }
+  if @undo_refusal() is not none { return none }
   @next_number = last.number
   @bagging = none
-  @last_gone = none
   @entries.pop()
 }
 
@@ -430,19 +440,19 @@ pub fn Day.hand_back(edit self, shown: Entry) -> Bool {
   true
 }
 
-spec fn Day.after_hand_back_and_undo(self, shown: Entry) -> Day {
+// Only the claim below calls this. It isn't a spec function, since those can't assume that an edit
+// returns.
+fn Day.after_hand_back_and_undo(self, shown: Entry) -> Day? {
   var day = self
-  _ = day.hand_back(shown)
+  if not day.hand_back(shown) { return none }
   _ = day.undo()
   day
 }
 
 // Whatever came before, handing back the last block and pressing Undo loses no other.
-pub proof fn undo_spares_earlier_blocks(day: Day, last: Entry) {
-  require day.last_today() == last
-  claim every entry in day.entries {
-    entry == last or day.after_hand_back_and_undo(last).entries.has(entry)
-  }
+pub proof fn undo_spares_earlier_blocks(day: Day, last: Entry, after: Day) {
+  require day.last_today() == last and day.after_hand_back_and_undo(last) == some(after)
+  claim every entry in day.entries { entry == last or after.entries.has(entry) }
 }
 
 pub fn Day.add_pile(edit self, pile: Pile) {

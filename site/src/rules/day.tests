@@ -252,9 +252,9 @@ test "a block isn't handed back from a bag, or if it isn't the one that was show
 
 test "a handed-back number is skipped, even after Undo and on the next day, until a clear" {
   var day = day_with_piles([100])
-  for _ in 0..3 { day.hand_in(plain(100, 100)) }
+  for _ in 0..4 { day.hand_in(plain(100, 100)) }
   for number in [3, 2] { expect give_back(edit day, number) }
-  expect day.undo()?.number == 1 and day.undo() is none
+  expect day.undo()?.number == 4 and day.undo()?.number == 1 and day.undo() is none
   if each(true, false) { day.start_next_day() }
   for _ in 0..2 { day.hand_in(plain(100, 100)) }
   expect numbers(day.entries) == [1, 4]
@@ -268,6 +268,8 @@ test "Undo doesn't reach an earlier day's block once all of today's are handed b
   day.start_next_day()
   day.hand_in(plain(100, 100))
   expect give_back(edit day, 2) and day.undo() is none and numbers(day.entries) == [1]
+  day.hand_in(plain(100, 100))
+  expect day.undo()?.number == 3 and day.undo() is none and numbers(day.entries) == [1]
 }
 
 test "a saved day isn't loaded if a number is missing, or belongs to a handed-back block too" {
@@ -297,7 +299,12 @@ test "a day that was saved before blocks could be handed back loads, and they ca
 data Row { number: Int, block: Block, pile: Int, bag: Int = 0, is_carried: Bool = false }
 
 // `used` has every number that was pinned to a block, unless that block was undone.
-type Paper { rows: List<Row> = [], used: List<Int> = [], last_bag: Int = 0 }
+type Paper {
+  rows: List<Row> = [],
+  used: List<Int> = [],
+  last_bag: Int = 0,
+  is_last_gone: Bool = false,
+}
 
 fn Paper.take_number(edit self) -> Int {
   var number = 1
@@ -344,11 +351,12 @@ test "long runs of blocks, undos, moves, bags, hand-backs and days agree with a 
         day.hand_in(block)
         number = paper.take_number()
         paper.rows.push(Row { number, block, pile: paper.pile_for(block) })
+        paper.is_last_gone = false
       }
       55..=69 => {
         _ = day.undo()
         last = paper.rows.last() else continue
-        if last.bag == 0 and not last.is_carried {
+        if last.bag == 0 and not last.is_carried and not paper.is_last_gone {
           paper.used.retain(number => number != last.number)
           paper.rows.pop()
         }
@@ -378,7 +386,11 @@ test "long runs of blocks, undos, moves, bags, hand-backs and days agree with a 
         at = paper.rows.size - 1 - rng.below(reach)
         row = copy (paper.rows.get(at) else continue)
         expect give_back(edit day, row.number) == (row.bag == 0)
-        if row.bag == 0 { _ = paper.rows.remove(at) }
+        if row.bag == 0 {
+          _ = paper.rows.remove(at)
+          if at == paper.rows.size { paper.is_last_gone = true }
+        }
+
         expect day.bagging?.fetched.has(row.number) != true or row.bag != 0
       }
       else => {

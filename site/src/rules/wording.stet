@@ -1,5 +1,5 @@
 // The sentences that the page says about blocks.
-import ./day { Day, Entry, PileRefusal }
+import ./day { Day, Entry, PileRefusal, UndoRefusal }
 import ./fit { Block, Dimensions, Finish }
 import ./inches
 import ./pile { Pile }
@@ -36,6 +36,13 @@ pub fn to_fetch(numbers: [Int]) -> Text {
     [] => "There are no spares to fetch."
     [only] => "Fetch No. {only} from the spare basket, for the next quilt."
     else => "Fetch Nos. {listed(numbers.map(number => "{number}"))} from the spare basket, for the next quilt."
+  }
+}
+
+pub fn not_undone(why: UndoRefusal) -> Text {
+  match why {
+    :handed_back(number) => "No. {number} was handed back, and can’t be undone"
+    :in_bag(number, bag_number) => "No. {number} is in Bag {bag_number}, and can’t be undone"
   }
 }
 
