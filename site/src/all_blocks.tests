@@ -21,6 +21,17 @@ test "every block is listed, newest first, and downloaded in order" {
   ]
 }
 
+test "a name that's written from right to left is searched and downloaded as it was typed" {
+  tab = open_tab("/")
+  keys(tab, "مريم\n13\n12 4\nשרה\n8 4\n5\n")
+  tab.click("All blocks")
+  tab.type(css("input[type=search]"), "مريم")
+  expect tab.texts(css("tbody tr")) == ["1 مريم 13 × 12½” No Indigo Trim ½” off width Hand back"]
+  tab.click("Download a spreadsheet")
+  expect tab.downloads()[0].text().lines()[1..].map(row => row.split(',').list()[1])
+    == ["مريم", "שרה"]
+}
+
 test "there's nothing to download before the first block" {
   tab = open_tab("/")
   tab.click("All blocks")
