@@ -1,4 +1,5 @@
 // The block that's being typed, and where the cursor goes next.
+import browser
 import page
 import ./rules/draft { Draft, Field, keys_added }
 import ./store
@@ -29,9 +30,13 @@ fn show_field(field: Field) { Window.scroll_into_view(field.name) }
 pub action show_answer() {
   restart if running
 
-  // If the page has to move for the words, it shows their frame too.
+  // If the page has to move for the words, it shows their frame too. A page that isn't scrolled
+  // isn't measured, since that would move every page test to Chromium.
   await next_draw()
-  if page.rect("#words") is some(words) and words.y < 0.0 { Window.scroll_into_view("answer") }
+  if window.scroll_y > 0.0 and page.rect("#words") is some(words) and words.y < 0.0 {
+    Window.scroll_into_view("answer")
+  }
+
   Window.scroll_into_view("words")
 }
 
