@@ -74,6 +74,7 @@ Once today's last block has been handed back, Undo changes nothing until another
 - A handed-back block's number may still be pinned to it, so it isn't given again until all blocks are cleared. If No. 2 is handed back, and Nos. 3 and 1 are undone, the next two blocks are Nos. 1 and 3.
 - Undo never brings a handed-back block back. Once a later block has been sorted and undone, the next Undo goes past it to the one before.
 - If another tab moves a block while the question about handing it back is open, that's asked again, with the new place. If it bags or removes the block, a yes does nothing.
+- A name in Arabic or Hebrew is drawn in its own direction, and the numbers beside it as they are for any other. It's saved, searched and downloaded just as it was typed.
 - Names that differ only by capitals or extra spaces are the same maker, and can't be given to two piles.
 
 ## Limits

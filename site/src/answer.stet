@@ -1,5 +1,6 @@
 // The answer for the last block or bag, in letters that can be read from across the table.
 import ./advice { Advice }
+import ./caption { Caption }
 import ./cutting_mat { CuttingMat }
 import ./rules/day { Bagging, Entry, UndoRefusal }
 import ./rules/fit { Block, Dimensions }
@@ -46,7 +47,7 @@ view Undone(removal: store.Removal) {
   <div class="answer dye-wicker">
     <div id="words" class="words">
       <p class="about">
-        <b>"No. {removal.entry.number}"</b> " {wording.block(removal.entry.block)}"
+        <b>"No. {removal.entry.number}"</b> " " <Caption block={removal.entry.block}/>
       </p>
       <h2>"Undone"</h2>
       <p class="advice">"Take it back out of {place}"</p>
@@ -70,7 +71,7 @@ view Sorted(entry: Entry) {
 
   <div class="answer dye-{@dye?.name else "wicker"}">
     <div id="words" class="words">
-      <p class="about"><b>"No. {entry.number}"</b> " {wording.block(entry.block)}"</p>
+      <p class="about"><b>"No. {entry.number}"</b> " " <Caption block={entry.block}/></p>
       <h2 class.long={@destination.char_count() > 12}>{@destination}</h2>
       <p class="advice" class.reason={entry.placement is none}>
         <Advice entry={entry}/>

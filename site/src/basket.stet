@@ -1,5 +1,6 @@
 // The spare basket: why each block is there, and how it might still get into a quilt.
 import ./advice { Advice }
+import ./caption { Caption }
 import ./hand_back { HandBack }
 import ./patchwork { Patch, patch_side }
 import ./pile_editor { PileEditor }
@@ -43,7 +44,7 @@ view Spare(entry: Entry, on.move) {
       <Patch block={entry.block}/>
     </svg>
     <div class="spare">
-      <p><b>"No. {entry.number}"</b> " {wording.block(entry.block)}"</p>
+      <p><b>"No. {entry.number}"</b> " " <Caption block={entry.block}/></p>
       <p class="why">
         if entry.placement is not none { "✓ Moved to {wording.destination(store.day, entry)}. " }
         <Advice entry={entry}/>

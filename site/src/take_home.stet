@@ -1,6 +1,7 @@
 // A sheet to go home with each bag and each pile, so that nobody has to measure its blocks again.
 import icons { Icon }
 import ./advice { Advice }
+import ./caption { Caption, Names }
 import ./patchwork { Quilt }
 import ./rules/day { Entry }
 import ./rules/makers
@@ -48,12 +49,12 @@ view Sheet(title: Str, pile: Pile, entries: List<Entry>) {
       <p>{wording.finished_size(pile)}</p>
       <p><b>{wording.tally(pile, entries.size)}</b></p>
       <div class="picture"><Quilt pile={pile} blocks={entries.map(entry => entry.block)}/></div>
-      <p class="credit">"Pieced by {@people.join(", ")}"</p>
+      <p class="credit">"Pieced by " <Names makers={@people}/></p>
     </div>
     <ul>
       for entry in entries key entry.number {
         <li class.to-trim={entry.placement?.finish is some(:trim(_, _))}>
-          <span><b>"No. {entry.number}"</b> " {wording.block(entry.block)} "</span>
+          <span><b>"No. {entry.number}"</b> " " <Caption block={entry.block}/> " "</span>
           <span class="trim"><Advice entry={entry}/></span>
         </li>
       }

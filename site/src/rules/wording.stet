@@ -14,9 +14,9 @@ pub fn block_size(size: Dimensions) -> Text {
   if size.width == size.height { length(size.width) } else { dimensions(size) }
 }
 
-pub fn block(block: Block) -> Text {
+pub fn measured(block: Block) -> Text {
   points = if block.has_points { ", with points" } else { "" }
-  "{block.maker}, {dimensions(block.size)}{points}"
+  "{dimensions(block.size)}{points}"
 }
 
 // The phrases of one sentence, each of which has to be read as a whole.
