@@ -82,6 +82,17 @@ Once today's last block has been handed back, Undo changes nothing until another
 - Undoing a second block, a reload or the next day forgets an undone block and its points, so it has to be typed again.
 - `+`, `=` and `?` are shortcuts in every field, so they can't be typed in a name. `Ann + Bea` loses its plus and is marked as having points, even if it's pasted. `Ann & Bea` works. A keyboard that doesn't name its keys does type `?`, so use the Help button.
 - **Nothing has been tried on a real phone.** Its keyboard was emulated in Chromium, sending text by the letter, all at once, and as a word that's being composed. Autocorrect, swiping and dictation weren't tried. A points key that's part of a composed word counts at once, but shows in the field until the word is finished.
+- Typing a name after an Undo begins a block without points. So when you correct a star's maker, tap `+` again, or it may be sent for trimming.
+- Enter on the Sort tab is like Enter in a field, so with nothing typed it adds a copy of the last block.
+- A look at another screen forgets a selection, a highlighted suggestion, and the typing that Ctrl+Z could have undone.
+- The words on Sort can't be selected with the mouse, since that would take the cursor.
+- In a short window, a click on Same again can scroll the button from under the pointer, and a quick second click is then dropped. Enter always counts.
+- The next bag replaces the list of spares to fetch, so fetch them first. They already count as in their pile, and are on its sheet in Take home.
+- If a maker takes a block out of a bag anyway, its sheet still lists it, and says that the quilt is ready.
+- In All blocks, Esc goes to Sort even while a menu is open, and the search and the filter are lost.
+- The search doesn't know `No. 2` or `12 4`, and `2` also finds every 12” block. To find a pinned number, sort by No.
+- A long cutting sheet runs on to a second page that doesn't name its quilt, so keep the pages together.
+- Clear doesn't ask again if another tab sorts blocks while its question is open. A yes clears those too.
 - Typing is for one tab. If two save within a few milliseconds of each other, one change may be lost without a warning.
 - Once a block has been handed back, an earlier version of the page may refuse the saved day, or give that number again. So close any tab that still has the old page.
 - If a saved day is refused, the page says so and starts a fresh one. It offers no download of the old one.
@@ -150,6 +161,10 @@ These hold for any blocks, piles and trim limit, and any tolerance up to ½”. 
 The proofs wouldn't notice store.stet replacing the whole day. Along with the gaps named above, these are only tested:
 
 - The keys and the cursor, how long an unmarking lasts, and that one press of Undo undoes one block. Long runs of typing, repeats, undos, hand-backs and reloads are compared with a plain list.
+- That a stray click or a look at another screen doesn't change the block. Random keys are compared with the same keys in an undisturbed tab.
+- That the points keys count on any keyboard, and in pasted text. test/keyboards.py sends random typing as text, in three ways, and compares it with named keys.
+- That the answer or the field is in view, in several short windows, and that one which shows both doesn't move.
+- That a right-to-left name reorders nothing beside it. test/names.py looks at where each character is drawn, on every screen.
 - Which spares are fetched after a bag: those that Move would send, with the untrimmed ones first. Long runs of blocks, undos, moves, bags, hand-backs and days are compared with a plain list.
 - Which pile Ctrl+Enter asks about, what bagging keeps of the typing, and how long the answer about a bag stays.
 - Which block each Hand back button asks about, that the screen and the search stay, and how long "Handed back" does.
@@ -168,11 +183,11 @@ The proofs wouldn't notice store.stet replacing the whole day. Along with the ga
 
     stet run --watch      # serves the page, and shows each change that you save
     stet test             # runs the tests, a few of them in Chromium
-    stet test --scripts   # also opens the built page offline, which needs Python 3.10
+    stet test --scripts   # also drives the built page from test/, which needs Python 3.10
     stet prove            # proves the claims
     stet release          # writes the site to site/dist
 
-In site/src, store.stet holds the saved day, typing.stet the block that's being typed, keyboard.stet the shortcuts, bagging.stet the question before a bag, and hand_back.stet the Hand back button and its question. The other .stet files are views, with their styles and tests beside them.
+In site/src, store.stet holds the saved day, typing.stet the block that's being typed, the cursor and the scrolling, keyboard.stet the shortcuts and stray clicks, bagging.stet the question before a bag, and hand_back.stet the Hand back button and its question. The other .stet files are views, with their styles and tests beside them.
 
 The page uses Stet's look, icons, tabs, dialog, combobox, shortcuts and data_table. It leaves out these parts:
 
