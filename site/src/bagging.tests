@@ -1,5 +1,7 @@
 import test_tabs { BrowserTab, css, open_tab }
-import ./volunteer { answer, bag, clicks, keys, make_pile_of_two, numbered, on_sheet, stack }
+import ./volunteer {
+  answer, bag, clicks, keys, make_pile_of_two, needs, numbered, on_sheet, saved_text, stack,
+}
 
 with test_tabs
 
@@ -11,11 +13,11 @@ test "a full pile is bagged after a yes, and every screen agrees, also after a r
   tab.press("ctrl+enter")
   expect answer(tab)[0] == "No. 19 Ann, 12½ × 12½”" and not tab.is_visible("Bag Indigo?")
   keys(tab, "\n12 5\n12 4\n5\n5\n")
-  before = tab.stored(:unsent, "day")
+  before = saved_text(tab)
   tab.click("Bag it")
   expect tab.is_visible("Bag Indigo?")
   tab.click("Cancel")
-  expect tab.stored(:unsent, "day") == before and answer(tab)[0] == "No. 22 Ann, 5 × 5”"
+  expect saved_text(tab) == before and answer(tab)[0] == "No. 22 Ann, 5 × 5”"
 
   bag(tab)
   if each(true, false) { tab.reload() }
@@ -60,7 +62,7 @@ test "spares that need no trimming are fetched first, and a star never is for tr
   bag(tab)
   expect answer(tab)
     == ["Bag 2", "Plum goes into it", "Fetch No. 4 from the spare basket, for the next quilt."]
-  expect tab.texts(css(".dye-plum .needs")) == ["needs 1 of 2"]
+  expect needs(tab, "plum") == ["needs 1 of 2"]
   tab.click("Take home")
   expect tab.texts(css("article h2")) == ["Bag 1 (Plum)", "Bag 2 (Plum)", "Plum"]
   expect tab.texts(css("article li"))[2..] == [
@@ -211,13 +213,13 @@ test "wherever the focus is, Ctrl+Enter sorts no block, and asks only if a pile 
   make_pile_of_two(tab, "Plum")
   count = each(1, 2)
   stack(tab, "6 4", count)
-  before = tab.stored(:unsent, "day")
+  before = saved_text(tab)
   for target in ["Maker", "Width", "Height", "Has points", "Same again", "Undo", "Help", "Sort"] {
     tab.focus(target)
     tab.press("ctrl+enter")
     expect tab.is_visible("Bag Plum?") == (count == 2)
     if count == 2 { tab.press("escape") }
-    expect tab.stored(:unsent, "day") == before and not tab.is_visible("Back to the table")
+    expect saved_text(tab) == before and not tab.is_visible("Back to the table")
   }
 }
 
@@ -226,7 +228,7 @@ test "Enter or Space works Bag it, and a key that's held or pressed twice doesn'
   tab = open_tab("/")
   make_pile_of_two(tab, "Plum")
   stack(tab, "6 4", 2)
-  before = tab.stored(:unsent, "day")
+  before = saved_text(tab)
   tab.focus("Bag it")
   tab.key_down("enter")
   expect tab.is_visible("Bag Plum?")
@@ -234,7 +236,7 @@ test "Enter or Space works Bag it, and a key that's held or pressed twice doesn'
   tab.key_up("enter")
   expect tab.is_visible("Bag Plum?")
   tab.press("enter")
-  expect tab.stored(:unsent, "day") == before
+  expect saved_text(tab) == before
 
   tab.press_in("Bag it", "space")
   tab.press("tab")
@@ -291,11 +293,11 @@ test "Undo takes back a fetched block, and then stops at the bag" {
   bag(tab)
   tab.click("Undo")
   expect answer(tab)[..3] == ["No. 21 Ann, 12½ × 12½”", "Undone", "Take it back out of Indigo"]
-  before = tab.stored(:unsent, "day")
+  before = saved_text(tab)
   for _ in 0..2 {
     tab.click("Undo")
     expect answer(tab)[0] == "No. 20 is in Bag 1, and can’t be undone"
-    expect tab.stored(:unsent, "day") == before
+    expect saved_text(tab) == before
   }
 
   if each(true, false) {
@@ -305,7 +307,7 @@ test "Undo takes back a fetched block, and then stops at the bag" {
 
   keys(tab, "\n")
   expect answer(tab)[..2] == ["No. 21 Ann, 12½ × 12½”", "Indigo"]
-  expect tab.texts(css(".dye-indigo .needs")) == ["needs 19 of 20"]
+  expect needs(tab, "indigo") == ["needs 19 of 20"]
 }
 
 test "an Undo that stops at a bag skips to no earlier block, and keeps the undone one as marked" {

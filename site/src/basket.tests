@@ -1,5 +1,5 @@
 import test_tabs { css, open_tab }
-import ./volunteer { answer, keys }
+import ./volunteer { answer, keys, needs }
 
 with test_tabs
 
@@ -36,7 +36,7 @@ test "spares can start a pile of their own, and Undo still takes only the last b
   tab.click("Sort")
   tab.click("Undo")
   expect answer(tab)[0] == "No. 4 Di, 12 × 12”"
-  expect tab.texts(css(".dye-teal .needs")) == ["needs 19 of 20"]
+  expect needs(tab, "teal") == ["needs 19 of 20"]
 }
 
 test "when a full pile overflows, another of its size is suggested" {

@@ -1,11 +1,10 @@
 import test_tabs { BrowserTab, css, open_tab, role }
 import ./volunteer {
-  answer, bag, clicks, hand_back, keys, make_pile_of_two, numbered, on_sheet, stack,
+  answer, bag, clicks, hand_back, keys, make_pile_of_two, needs, numbered, on_sheet, saved_text,
+  stack,
 }
 
 with test_tabs
-
-fn needs(tab: BrowserTab, dye: Str) -> List<Text> { tab.texts(css(".dye-{dye} .needs")) }
 
 fn listed(tab: BrowserTab) -> List<Text> { tab.texts(css("tbody tr > :first-child")) }
 
@@ -13,16 +12,16 @@ test "a block is handed back after a yes, and every screen agrees, also after a 
   set_time_limit(120s)
   tab = open_tab("/")
   keys(tab, "Ann\n12 4\n12 4\nBea\n12 4\n12 4\nAnn\n13\n12 4\n")
-  before = tab.stored(:unsent, "day")
+  before = saved_text(tab)
   clicks(tab, "All blocks,Hand back No. 2")
   expect tab.is_visible("Hand back No. 2 to Bea?") and tab.is_focused("Cancel")
   expect tab.is_visible("It measured 12½ × 12½”. Take it out of Indigo. This can’t be undone.")
   tab.press(each("enter", "escape"))
   expect tab.texts(css("h2")) == ["3 blocks from 2 makers"]
-  expect tab.stored(:unsent, "day") == before
+  expect saved_text(tab) == before
 
   clicks(tab, "Hand back No. 2,Cancel")
-  expect tab.stored(:unsent, "day") == before
+  expect saved_text(tab) == before
   hand_back(tab, 2)
   if each(true, false) {
     tab.reload()
@@ -101,7 +100,7 @@ test "an Enter that's held or pressed twice doesn't say yes, and a held yes coun
   set_time_limit(120s)
   tab = open_tab("/")
   stack(tab, "5", 3)
-  before = tab.stored(:unsent, "day")
+  before = saved_text(tab)
   tab.click(each("Spares (3)", "All blocks"))
   tab_to(tab, "Hand back No. 2")
   tab.key_down("enter")
@@ -109,7 +108,7 @@ test "an Enter that's held or pressed twice doesn't say yes, and a held yes coun
   tab.key_up("enter")
   expect tab.is_visible("Hand back No. 2 to Ann?")
   tab.press("enter")
-  expect tab.stored(:unsent, "day") == before and tab.is_focused("Hand back No. 2")
+  expect saved_text(tab) == before and tab.is_focused("Hand back No. 2")
 
   for key in ["enter", "tab"] { tab.press(key) }
   tab.key_down("enter")
@@ -224,12 +223,12 @@ fn hand_back_from_sort(tab: BrowserTab, number: Int) {
 }
 
 fn expect_nothing_to_repeat(tab: BrowserTab) {
-  before = tab.stored(:unsent, "day")
+  before = saved_text(tab)
   keys(tab, "\n")
   for field in ["Width", "Height"] { tab.type(field, "12") }
   tab.click("Sort it")
   expect tab.texts(role(:alert)) == ["Type the maker’s name first."]
-  expect tab.stored(:unsent, "day") == before
+  expect saved_text(tab) == before
   tab.press("escape")
 }
 
@@ -262,11 +261,11 @@ test "the answer stays about the last block, whichever others follow it back" {
 }
 
 fn expect_undo_to_stop_at(tab: BrowserTab, number: Int, by_key: Bool) {
-  before = tab.stored(:unsent, "day")
+  before = saved_text(tab)
   if by_key { tab.press("ctrl+z") } else { tab.click("Undo") }
   expect answer(tab)
     == ["No. {number} was handed back, and can’t be undone", "Nothing has changed."]
-  expect tab.stored(:unsent, "day") == before
+  expect saved_text(tab) == before
 }
 
 test "once the last block is handed back, Undo changes nothing until another is sorted" {
@@ -389,9 +388,9 @@ test "a yes removes nothing if another tab has bagged, replaced or handed back t
     }
   }
 
-  before = second.stored(:unsent, "day")
+  before = saved_text(second)
   first.click("Yes, hand it back")
-  expect first.stored(:unsent, "day") == before and first.count(css("dialog")) == 0
+  expect saved_text(first) == before and first.count(css("dialog")) == 0
 }
 
 test "the question is asked again if another tab has moved the block" {

@@ -1,7 +1,7 @@
 // A stray click, or a look at another screen, in the middle of typing.
 import random
 import test_tabs { BrowserTab, css, open_tab }
-import ./volunteer { answer, clicks, keys, make_pile_of_two }
+import ./volunteer { answer, clicks, keys, make_pile_of_two, saved_text }
 
 with test_tabs
 
@@ -63,7 +63,7 @@ const fields: List<Text> = ["Maker", "Width", "Height"]
 fn expect_same_block(tab: BrowserTab, undisturbed: BrowserTab) {
   expect fields.map(field => tab.value(field)) == fields.map(field => undisturbed.value(field))
   expect tab.is_checked("Has points") == undisturbed.is_checked("Has points")
-  expect tab.stored(:unsent, "day") == undisturbed.stored(:unsent, "day")
+  expect saved_text(tab) == saved_text(undisturbed)
 }
 
 fn twin_tabs() -> (BrowserTab, BrowserTab) {

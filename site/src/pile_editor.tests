@@ -1,5 +1,5 @@
 import test_tabs { BrowserTab, css, open_tab, role }
-import ./volunteer { answer, keys }
+import ./volunteer { answer, keys, needs }
 
 with test_tabs
 
@@ -55,7 +55,7 @@ test "a pile with blocks can be renamed and reshaped, but keeps its size and its
   save_with(tab, [("Blocks across", "2")])
   tab.click("Sort")
   expect tab.texts(css(".pile h3")) == ["Hospice", "Marigold", "Fern", "Plum"]
-  expect tab.texts(css(".dye-rose .needs")) == ["needs 1 of 4"]
+  expect needs(tab, "rose") == ["needs 1 of 4"]
 }
 
 test "a pile isn't resized if another tab has just put a block in it" {

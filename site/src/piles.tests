@@ -1,5 +1,5 @@
 import test_tabs { css, open_tab }
-import ./volunteer { answer, keys }
+import ./volunteer { answer, keys, needs }
 
 with test_tabs
 
@@ -25,7 +25,7 @@ test "a quilt is completed by its last block, and the next is a spare" {
   tab = open_tab("/")
   keys(tab, "Ann\n9 4\n9 4" + "\n".repeat(16))
   expect answer(tab)[3] == "Sews in as 9½ × 9½”. That completes the quilt!"
-  expect tab.texts(css(".dye-fern .needs")) == ["✓ Ready to sew"]
+  expect needs(tab, "fern") == ["✓ Ready to sew"]
   keys(tab, "\n")
   expect answer(tab)[1..] == ["Spare basket", "Fern is full"]
 }

@@ -1,5 +1,8 @@
 import test_tabs { css, open_tab, role }
-import ./volunteer { answer, bag, clicks, keys, make_pile_of_two, numbered, on_sheet, stack }
+import ./volunteer {
+  answer, bag, clicks, counts_needed, keys, make_pile_of_two, needs, numbered, on_sheet, saved_text,
+  stack,
+}
 
 with test_tabs
 
@@ -54,7 +57,7 @@ test "the blocks are cleared only after a yes, and the piles stay" {
 
   tab.click("Sort")
   expect answer(tab)[1] == "First block, please" and tab.is_focused("Maker")
-  expect tab.texts(css(".needs strong")) == ["20", "20", "20", "16", "30"]
+  expect counts_needed(tab) == ["20", "20", "20", "16", "30"]
 }
 
 test "with every pile removed, a block goes to the spare basket" {
@@ -77,11 +80,11 @@ test "the next day carries the unbagged blocks, and numbers on from those that w
   keys(tab, "Ann\n12 4\n12 4\n11\n10 4\n5\n5\n")
   stack(tab, "12 4", 19)
   bag(tab)
-  before = tab.stored(:unsent, "day")
+  before = saved_text(tab)
   clicks(tab, "Set up,Start the next day…")
   expect tab.has_text(css("dialog"), "The sheet for Bag 1 (Indigo) will go, so print it first.")
   tab.click("Cancel")
-  expect tab.stored(:unsent, "day") == before
+  expect saved_text(tab) == before
   clicks(tab, "Start the next day…,Start it")
   expect tab.is_visible("The next day has begun. The next block will be No. 23.")
   tab.click("All blocks")
@@ -91,15 +94,15 @@ test "the next day carries the unbagged blocks, and numbers on from those that w
   ]
 
   if each(true, false) { tab.reload() } else { tab.click("Sort") }
-  carried = tab.stored(:unsent, "day")
+  carried = saved_text(tab)
   for key in ["enter", "ctrl+z"] { tab.press(key) }
   expect answer(tab)[1] == "First block, please" and tab.is_disabled("Undo")
-  expect tab.stored(:unsent, "day") == carried
+  expect saved_text(tab) == carried
   keys(tab, "Bea\n10 4\n10 4\n")
   expect answer(tab)[0] == "No. 23 Bea, 10½ × 10½”"
-  expect tab.texts(css(".dye-poppy .needs")) == ["needs 18 of 20"]
+  expect needs(tab, "poppy") == ["needs 18 of 20"]
   for _ in 0..2 { tab.press("ctrl+z") }
-  expect tab.stored(:unsent, "day") == carried
+  expect saved_text(tab) == carried
 
   for (title, first) in [("Bag 2 (Indigo)", 23), ("Bag 1 (Indigo)", 1)] {
     stack(tab, "12 4", 20)

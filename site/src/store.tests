@@ -3,11 +3,9 @@ import random
 import test_tabs { BrowserTab, css, open_tab }
 import ./rules/inches { Length }
 import ./rules/samples { pile_of_two, plain }
-import ./volunteer { answer, keys }
+import ./volunteer { answer, counts_needed, keys, saved_text }
 
 with test_tabs
-
-fn needs(tab: BrowserTab) -> List<Text> { tab.texts(css(".needs strong")) }
 
 test "each undo removes one block, even if the keys are held" {
   tab = open_tab("/")
@@ -19,12 +17,12 @@ test "each undo removes one block, even if the keys are held" {
   tab.key_up("z")
   tab.key_up("ctrl")
   expect answer(tab)[..3] == ["No. 3 Bea, 12 × 12”", "Undone", "Take it back out of Marigold"]
-  expect needs(tab) == ["18", "20", "20", "16", "30"]
+  expect counts_needed(tab) == ["18", "20", "20", "16", "30"]
   expect tab.texts(css(".latest h3")) == ["Marigold"]
   tab.click("Undo")
   expect tab.is_focused("Maker")
   tab.reload()
-  expect answer(tab)[0] == "No. 1 Ann, 13 × 13”" and needs(tab)[0] == "19"
+  expect answer(tab)[0] == "No. 1 Ann, 13 × 13”" and counts_needed(tab)[0] == "19"
 }
 
 test "an undone block can be put back, given points or remeasured, and keeps its maker" {
@@ -45,7 +43,7 @@ test "Ctrl+Z in the middle of typing removes no block" {
   tab = open_tab("/")
   keys(tab, "Ann\n13\n13\nBe")
   tab.press("ctrl+z")
-  expect needs(tab)[0] == "19"
+  expect counts_needed(tab)[0] == "19"
 }
 
 test "two tabs share one day" {
@@ -56,17 +54,17 @@ test "two tabs share one day" {
   keys(second, "Bea\n12\n12\n")
   expect answer(first)[0] == "No. 2 Bea, 12 × 12”"
   keys(first, "7\n")
-  expect needs(second) == ["19", "19", "20", "16", "29"]
+  expect counts_needed(second) == ["19", "19", "20", "16", "29"]
 }
 
 test "a tab that has fallen behind doesn't undo a block that it hasn't shown" {
   tab = open_tab("/")
   keys(tab, "Ann\n13\n13\n\n")
-  two_blocks = tab.stored(:unsent, "day") else panic("the day is saved")
+  two_blocks = saved_text(tab) else panic("the day is saved")
   tab.click("Undo")
   tab.store(:unsent, "day", two_blocks, is_heard: false)
   tab.click("Undo")
-  expect needs(tab)[0] == "18"
+  expect counts_needed(tab)[0] == "18"
 }
 
 test "points that are tapped too late can still be given to the last block" {
@@ -81,10 +79,10 @@ test "points that are tapped too late can still be given to the last block" {
 test "a saved day that would trim points isn't loaded, and the page says so" {
   tab = open_tab("/")
   keys(tab, "Ann\n13\n13\n")
-  saved_text = tab.stored(:unsent, "day") else panic("the day is saved")
-  tab.store(:unsent, "day", saved_text.replace("false", "true"))
+  sound = saved_text(tab) else panic("the day is saved")
+  tab.store(:unsent, "day", sound.replace("false", "true"))
   tab.reload()
-  expect tab.has_text(css("main .alert"), "couldn’t be read") and needs(tab)[0] == "20"
+  expect tab.has_text(css("main .alert"), "couldn’t be read") and counts_needed(tab)[0] == "20"
 }
 
 test "sorting goes on, with a warning, if the browser can't save" {
@@ -92,11 +90,11 @@ test "sorting goes on, with a warning, if the browser can't save" {
   tab.set_storage_full(true)
   keys(tab, "Ann\n13\n13\n\n\n")
   tab.press("ctrl+z")
-  expect needs(tab)[0] == "18" and tab.has_text(css("body"), "save")
+  expect counts_needed(tab)[0] == "18" and tab.has_text(css("body"), "save")
 }
 
 fn saved_day(tab: BrowserTab) -> Day {
-  text = tab.stored(:unsent, "day") else panic("the day is saved")
+  text = saved_text(tab) else panic("the day is saved")
   json.try_decode<Day>(text) else panic("the day can be read")
 }
 
@@ -135,7 +133,7 @@ test "a pile isn't removed if another tab has just put a block in it" {
   for button in ["Set up", "Remove Indigo"] { tab.click(button) }
   change_elsewhere(tab, (edit other) => other.hand_in(plain(100, 100)))
   for button in ["Remove it", "Sort"] { tab.click(button) }
-  expect needs(tab) == ["19", "19", "20", "16", "30"]
+  expect counts_needed(tab) == ["19", "19", "20", "16", "30"]
 }
 
 test "an undone block is forgotten if another tab has just sorted one and handed it back" {

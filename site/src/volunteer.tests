@@ -15,6 +15,15 @@ pub fn keys(tab: BrowserTab, typed: Str) {
 // The lines of the large answer.
 pub fn answer(tab: BrowserTab) -> List<Text> { tab.texts(css(".answer .words > *")) }
 
+// The line under the pile of this color, such as "needs 18 of 20".
+pub fn needs(tab: BrowserTab, dye: Str) -> List<Text> { tab.texts(css(".dye-{dye} .needs")) }
+
+// Just the number in that line, for each pile in turn.
+pub fn counts_needed(tab: BrowserTab) -> List<Text> { tab.texts(css(".needs strong")) }
+
+// The day as the browser has saved it. It's none until something has changed.
+pub fn saved_text(tab: BrowserTab) -> Text? { tab.stored(:unsent, "day") }
+
 // Sorts a stack of Ann's squares, whose side is given as it's typed.
 pub fn stack(tab: BrowserTab, side: Str, count: Int) {
   keys(tab, "Ann\n{side}\n{side}" + "\n".repeat(count))
