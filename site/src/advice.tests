@@ -1,5 +1,5 @@
 import test_tabs { css, open_tab }
-import ./volunteer { keys }
+import ./volunteer { clicks, keys }
 
 with test_tabs
 
@@ -14,7 +14,7 @@ test "on a phone, each screen keeps a trim's amount on one line with its side" {
     "All blocks",
     "Spares (2),Start that pile,Save pile,Move No. 2",
   ] {
-    for button in buttons.split(',') { tab.click(button) }
+    clicks(tab, buttons)
     expect tab.texts(css(".phrase")) == ["Trim ¼” off width,", "¼” off height"]
 
     // A phrase that ran on to a second line would be taller than the other.

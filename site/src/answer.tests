@@ -1,6 +1,6 @@
 import random
 import test_tabs { BrowserTab, css, open_tab }
-import ./volunteer { answer, keys, make_pile_of_two }
+import ./volunteer { answer, bag_by_keys, keys, make_pile_of_two }
 
 with test_tabs
 
@@ -68,11 +68,7 @@ test "wherever any window has been scrolled to, each step shows its answer or it
       if about.is_empty() { css(words) } else { "{about}" },
       field,
       height,
-      () => {
-        for name in (if key == "bag" { "ctrl+enter tab enter" } else { key }).words() {
-          tab.press(name)
-        }
-      },
+      () => if key == "bag" { bag_by_keys(tab) } else { tab.press(key) },
     )
   }
 }

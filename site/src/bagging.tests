@@ -1,6 +1,7 @@
 import test_tabs { BrowserTab, css, open_tab }
 import ./volunteer {
-  answer, bag, clicks, keys, make_pile_of_two, needs, numbered, on_sheet, saved_text, stack,
+  answer, bag, bag_by_keys, clicks, hold, keys, let_go_late, make_pile_of_two, needs, numbered,
+  on_sheet, saved_text, stack,
 }
 
 with test_tabs
@@ -155,15 +156,6 @@ test "a double click on either button bags one quilt, and leaves the cursor wher
   expect tab.value("Width") == "103" and not tab.is_checked("Has points")
 }
 
-fn say_yes(tab: BrowserTab) {
-  for key in ["tab", "enter"] { tab.press(key) }
-}
-
-fn bag_by_keys(tab: BrowserTab) {
-  tab.press("ctrl+enter")
-  say_yes(tab)
-}
-
 test "Ctrl+Enter bags the pile in the answer, and then the first that's full" {
   set_time_limit(120s)
   tab = open_tab("/")
@@ -232,17 +224,14 @@ test "Enter or Space works Bag it, and a key that's held or pressed twice doesn'
   tab.focus("Bag it")
   tab.key_down("enter")
   expect tab.is_visible("Bag Plum?")
-  for _ in 0..3 { tab.key_repeat("enter") }
-  tab.key_up("enter")
+  let_go_late(tab, "enter")
   expect tab.is_visible("Bag Plum?")
   tab.press("enter")
   expect saved_text(tab) == before
 
   tab.press_in("Bag it", "space")
   tab.press("tab")
-  tab.key_down("enter")
-  for _ in 0..3 { tab.key_repeat("enter") }
-  tab.key_up("enter")
+  hold(tab, "enter")
   expect answer(tab)[0] == "Bag 1" and tab.is_focused("Maker")
 }
 

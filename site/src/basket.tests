@@ -1,5 +1,5 @@
 import test_tabs { css, open_tab }
-import ./volunteer { answer, keys, needs }
+import ./volunteer { answer, clicks, keys, needs, stack }
 
 with test_tabs
 
@@ -41,7 +41,7 @@ test "spares can start a pile of their own, and Undo still takes only the last b
 
 test "when a full pile overflows, another of its size is suggested" {
   tab = open_tab("/")
-  keys(tab, "Ann\n9 6\n9 6" + "\n".repeat(19))
+  stack(tab, "9 6", 19)
   tab.click("Spares (3)")
   expect tab.texts(css(".idea p")) == ["3 of these would suit a new pile of 9½” blocks."]
 }
@@ -56,7 +56,7 @@ test "a stack of oblongs is offered a pile ahead of a smaller stack of squares" 
 test "a block that a full pile would take as it is waits for another such pile, uncut" {
   set_time_limit(120s)
   tab = open_tab("/")
-  keys(tab, "Ann\n12 4\n12 4" + "\n".repeat(21))
+  stack(tab, "12 4", 21)
   expect answer(tab) == ["No. 21 Ann, 12½ × 12½”", "Spare basket", "Indigo is full"]
   keys(tab, "12 5\n12 4\n")
   expect answer(tab) == ["No. 22 Ann, 12⅝ × 12½”", "Spare basket", "Indigo is full"]
@@ -66,14 +66,14 @@ test "a block that a full pile would take as it is waits for another such pile, 
   tab.click("Spares (2)")
   expect tab.texts(css(".sheet button")) == ["Start that pile", "Hand back", "Hand back"]
   expect tab.texts(css(".idea p")) == ["2 of these would suit a new pile of 12½” blocks."]
-  for button in ["Start that pile", "Save pile", "Move No. 21", "Move No. 22"] { tab.click(button) }
+  clicks(tab, "Start that pile,Save pile,Move No. 21,Move No. 22")
   expect tab.texts(css(".why")) == ["✓ Moved to Teal. No trimming", "✓ Moved to Teal. No trimming"]
 }
 
 test "a block whose pile is full joins another that takes it as it is" {
   set_time_limit(120s)
   tab = open_tab("/")
-  keys(tab, "Ann\n12 4\n12 4" + "\n".repeat(21))
+  stack(tab, "12 4", 21)
   tab.click("Set up")
   tab.click(css("fieldset:first-of-type button", text: "½”"))
   tab.click("Spares (1)")

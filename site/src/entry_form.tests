@@ -1,5 +1,5 @@
 import test_tabs { css, open_tab, role }
-import ./volunteer { answer, keys }
+import ./volunteer { answer, hold, keys }
 
 with test_tabs
 
@@ -37,9 +37,7 @@ test "Enter repeats the block that the empty fields show, even after a reload" {
 test "holding Enter down hands in just one block" {
   tab = open_tab("/")
   keys(tab, "Ann\n12\n12")
-  tab.key_down("enter")
-  for _ in 0..3 { tab.key_repeat("enter") }
-  tab.key_up("enter")
+  hold(tab, "enter")
   expect answer(tab)[0] == "No. 1 Ann, 12 × 12”"
 }
 

@@ -1,7 +1,7 @@
 import test_tabs { BrowserTab, css, open_tab, role }
 import ./volunteer {
-  answer, bag, clicks, hand_back, keys, make_pile_of_two, needs, numbered, on_sheet, saved_text,
-  stack,
+  answer, bag, clicks, hand_back, hold, keys, make_pile_of_two, needs, numbered, on_sheet, presses,
+  saved_text, say_yes, stack,
 }
 
 with test_tabs
@@ -84,7 +84,7 @@ test "spares are handed back by keyboard or by a double click, and the suggestio
   tab_to(tab, "Hand back No. 1")
   tab.press(each("enter", "space"))
   expect tab.has_text(css("dialog"), "It measured 8 × 8”. Take it out of the spare basket.")
-  for key in ["tab", "enter"] { tab.press(key) }
+  say_yes(tab)
   expect tab.is_visible("Spares (2)")
   expect tab.texts(css(".idea p")) == ["2 of these would suit a new pile of 8” blocks."]
 
@@ -103,17 +103,13 @@ test "an Enter that's held or pressed twice doesn't say yes, and a held yes coun
   before = saved_text(tab)
   tab.click(each("Spares (3)", "All blocks"))
   tab_to(tab, "Hand back No. 2")
-  tab.key_down("enter")
-  for _ in 0..3 { tab.key_repeat("enter") }
-  tab.key_up("enter")
+  hold(tab, "enter")
   expect tab.is_visible("Hand back No. 2 to Ann?")
   tab.press("enter")
   expect saved_text(tab) == before and tab.is_focused("Hand back No. 2")
 
-  for key in ["enter", "tab"] { tab.press(key) }
-  tab.key_down("enter")
-  for _ in 0..3 { tab.key_repeat("enter") }
-  tab.key_up("enter")
+  presses(tab, "enter tab")
+  hold(tab, "enter")
   expect tab.is_visible("Spares (2)") and tab.count(css("dialog")) == 0
   tab_to(tab, "Hand back No. 1")
 }
@@ -309,7 +305,7 @@ test "when Undo has gone back past a handed-back block, its number is skipped" {
   tab = open_tab("/")
   keys(tab, "Ann\n12 4\n12 4\nBea\n5\n5\n\n")
   hand_back_from_sort(tab, 2)
-  for _ in 0..2 { tab.click("Undo") }
+  clicks(tab, "Undo,Undo")
   expect answer(tab)[..3] == ["No. 1 Ann, 12½ × 12½”", "Undone", "Take it back out of Indigo"]
   clears = each(true, false)
   if clears { clicks(tab, "Set up,Clear all blocks…,Clear,Sort") }

@@ -1,13 +1,27 @@
 // A stray click, or a look at another screen, in the middle of typing.
 import random
 import test_tabs { BrowserTab, css, open_tab }
-import ./volunteer { answer, clicks, keys, make_pile_of_two, saved_text }
+import ./volunteer { answer, clicks, keys, make_pile_of_two, presses, saved_text, say_yes }
 
 with test_tabs
 
-// Presses each of these keys, which have spaces between them.
-fn presses(tab: BrowserTab, names: Str) {
-  for name in names.words() { tab.press(name) }
+test "typing carries on after a stray click" {
+  tab = open_tab("/")
+  target = css(each("h1", ".answer", ".piles", "[aria-selected=true]"))
+  for typed in ["Ann\n12", " 4\n1", "3", "\n", "\n"] {
+    tab.click(target)
+    keys(tab, typed)
+  }
+
+  expect answer(tab)[0] == "No. 2 Ann, 12½ × 13”"
+}
+
+test "points are still marked after a stray click" {
+  tab = open_tab("/")
+  keys(tab, "Ann\n13\n13")
+  tab.click(css("h1"))
+  keys(tab, each("p\n", "+\n"))
+  expect answer(tab)[..2] == ["No. 1 Ann, 13 × 13”, with points", "Spare basket"]
 }
 
 test "Backspace, the caret and Tab all work on after a click on the answer" {
@@ -103,7 +117,7 @@ test "the cursor stays through a press on the margin, on a disabled Undo or on a
   keys(tab, "\n6 4\n\n")
   tab.press("ctrl+enter")
   tab.click(css("dialog h2"))
-  presses(tab, "tab enter")
+  say_yes(tab)
   expect answer(tab)[0] == "Bag 1"
 }
 

@@ -65,17 +65,6 @@ test "Escape clears a half-typed block" {
   expect tab.is_focused("Maker") and not tab.is_checked("Has points")
 }
 
-test "typing carries on after a stray click" {
-  tab = open_tab("/")
-  target = css(each("h1", ".answer", ".piles", "[aria-selected=true]"))
-  for typed in ["Ann\n12", " 4\n1", "3", "\n", "\n"] {
-    tab.click(target)
-    keys(tab, typed)
-  }
-
-  expect answer(tab)[0] == "No. 2 Ann, 12½ × 13”"
-}
-
 test "the help card takes no keys for the table, and gives the cursor back" {
   tab = open_tab("/")
   keys(tab, "Ann\n13\n13\n")
@@ -84,14 +73,6 @@ test "the help card takes no keys for the table, and gives the cursor back" {
   keys(tab, "+\n")
   expect answer(tab)[0] == "No. 1 Ann, 13 × 13”" and not tab.is_checked("Has points")
   expect tab.is_focused("Maker")
-}
-
-test "points are still marked after a stray click" {
-  tab = open_tab("/")
-  keys(tab, "Ann\n13\n13")
-  tab.click(css("h1"))
-  keys(tab, each("p\n", "+\n"))
-  expect answer(tab)[..2] == ["No. 1 Ann, 13 × 13”, with points", "Spare basket"]
 }
 
 test "a star isn't trimmed because of a plus in its maker's name, or a late tap before it" {

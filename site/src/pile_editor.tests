@@ -1,5 +1,5 @@
 import test_tabs { BrowserTab, css, open_tab, role }
-import ./volunteer { answer, keys, needs }
+import ./volunteer { answer, clicks, keys, needs }
 
 with test_tabs
 
@@ -71,15 +71,15 @@ test "a pile isn't resized if another tab has just put a block in it" {
 test "the pile of a block that was just undone can be removed" {
   tab = open_tab("/")
   keys(tab, "Ann\n13\n13\n")
-  for button in ["Undo", "Set up", "Remove Indigo", "Remove it", "Sort"] { tab.click(button) }
+  clicks(tab, "Undo,Set up,Remove Indigo,Remove it,Sort")
   expect answer(tab)[1..3] == ["Undone", "Take it back out of Indigo"]
   expect tab.texts(css(".pile h3")) == ["Marigold", "Poppy", "Fern", "Plum"]
 }
 
 test "a pile that another tab has removed isn't brought back by saving it" {
   (first, second) = (open_tab("/"), open_tab("/"))
-  for button in ["Set up", "Change Indigo"] { first.click(button) }
-  for button in ["Set up", "Remove Indigo", "Remove it"] { second.click(button) }
+  clicks(first, "Set up,Change Indigo")
+  clicks(second, "Set up,Remove Indigo,Remove it")
   first.click("Save pile")
   expect first.texts(role(:alert)) == ["This pile has been removed in another tab."]
   expect second.count(css(".summary")) == 4

@@ -1,5 +1,5 @@
 import test_tabs { css, open_tab }
-import ./volunteer { answer, keys, needs }
+import ./volunteer { answer, keys, needs, stack }
 
 with test_tabs
 
@@ -23,7 +23,7 @@ test "each pile counts and draws its own blocks, and no spares" {
 
 test "a quilt is completed by its last block, and the next is a spare" {
   tab = open_tab("/")
-  keys(tab, "Ann\n9 4\n9 4" + "\n".repeat(16))
+  stack(tab, "9 4", 16)
   expect answer(tab)[3] == "Sews in as 9½ × 9½”. That completes the quilt!"
   expect needs(tab, "fern") == ["✓ Ready to sew"]
   keys(tab, "\n")

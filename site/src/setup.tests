@@ -1,7 +1,7 @@
 import test_tabs { css, open_tab, role }
 import ./volunteer {
-  answer, bag, clicks, counts_needed, keys, make_pile_of_two, needs, numbered, on_sheet, saved_text,
-  stack,
+  answer, bag, clicks, counts_needed, keys, make_pile_of_two, needs, numbered, on_sheet, presses,
+  saved_text, stack,
 }
 
 with test_tabs
@@ -64,8 +64,7 @@ test "with every pile removed, a block goes to the spare basket" {
   tab = open_tab("/")
   tab.click("Set up")
   for name in ["Indigo", "Marigold", "Poppy", "Fern", "Plum"] {
-    tab.click("Remove {name}")
-    tab.click("Remove it")
+    clicks(tab, "Remove {name},Remove it")
   }
 
   expect tab.is_visible("Until there’s a pile, every block goes to the spare basket.")
@@ -95,13 +94,13 @@ test "the next day carries the unbagged blocks, and numbers on from those that w
 
   if each(true, false) { tab.reload() } else { tab.click("Sort") }
   carried = saved_text(tab)
-  for key in ["enter", "ctrl+z"] { tab.press(key) }
+  presses(tab, "enter ctrl+z")
   expect answer(tab)[1] == "First block, please" and tab.is_disabled("Undo")
   expect saved_text(tab) == carried
   keys(tab, "Bea\n10 4\n10 4\n")
   expect answer(tab)[0] == "No. 23 Bea, 10½ × 10½”"
   expect needs(tab, "poppy") == ["needs 18 of 20"]
-  for _ in 0..2 { tab.press("ctrl+z") }
+  presses(tab, "ctrl+z ctrl+z")
   expect saved_text(tab) == carried
 
   for (title, first) in [("Bag 2 (Indigo)", 23), ("Bag 1 (Indigo)", 1)] {

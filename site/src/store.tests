@@ -3,7 +3,7 @@ import random
 import test_tabs { BrowserTab, css, open_tab }
 import ./rules/inches { Length }
 import ./rules/samples { pile_of_two, plain }
-import ./volunteer { answer, counts_needed, keys, saved_text }
+import ./volunteer { answer, clicks, counts_needed, hold, keys, presses, saved_text, stack }
 
 with test_tabs
 
@@ -12,9 +12,7 @@ test "each undo removes one block, even if the keys are held" {
   expect tab.is_disabled("Undo")
   keys(tab, "Ann\n13\n13\n\nBea\n12\n12\n")
   tab.key_down("ctrl")
-  tab.key_down("z")
-  tab.key_repeat("z")
-  tab.key_up("z")
+  hold(tab, "z")
   tab.key_up("ctrl")
   expect answer(tab)[..3] == ["No. 3 Bea, 12 × 12”", "Undone", "Take it back out of Marigold"]
   expect counts_needed(tab) == ["18", "20", "20", "16", "30"]
@@ -107,7 +105,7 @@ fn change_elsewhere(tab: BrowserTab, change: fn(edit Day)) {
 
 test "two tabs can't both fill a quilt's last place, and neither block is lost" {
   tab = open_tab("/")
-  keys(tab, "Ann\n9 4\n9 4" + "\n".repeat(15))
+  stack(tab, "9 4", 15)
   change_elsewhere(tab, (edit other) => other.hand_in(plain(76, 76)))
   keys(tab, "\n")
   expect answer(tab) == ["No. 17 Ann, 9½ × 9½”", "Spare basket", "Fern is full"]
@@ -116,7 +114,7 @@ test "two tabs can't both fill a quilt's last place, and neither block is lost" 
 test "a tab that has fallen behind doesn't move a spare that it hasn't shown" {
   tab = open_tab("/")
   keys(tab, "Ann\n14\n14\n")
-  for button in ["Set up", "2”", "Spares (1)"] { tab.click(button) }
+  clicks(tab, "Set up,2”,Spares (1)")
   change_elsewhere(tab, (edit other) => {
     other.clear_blocks()
     other.hand_in(plain(30, 30))
@@ -130,9 +128,9 @@ test "a tab that has fallen behind doesn't move a spare that it hasn't shown" {
 test "a pile isn't removed if another tab has just put a block in it" {
   tab = open_tab("/")
   keys(tab, "Ann\n12\n12\n")
-  for button in ["Set up", "Remove Indigo"] { tab.click(button) }
+  clicks(tab, "Set up,Remove Indigo")
   change_elsewhere(tab, (edit other) => other.hand_in(plain(100, 100)))
-  for button in ["Remove it", "Sort"] { tab.click(button) }
+  clicks(tab, "Remove it,Sort")
   expect counts_needed(tab) == ["19", "19", "20", "16", "30"]
 }
 
@@ -153,7 +151,7 @@ test "an undone block is kept if another tab has just removed its pile" {
   keys(tab, "Ann\n13\n13\n")
   tab.click("Undo")
   change_elsewhere(tab, (edit other) => other.remove_empty_pile(1))
-  for button in ["Set up", "2”", "Sort"] { tab.click(button) }
+  clicks(tab, "Set up,2”,Sort")
   expect answer(tab)[1..3] == ["Undone", "Take it back out of Indigo"]
 }
 
@@ -247,7 +245,7 @@ test "a long run of typing, repeats, undos, hand-backs and reloads agrees with a
 test "Ctrl+Z with no blocks left still lets the first block be put back" {
   tab = open_tab("/")
   keys(tab, "Ann\n13\n13\n")
-  for _ in 0..2 { tab.press("ctrl+z") }
+  presses(tab, "ctrl+z ctrl+z")
   keys(tab, "\n")
   expect answer(tab)[0] == "No. 1 Ann, 13 × 13”"
 }
@@ -255,7 +253,7 @@ test "Ctrl+Z with no blocks left still lets the first block be put back" {
 test "an undone block can be put back after its pile has been removed" {
   tab = open_tab("/")
   keys(tab, "Ann\n12\n12\nBea\n13\n13\n")
-  for button in ["Undo", "Set up", "Remove Indigo", "Remove it", "Sort"] { tab.click(button) }
+  clicks(tab, "Undo,Set up,Remove Indigo,Remove it,Sort")
   keys(tab, "\n")
   expect answer(tab)[..3] == ["No. 2 Bea, 13 × 13”", "Marigold", "Trim 1” off width, 1” off height"]
 }
@@ -274,7 +272,7 @@ test "an undone block waits through any change to the set-up, in this tab or ano
     "Remove Plum,Remove it",
     "Remove Indigo,Remove it",
   )
-  for button in "Set up,{buttons},Sort".split(',') { changing.click(button) }
+  clicks(changing, "Set up,{buttons},Sort")
   expect answer(first)[..3] == ["No. 2 Bea, 13 × 13”", "Undone", "Take it back out of Indigo"]
   keys(first, "\n")
   expect answer(first)[0] == "No. 2 Bea, 13 × 13”"
@@ -291,16 +289,15 @@ test "a double click changes the day just as one click does" {
     "Set up,Start the next day…,Start it",
     "Set up,Clear all blocks…,Clear",
   )
-    .split(',')
-    .list()
+  (before, last) = buttons.cut_last(',')
   (once, twice) = (open_tab("/"), open_tab("/", browser: "other"))
   for tab in [once, twice] {
     keys(tab, "Ann\n14\n14\n\n7\n7")
-    for button in buttons[..buttons.size - 1] { tab.click(button) }
+    if last is not none { clicks(tab, before) }
   }
 
-  once.click(buttons[buttons.size - 1])
-  twice.double_click(buttons[buttons.size - 1])
+  once.click(last else buttons)
+  twice.double_click(last else buttons)
   expect saved_day(twice) == saved_day(once)
 }
 

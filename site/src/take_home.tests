@@ -1,5 +1,5 @@
 import test_tabs { css, open_tab }
-import ./volunteer { keys }
+import ./volunteer { keys, stack }
 
 with test_tabs
 
@@ -30,7 +30,7 @@ test "there's nothing to print while every pile is empty" {
 
 test "a full pile's sheet says that it's ready, and leaves out the block that didn't get in" {
   tab = open_tab("/")
-  keys(tab, "Ann\n9 4\n9 4" + "\n".repeat(17))
+  stack(tab, "9 4", 17)
   tab.click("Take home")
   expect tab.texts(css(".dye-fern .facts b")) == ["Has 16 blocks, and is ready to sew"]
   expect tab.count(css(".dye-fern li")) == 16

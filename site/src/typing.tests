@@ -1,5 +1,5 @@
 import test_tabs { BrowserTab, open_tab }
-import ./volunteer { answer, keys }
+import ./volunteer { answer, clicks, keys }
 
 with test_tabs
 
@@ -52,7 +52,7 @@ test "an undone star keeps its points, however the form was left and the size is
       tab.press("backspace")
     }
     "space" => keys(tab, " ")
-    else => for screen in ["Set up", "Sort"] { tab.click(screen) }
+    else => clicks(tab, "Set up,Sort")
   }
 
   for field in ["Height", "Width"] { tab.type(field, "13") }

@@ -12,6 +12,26 @@ pub fn keys(tab: BrowserTab, typed: Str) {
   }
 }
 
+// Presses each of these keys, whose names have spaces between them.
+pub fn presses(tab: BrowserTab, names: Str) {
+  for name in names.words() { tab.press(name) }
+}
+
+// Holds a key down until it has repeated three times.
+pub fn hold(tab: BrowserTab, key: Str) {
+  tab.key_down(key)
+  let_go_late(tab, key)
+}
+
+// The rest of `hold`, for a key that's already down.
+pub fn let_go_late(tab: BrowserTab, key: Str) {
+  for _ in 0..3 { tab.key_repeat(key) }
+  tab.key_up(key)
+}
+
+// A question that's final starts on Cancel, and its yes comes next.
+pub fn say_yes(tab: BrowserTab) { presses(tab, "tab enter") }
+
 // The lines of the large answer.
 pub fn answer(tab: BrowserTab) -> List<Text> { tab.texts(css(".answer .words > *")) }
 
@@ -36,7 +56,14 @@ pub fn clicks(tab: BrowserTab, buttons: Str) {
 
 // Bags the only pile that's full.
 pub fn bag(tab: BrowserTab) {
-  for button in ["Bag it", "Yes, bag it"] { tab.click(button) }
+  tab.click("Bag it")
+  tab.click("Yes, bag it")
+}
+
+// Bags the pile that Ctrl+Enter asks about.
+pub fn bag_by_keys(tab: BrowserTab) {
+  tab.press("ctrl+enter")
+  say_yes(tab)
 }
 
 // Hands a block back, from All blocks or from Spares.
