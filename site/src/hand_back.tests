@@ -1,7 +1,7 @@
 import test_tabs { BrowserTab, css, open_tab, role }
 import ./volunteer {
-  answer, bag, clicks, hand_back, hold, keys, make_pile_of_two, needs, numbered, on_sheet, presses,
-  saved_text, say_yes, stack,
+  answer, bag, clicks, hand_back, hand_back_from_sort, hold, keys, make_pile_of_two, needs,
+  numbered, on_sheet, presses, saved_text, say_yes, stack,
 }
 
 with test_tabs
@@ -210,12 +210,6 @@ test "a bagged block's row says that it stays, in place of the button" {
 
 fn handed_back(number: Int) -> List<Text> {
   ["No. {number}", "Handed back", "There’s nothing to repeat, so type the next maker’s name."]
-}
-
-fn hand_back_from_sort(tab: BrowserTab, number: Int) {
-  tab.click("All blocks")
-  hand_back(tab, number)
-  tab.click("Sort")
 }
 
 fn expect_nothing_to_repeat(tab: BrowserTab) {

@@ -3,7 +3,9 @@ import random
 import test_tabs { BrowserTab, css, open_tab }
 import ./rules/inches { Length }
 import ./rules/samples { pile_of_two, plain }
-import ./volunteer { answer, clicks, counts_needed, hold, keys, presses, saved_text, stack }
+import ./volunteer {
+  answer, clicks, counts_needed, hand_back_from_sort, hold, keys, presses, saved_text, stack,
+}
 
 with test_tabs
 
@@ -181,64 +183,80 @@ fn random_step(edit rng: random.Rng) -> Step {
   }
 }
 
+// The list that a volunteer would keep by hand. `crossed_out` is a block that has just been undone,
+// and `is_refused` means that Undo has been pressed since the last block went back to its maker.
+type Paper {
+  blocks: List<Block>,
+  crossed_out: Block? = none,
+  is_last_gone: Bool = false,
+  is_refused: Bool = false,
+}
+
+fn Paper.to_repeat(self) -> Block? {
+  if @crossed_out is none and not @is_last_gone { @blocks.last() } else { @crossed_out }
+}
+
+fn Paper.write(edit self, block: Block) { self = Paper { blocks: @blocks + [block] } }
+
+fn Paper.undo(edit self) {
+  if @is_last_gone { @is_refused = true } else { @crossed_out = @blocks.pop() }
+}
+
+fn Paper.hand_back(edit self, at: Int) {
+  _ = @blocks.remove(at)
+  if at == @blocks.size { @is_last_gone = true }
+}
+
+fn Paper.reload(edit self) { (@crossed_out, @is_refused) = (none, false) }
+
 test "a long run of typing, repeats, undos, hand-backs and reloads agrees with a paper list" {
   set_time_limit(120s)
   var rng = random.new(each(1, 2, 3))
   tab = open_tab("/")
   keys(tab, "Ann\n12\n12\n")
-  var paper: List<Block> = [plain(96, 96)], crossed_out: Block? = none, is_last_gone = false
-  var is_refused = false
+  var paper = Paper { blocks: [plain(96, 96)] }
   for _ in 0..72 {
     var before = saved_day(tab).entries
-    last: Block? = if crossed_out is none and not is_last_gone { paper.last() } else { crossed_out }
+    last = paper.to_repeat()
     match random_step(edit rng) {
       :measure(maker, width, height, taps_points) => {
         name: Text = if maker is some(person) { person.typed } else { last?.maker else continue }
         if maker is not none { keys(tab, "{name}\n") }
         keys(tab, "{width / 8} {width % 8}\n{height / 8} {height % 8}")
         keys(tab, if taps_points { "+\n" } else { "\n" })
-        has_points = taps_points or (maker is none and crossed_out?.has_points == true)
-        paper.push(Block { ..plain(width, height), maker: name, has_points })
-        (crossed_out, is_last_gone) = (none, false)
+        has_points = taps_points or (maker is none and paper.crossed_out?.has_points == true)
+        paper.write(Block { ..plain(width, height), maker: name, has_points })
       }
       :repeat(taps_points) => {
         keys(tab, if taps_points { "+\n" } else { "\n" })
         if last is some(again) {
-          paper.push(Block { ..again, has_points: again.has_points or taps_points })
-          (crossed_out, is_last_gone) = (none, false)
+          paper.write(Block { ..again, has_points: again.has_points or taps_points })
         } else {
           tab.press("escape")
         }
       }
-      :take_back => if is_last_gone {
+      :take_back => if paper.is_last_gone or not paper.blocks.is_empty() {
         tab.click("Undo")
-        is_refused = true
-      } else if not paper.is_empty() {
-        tab.click("Undo")
-        crossed_out = paper.pop()
+        paper.undo()
       }
-      :hand_back(from_end) => if from_end < paper.size {
-        at = paper.size - 1 - from_end
-        tab.click("All blocks")
-        volunteer.hand_back(tab, before.remove(at).number)
-        tab.click("Sort")
-        _ = paper.remove(at)
-        if from_end == 0 { is_last_gone = true }
+      :hand_back(from_end) => if from_end < paper.blocks.size {
+        at = paper.blocks.size - 1 - from_end
+        hand_back_from_sort(tab, before.remove(at).number)
+        paper.hand_back(at)
       }
       :reload => {
         tab.reload()
-        (crossed_out, is_refused) = (none, false)
+        paper.reload()
       }
     }
 
-    is_refused = is_refused and is_last_gone
     after = saved_day(tab).entries
     kept = min(before.size, after.size)
-    expect after.map(entry => entry.block) == paper
+    expect after.map(entry => entry.block) == paper.blocks
     expect after[..kept] == before[..kept]
     expect (answer(tab)[1] == "Handed back")
-      == (is_last_gone and crossed_out is none and not is_refused)
-    expect answer(tab)[0].ends_with("was handed back, and can’t be undone") == is_refused
+      == (paper.is_last_gone and paper.crossed_out is none and not paper.is_refused)
+    expect answer(tab)[0].ends_with("was handed back, and can’t be undone") == paper.is_refused
   }
 }
 

@@ -72,6 +72,13 @@ pub fn hand_back(tab: BrowserTab, number: Int) {
   tab.click("Yes, hand it back")
 }
 
+// The same, starting and ending on Sort.
+pub fn hand_back_from_sort(tab: BrowserTab, number: Int) {
+  tab.click("All blocks")
+  hand_back(tab, number)
+  tab.click("Sort")
+}
+
 // Changes the layout of one of the starting piles, so that it takes few blocks to fill.
 pub fn make_pile_of_two(tab: BrowserTab, name: Str) {
   clicks(tab, "Set up,Change {name}")
