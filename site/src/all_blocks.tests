@@ -1,5 +1,5 @@
 import test_tabs { css, open_tab }
-import ./volunteer { keys }
+import ./volunteer { hand_back, keys }
 
 with test_tabs
 
@@ -30,6 +30,23 @@ test "a name that's written from right to left is searched and downloaded as it 
   tab.click("Download a spreadsheet")
   expect tab.downloads()[0].text().lines()[1..].map(row => row.split(',').list()[1])
     == ["مريم", "שרה"]
+}
+
+test "the spreadsheet has each block's own size after a hand-back, whatever is searched for" {
+  tab = open_tab("/")
+  keys(tab, "Ann\n12 4\n12 4\nBea\n5\n5\nCy\n10 4\n11\n")
+  tab.click("All blocks")
+  hand_back(tab, 1)
+  tab.type(css("input[type=search]"), "Cy")
+  expect tab.count(css("tbody tr")) == 1
+  tab.click("Download a spreadsheet")
+  file = tab.downloads()[0]
+  expect file.name == "quilt-blocks.csv" and file.body.starts_with("\u{feff}")
+  expect file.text().lines() == [
+    "No.,Maker,Width,Height,Points,Pile,Trim or reason",
+    "2,Bea,5.000,5.000,No,Spare basket,1½” too small for Plum",
+    "3,Cy,10.500,11.000,No,Poppy,Trim ½” off height",
+  ]
 }
 
 test "there's nothing to download before the first block" {

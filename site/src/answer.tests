@@ -1,6 +1,6 @@
 import random
 import test_tabs { BrowserTab, css, open_tab }
-import ./volunteer { answer, bag_by_keys, keys, make_pile_of_two }
+import ./volunteer { answer, bag, bag_by_keys, clicks, keys, make_pile_of_two, stack }
 
 with test_tabs
 
@@ -88,4 +88,28 @@ test "a double click that scrolls to the answer counts once, and leaves the curs
     expect answer(tab)[..2] == [about, pile] and not tab.is_checked("Has points")
     expect is_in_view(tab, css(words), height) and tab.is_focused("Maker")
   }
+}
+
+fn has_color(tab: BrowserTab, selector: Str, color: Str) -> Bool {
+  tab.count(css("{selector}.dye-{color}")) == 1
+}
+
+test "an answer and a spare's row are in their pile's color, or else in wicker" {
+  set_time_limit(120s)
+  tab = open_tab("/")
+  stack(tab, "10 4", 1)
+  expect has_color(tab, ".answer", "poppy")
+  stack(tab, "14", 1)
+  expect has_color(tab, ".answer", "wicker")
+  clicks(tab, "Set up,2”,Spares (1)")
+  expect has_color(tab, "li", "wicker")
+  tab.click("Move No. 2")
+  expect has_color(tab, "li", "indigo")
+  tab.click("Sort")
+  expect has_color(tab, ".answer", "indigo")
+  tab.click("Undo")
+  expect has_color(tab, ".answer", "wicker")
+  stack(tab, "9 4", 16)
+  bag(tab)
+  expect answer(tab)[0] == "Bag 1" and has_color(tab, ".answer", "fern")
 }

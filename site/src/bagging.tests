@@ -1,5 +1,5 @@
 import test_tabs { BrowserTab, css, open_tab }
-import ./volunteer { answer, bag, bag_by_keys, clicks, hold, keys, let_go_late, make_pile_of_two, needs, numbered, on_sheet, saved_text, stack }
+import ./volunteer { answer, bag, bag_by_keys, clicks, hand_back_from_sort, hold, keys, let_go_late, make_pile_of_two, needs, numbered, on_sheet, saved_text, stack }
 
 with test_tabs
 
@@ -325,6 +325,29 @@ test "a refused Undo gives way to the next bag or block, from this tab or anothe
   first.click("Undo")
   stack(acting, "12", 1)
   expect answer(first)[0] == "No. 5 Ann, 12 × 12”"
+}
+
+test "a refused Undo outlasts a hand-back and a move, but not a reload, the next day or a clear" {
+  set_time_limit(120s)
+  tab = open_tab("/")
+  keys(tab, "Bea\n14\n14\n\n")
+  stack(tab, "9 4", 16)
+  bag(tab)
+  tab.press("ctrl+z")
+  refusal: List<Text> = ["No. 18 is in Bag 1, and can’t be undone", "Nothing has changed."]
+  expect answer(tab) == refusal
+  hand_back_from_sort(tab, 1)
+  clicks(tab, "Set up,2”,Spares (1),Move No. 2,Sort")
+  expect answer(tab) == refusal
+
+  elsewhere = each("", "Start the next day…,Start it", "Clear all blocks…,Clear")
+  if elsewhere.is_empty() {
+    tab.reload()
+    expect answer(tab)[..2] == ["Bag 1", "Fern goes into it"]
+  } else {
+    clicks(open_tab("/"), "Set up,{elsewhere}")
+    expect answer(tab)[1] == "First block, please"
+  }
 }
 
 test "points that are tapped after a bag aren't offered to the block above" {

@@ -1,5 +1,5 @@
 import test_tabs { css, open_tab }
-import ./volunteer { answer, clicks, keys, needs, stack }
+import ./volunteer { answer, clicks, hand_back, keys, needs, stack }
 
 with test_tabs
 
@@ -101,4 +101,20 @@ test "an oblong is only suggested if its sides differ by an inch" {
   keys(tab, "8\n9+\n\n")
   tab.click("Spares (4)")
   expect tab.texts(css(".idea p")) == ["2 of these would suit a new pile of 8 × 9” blocks."]
+}
+
+test "Move takes the spare with its number, though earlier numbers have gone" {
+  set_time_limit(120s)
+  tab = open_tab("/")
+  stack(tab, "14", 4)
+  tab.click("Spares (4)")
+  for number in [1, 3] { hand_back(tab, number) }
+  clicks(tab, "Set up,2”,Spares (2),Move No. 4")
+  trim = "Trim 1½” off width, 1½” off height"
+  waiting = "No. 2 Ann, 14 × 14” Now fits Indigo"
+  expect tab.texts(css(".spare")) == [waiting, "No. 4 Ann, 14 × 14” ✓ Moved to Indigo. {trim}"]
+  tab.click("Sort")
+  expect answer(tab)[..3] == ["No. 4 Ann, 14 × 14”", "Indigo", trim]
+  tab.click("Spares (1)")
+  expect tab.texts(css(".spare")) == [waiting]
 }

@@ -106,3 +106,26 @@ test "a block of the wrong shape is told about both of its sides" {
     expect answer(tab)[1..] == ["Spare basket", reason]
   }
 }
+
+test "a first name may start with a digit, and a side may be from ⅛” to 99⅞”" {
+  tab = open_tab("/")
+  keys(tab, "4-H Club\n12 4\n12 4\n")
+  expect answer(tab)[..2] == ["No. 1 4-H Club, 12½ × 12½”", "Indigo"]
+  keys(tab, "100\n")
+  expect tab.is_focused("Width") and tab.texts(css(".hint"))[0].starts_with("Type the width")
+  tab.press("escape")
+  keys(tab, "99 7\n0 1\n")
+  expect answer(tab) == [
+    "No. 2 4-H Club, 99⅞ × ⅛”",
+    "Spare basket",
+    "6⅜” too small for Plum one way, and 93⅜” too big the other",
+  ]
+  tab.click("Undo")
+  expect answer(tab)[1..3] == ["Undone", "Take it back out of the spare basket"]
+}
+
+test "with nothing to repeat, a size that's typed in Maker is taken as the name" {
+  tab = open_tab("/")
+  keys(tab, "12 4\n13\n13\n")
+  expect answer(tab)[0] == "No. 1 12 4, 13 × 13”"
+}

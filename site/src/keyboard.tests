@@ -1,5 +1,5 @@
 import test_tabs { css, open_tab }
-import ./volunteer { answer, keys }
+import ./volunteer { answer, hold, keys, presses }
 
 with test_tabs
 
@@ -10,6 +10,36 @@ test "one key marks points, and isn't typed into the field" {
   expect tab.is_checked("Has points") and tab.value("Height") == "13"
   keys(tab, "\n")
   expect answer(tab)[..2] == ["No. 1 Pippa, 13 × 13”, with points", "Spare basket"]
+}
+
+test "a points key that's held down is one tap" {
+  tab = open_tab("/")
+  keys(tab, "Ann\n13\n13")
+  hold(tab, each("+", "=", "p"))
+  keys(tab, "\n")
+  expect answer(tab)[..2] == ["No. 1 Ann, 13 × 13”, with points", "Spare basket"]
+}
+
+test "a points key with Ctrl is no tap" {
+  tab = open_tab("/")
+  keys(tab, "Ann\n13\n13")
+  presses(tab, each("ctrl+p ctrl+=", "ctrl+p", "ctrl+="))
+  keys(tab, "\n")
+  expect answer(tab)[..3] == ["No. 1 Ann, 13 × 13”", "Indigo", "Trim ½” off width, ½” off height"]
+}
+
+test "a tap counts once while Has points or Sort it has the focus" {
+  tab = open_tab("/")
+  keys(tab, "Ann\n13\n13")
+  (tabs, control) = each(("tab", "Has points"), ("tab tab", "Sort it"))
+  presses(tab, tabs)
+  for is_ticked in [true, false] {
+    keys(tab, "+")
+    expect tab.is_checked("Has points") == is_ticked and tab.is_focused(control)
+  }
+
+  keys(tab, "=\n")
+  expect answer(tab)[..2] == ["No. 1 Ann, 13 × 13”, with points", "Spare basket"]
 }
 
 test "pasted text counts as if it had been typed" {
