@@ -53,7 +53,7 @@ view Undone(removal: store.Removal) {
       <p class="advice">"Take it back out of {place}"</p>
       <p class="more">
         if keeps_points { "It keeps its points. " }
-        if not typing.draft.is_repeat() {
+        if not typing.draft.is_blank() {
           "To sort it again as it was, press Esc and then Enter."
         } else if keeps_points {
           "Press Enter to sort it again, or retype its size."

@@ -6,6 +6,7 @@ import widgets/tabs
 import ./all_blocks { AllBlocks }
 import ./answer { Answer }
 import ./basket { Basket }
+import ./cursor
 import ./entry_form { EntryForm }
 import ./hand_back
 import ./help { Help }
@@ -60,7 +61,7 @@ fn press(event: KeyEvent) {
 }
 
 fn close_help() {
-  keyboard.close_help()
+  help.close()
   @screen = :sorting
 }
 
@@ -80,7 +81,7 @@ view Page() {
           if screen == :basket { " ({spares.blocks(store.day).size})" }
         }
       </tabs.Tabs>
-      <button on.click={keyboard.open_help()} on.keydown={keyboard.keep_own_keys(event)}>
+      <button on.click={help.open()} on.keydown={keyboard.keep_own_keys(event)}>
         <Icon name={icons.keyboard}/> "Help"
       </button>
     </header>
@@ -100,7 +101,7 @@ view Page() {
         }
       </tabs.Panel>
     </main>
-    if keyboard.shows_help { <Help on.close={close_help()}/> }
+    if help.is_open { <Help on.close={close_help()}/> }
     <dialog.ConfirmDialog/>
   </div>
 }
@@ -109,7 +110,7 @@ view Sorting() {
   // The margins are outside every view, so it's the document that listens for a stray press.
   <div
     class="sorting"
-    on.mount={document.on_mousedown(pressed => keyboard.ignore_stray_press(pressed))}
+    on.mount={document.on_mousedown(pressed => cursor.ignore_stray_press(pressed))}
   >
     <Answer/> <EntryForm/> <Piles/>
   </div>

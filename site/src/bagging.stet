@@ -1,6 +1,8 @@
 // The question that comes before a pile is bagged.
 import widgets/dialog
+import ./cursor
 import ./rules/spares
+import ./scrolling
 import ./store
 import ./typing
 
@@ -33,8 +35,8 @@ pub action ask_to_bag(id: Int) {
     accept: "Yes, bag it",
     is_destructive: true,
   )
-  typing.restore_cursor()
+  cursor.restore()
   if not is_agreed { return }
   store.bag(id, shown)
-  typing.show_answer()
+  scrolling.show_answer()
 }

@@ -1,5 +1,8 @@
 import test_tabs { BrowserTab, css, open_tab }
-import ./volunteer { answer, bag, bag_by_keys, clicks, hand_back_from_sort, hold, keys, let_go_late, make_pile_of_two, needs, numbered, on_sheet, saved_text, stack }
+import ./volunteer {
+  answer, bag, bag_by_keys, clicks, hand_back_from_sort, hold, keys, let_go_late, make_pile_of_two,
+  needs, numbered, on_sheet, saved_text, stack,
+}
 
 with test_tabs
 

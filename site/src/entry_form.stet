@@ -3,6 +3,7 @@ import browser
 import icons { Icon }
 import widgets/combobox
 import widgets/shortcuts
+import ./cursor
 import ./keyboard
 import ./rules/draft { Field }
 import ./rules/inches { Length }
@@ -12,7 +13,7 @@ import ./store
 import ./typing
 
 // The block whose measurements Enter would repeat just now.
-live repeated = if typing.draft.is_repeat() { store.last_block } else { none }
+live repeated = if typing.draft.is_blank() { store.last_block } else { none }
 
 // Someone who taps the points key just after Enter may think that it marks the block before.
 live may_be_late_points = typing.draft.points == true
@@ -45,7 +46,7 @@ view MakerField() {
     <combobox.Combobox
       id="maker"
       aria-label="Maker"
-      autofocus={typing.cursor == :maker}
+      autofocus={cursor.field == :maker}
       autocapitalize="words"
       spellcheck="false"
       placeholder={store.last_block?.maker}
@@ -58,7 +59,7 @@ view MakerField() {
       on.compositionstart={typing.start_composing(:maker)}
       on.compositionend={typing.end_composing()}
       on.pick={typing.pick_maker(value)}
-      on.focus={typing.note_cursor(:maker)}
+      on.focus={cursor.note(:maker)}
     >
       view row(name) { <span class="suggestion">{name}</span> }
     </combobox.Combobox>
@@ -73,7 +74,7 @@ view LengthField(field: Field, label: Str, last: Length?) {
       {label}
       <input
         id={field.name}
-        autofocus={typing.cursor == field}
+        autofocus={cursor.field == field}
         placeholder={last.map(eighths => inches.show(eighths))}
         aria-invalid={typing.stuck_at == field}
         value={typing.text_in(field)}
@@ -81,7 +82,7 @@ view LengthField(field: Field, label: Str, last: Length?) {
         on.input={typing.take_text(field, value)}
         on.compositionstart={typing.start_composing(field)}
         on.compositionend={typing.end_composing()}
-        on.focus={typing.note_cursor(field)}
+        on.focus={cursor.note(field)}
         on.keydown={press_in(field, event)}
       />
     </label>
@@ -112,7 +113,7 @@ view SortButton() {
   fn click(event: PointerEvent) {
     if event.click_count == 2 and not @was_repeat {
       event.prevent_default()
-      typing.restore_cursor()
+      cursor.restore()
     }
 
     @was_repeat = @repeated is not none
@@ -129,11 +130,11 @@ view UndoButton() {
     type="button"
     class="undo"
     disabled={store.day.last_today() is none and store.day.undo_refusal() is none}
-    on.click={if event.click_count <= 1 { typing.undo() } else { typing.restore_cursor() }}
+    on.click={if event.click_count <= 1 { typing.undo() } else { cursor.restore() }}
   >
     <Icon name={icons.undo_2}/>
     "Undo"
-    if typing.draft.is_repeat() {
+    if typing.draft.is_blank() {
       <span class="keys" aria-hidden="true"><shortcuts.KeyCaps keys="mod+z"/></span>
     }
   </button>

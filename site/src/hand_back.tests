@@ -1,5 +1,8 @@
 import test_tabs { BrowserTab, css, open_tab, role }
-import ./volunteer { answer, bag, clicks, hand_back, hand_back_from_sort, hold, keys, make_pile_of_two, needs, numbered, on_sheet, presses, saved_text, say_yes, stack }
+import ./volunteer {
+  answer, bag, clicks, hand_back, hand_back_from_sort, hold, keys, make_pile_of_two, needs,
+  numbered, on_sheet, presses, saved_text, say_yes, stack,
+}
 
 with test_tabs
 

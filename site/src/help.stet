@@ -1,7 +1,17 @@
 // A card of instructions, for whoever takes over the ruler.
 import widgets/dialog
 import widgets/shortcuts { Command }
+import ./cursor
 import ./keyboard
+
+pub var is_open = false
+
+pub fn open() { @is_open = true }
+
+pub fn close() {
+  @is_open = false
+  cursor.restore()
+}
 
 // The fields handle these keys themselves, so they're listed here only to be shown.
 const field_keys: List<Command<Int>> = [

@@ -1,7 +1,8 @@
 // The keys that work anywhere on the sorting screen.
-import browser
 import widgets/shortcuts { Command }
 import ./bagging
+import ./cursor
+import ./help
 import ./typing
 
 pub type Shortcut = points | undo | bag | clear | help
@@ -24,18 +25,9 @@ pub live commands: List<Command<Shortcut>> = [
 ]
 
 // While something is typed, Ctrl+Z is left to undo the typing.
-live available = @commands.filter(command => command.id != :undo or typing.draft.is_repeat())
+live available = @commands.filter(command => command.id != :undo or typing.draft.is_blank())
 
 var listener = shortcuts.Listener()
-
-pub var shows_help = false
-
-pub fn open_help() { @shows_help = true }
-
-pub fn close_help() {
-  @shows_help = false
-  typing.restore_cursor()
-}
 
 pub fn press(event: KeyEvent) {
   // The cursor is nearly always in a field, so these keys work there too, and aren't typed. A plus
@@ -49,20 +41,8 @@ pub fn press(event: KeyEvent) {
     :undo => typing.undo()
     :bag => bagging.offer_full_pile()
     :clear => typing.start_over()
-    :help => open_help()
+    :help => help.open()
   }
-}
-
-// The control that the last single click was on.
-var clicked: Element? = none
-
-// A brush of the trackpad mustn't take the cursor out of its field, since a volunteer who's looking
-// at the ruler won't notice. Nor may the rest of a double click whose first half closed a question
-// or scrolled the page. Stet drops that click, but its press would still move the cursor.
-pub fn ignore_stray_press(press: MouseEvent) {
-  control = press.target?.as<Element>()?.closest("input, button")
-  if press.detail < 2 { @clicked = control }
-  if control is none or control != @clicked { press.prevent_default() }
 }
 
 // The focus may still be on a control, such as the tabs. A key that types or erases is then sent to
@@ -72,9 +52,9 @@ fn catch_stray(event: KeyEvent) {
 
   if event.key == "Enter" {
     event.prevent_default()
-    typing.enter(typing.cursor)
+    typing.enter(cursor.field)
   } else if event.key.char_count() == 1 or event.key is "Backspace" | "Delete" {
-    typing.restore_cursor()
+    cursor.restore()
   }
 }
 

@@ -1,5 +1,8 @@
 import test_tabs { css, open_tab, role }
-import ./volunteer { answer, bag, clicks, counts_needed, keys, make_pile_of_two, needs, numbered, on_sheet, presses, saved_text, stack }
+import ./volunteer {
+  answer, bag, clicks, counts_needed, keys, make_pile_of_two, needs, numbered, on_sheet, presses,
+  saved_text, stack,
+}
 
 with test_tabs
 

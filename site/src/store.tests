@@ -3,7 +3,9 @@ import random
 import test_tabs { BrowserTab, css, open_tab }
 import ./rules/inches { Length }
 import ./rules/samples { pile_of_two, plain }
-import ./volunteer { answer, clicks, counts_needed, hand_back_from_sort, hold, keys, presses, saved_text, stack }
+import ./volunteer {
+  answer, clicks, counts_needed, hand_back_from_sort, hold, keys, presses, saved_text, stack,
+}
 
 with test_tabs
 

@@ -1,7 +1,7 @@
-// The block that's being typed, and where the cursor goes next.
-import browser
-import page
+// The block that's being typed, and what each step of the typing does to it.
+import ./cursor
 import ./rules/draft { Draft, Field, keys_added }
+import ./scrolling
 import ./store
 
 pub var draft = Draft {}
@@ -13,39 +13,10 @@ pub live is_marked = @draft.is_marked(store.last_block, @follows_undo)
 // The field that stopped the last Enter, until something more is typed.
 pub var stuck_at: Field? = none
 
-// The field that last had the cursor.
-pub var cursor = Field.maker
-
-pub fn note_cursor(field: Field) { @cursor = field }
-
-pub fn focus(field: Field) {
-  Window.focus(field.name)
-  show_field(field)
-}
-
-// A short window may have no room for both the answer and a field, so it follows whichever has just
-// changed. These scroll no further than they have to.
-fn show_field(field: Field) { Window.scroll_into_view(field.name) }
-
-pub action show_answer() {
-  restart if running
-
-  // If the page has to move for the words, it shows their frame too. A page that isn't scrolled
-  // isn't measured, since that would move every page test to Chromium.
-  await next_draw()
-  if window.scroll_y > 0.0 and page.rect("#words") is some(words) and words.y < 0.0 {
-    Window.scroll_into_view("answer")
-  }
-
-  Window.scroll_into_view("words")
-}
-
-pub fn restore_cursor() { focus(@cursor) }
-
 // Called on going to another screen. With nothing typed, there's no place to come back to.
 pub fn leave() {
   end_composing()
-  if @draft.is_repeat() { @cursor = :maker }
+  if @draft.is_blank() { cursor.note(:maker) }
 }
 
 // An input method sends its whole word again at each key, so a points key that's in the word stays
@@ -84,11 +55,11 @@ pub fn take_text(field: Field, text: Str) {
 
 fn set_text(field: Field, text: Str) {
   @stuck_at = none
-  show_field(field)
+  scrolling.show_field(field)
   match field {
     :maker if begins_new_size(text) => {
       @draft.width = text
-      focus(:width)
+      cursor.move_to(:width)
     }
     :maker => @draft.maker = text
     :width => @draft.width = text
@@ -99,12 +70,12 @@ fn set_text(field: Field, text: Str) {
 pub fn pick_maker(name: Str) {
   end_taps()
   @draft.maker = name
-  focus(:width)
+  cursor.move_to(:width)
 }
 
 // A digit in place of a name begins the width of another block from the last maker.
 fn begins_new_size(text: Str) -> Bool {
-  text.size == 1 and text[0].is_digit() and @draft.is_repeat() and store.last_block is not none
+  text.size == 1 and text[0].is_digit() and @draft.is_blank() and store.last_block is not none
 }
 
 pub fn undo() {
@@ -112,8 +83,8 @@ pub fn undo() {
 
   // An unmarking was meant for some other block than the one that's now undone, if one is.
   @draft.end_taps(keeps_unmarking: store.news is :not_undone(_))
-  restore_cursor()
-  show_answer()
+  cursor.restore()
+  scrolling.show_answer()
 }
 
 // Taps before and after an interruption aren't in a row, but all that's typed or marked stays.
@@ -121,7 +92,7 @@ pub fn interrupt() { @draft.end_taps(keeps_unmarking: true) }
 
 pub fn tap_points() {
   @draft.tap_points()
-  show_field(@cursor)
+  scrolling.show_field(cursor.field)
 }
 
 // A correction stays unmarked while its size is typed, or it would get its points back.
@@ -130,13 +101,13 @@ fn end_taps() { @draft.end_taps(keeps_unmarking: @is_correction) }
 // The checkbox gives the cursor back, or the next space that's typed would untick it.
 pub fn set_points(has_points: Bool) {
   @draft.set_points(has_points)
-  restore_cursor()
+  cursor.restore()
 }
 
 pub fn start_over() {
   @draft = Draft {}
   @stuck_at = none
-  focus(:maker)
+  cursor.move_to(:maker)
 }
 
 // Sorts the block if it's complete, and otherwise goes to what it lacks. That's no mistake if Enter
@@ -146,10 +117,10 @@ pub fn enter(pressed_in: Field?) {
     end_taps()
     is_moving_on = pressed_in is some(field) and Int(field) < Int(lack.field)
     @stuck_at = if is_moving_on { none } else { lack.field }
-    return focus(lack.field)
+    return cursor.move_to(lack.field)
   }
 
   store.hand_in(block)
   start_over()
-  show_answer()
+  scrolling.show_answer()
 }

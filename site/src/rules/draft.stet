@@ -47,8 +47,8 @@ pub fn Draft.text(self, field: Field) -> Str {
   }
 }
 
-// With nothing typed, Enter repeats the last block.
-pub fn Draft.is_repeat(self) -> Bool {
+// Whether nothing is typed in any field. Points may still be marked.
+pub fn Draft.is_blank(self) -> Bool {
   unicode.trim(@maker).is_empty() and @width.is_blank() and @height.is_blank()
 }
 
@@ -131,7 +131,7 @@ pub fn Draft.to_block(self, last: Block?, follows_undo: Bool = false) -> Block {
     }
   }
 
-  if @is_repeat() and last is some(before) {
+  if @is_blank() and last is some(before) {
     return Block { ..before, has_points: @points else before.has_points }
   }
 
