@@ -17,7 +17,6 @@ import ./rules/spares
 import ./setup { Setup }
 import ./store
 import ./take_home { TakeHome }
-import ./typing
 
 // There may be no signal at an outdoor table, so the page keeps a copy of itself.
 const config = site.Config { base: "./", offline: site.Offline { files: ["icon.svg"] } }
@@ -48,7 +47,7 @@ table Screen | label: Str {
 var screen = Screen.sorting
 
 fn show(next: Screen) {
-  if next != :sorting { typing.leave() }
+  if next != :sorting { entry_form.leave() }
   @screen = next
 }
 

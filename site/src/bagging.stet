@@ -28,7 +28,7 @@ pub action ask_to_bag(id: Int) {
 
   shown = copy store.day
   blocks = shown.count_in(id).with_noun("block", "blocks")
-  typing.interrupt()
+  typing.end_taps(:question)
   is_agreed = await dialog.confirm(
     "Bag {shown.pile(id).name}?",
     detail: "This puts its {blocks} in a bag, and can’t be undone.",

@@ -1,10 +1,11 @@
 // The row of fields in which a block is typed.
-import browser
 import icons { Icon }
 import widgets/combobox
 import widgets/shortcuts
 import ./cursor
+import ./field_text
 import ./keyboard
+import ./points_key
 import ./rules/draft { Field }
 import ./rules/inches { Length }
 import ./rules/makers
@@ -20,6 +21,12 @@ live may_be_late_points = typing.draft.points == true
   and @repeated?.has_points == false
   and store.news is :sorted(last)
   and last.bag is none
+
+// Called on going to another screen. With nothing typed, there's no place to come back to.
+pub fn leave() {
+  field_text.end_composing()
+  if typing.draft.is_blank() { cursor.note(:maker) }
+}
 
 pub view EntryForm() {
   <form
@@ -41,7 +48,7 @@ pub view EntryForm() {
 
 // Someone who comes back with more blocks is suggested after a letter or two.
 view MakerField() {
-  <label class="maker" on.keydown={press_in(:maker, event)}>
+  <label class="maker" on.keydown={keyboard.catch_enter(:maker, event)}>
     "Maker"
     <combobox.Combobox
       id="maker"
@@ -51,13 +58,13 @@ view MakerField() {
       spellcheck="false"
       placeholder={store.last_block?.maker}
       aria-invalid={typing.stuck_at == :maker}
-      text={typing.text_in(:maker)}
+      text={field_text.shown(:maker)}
       options={makers.completing(store.day.entries, typing.draft.maker)}
       no_options=""
-      on.beforeinput={catch_points_key(:maker, event)}
-      on.input={typing.take_text(:maker, value)}
-      on.compositionstart={typing.start_composing(:maker)}
-      on.compositionend={typing.end_composing()}
+      on.beforeinput={points_key.catch_text(:maker, event)}
+      on.input={field_text.change(:maker, value)}
+      on.compositionstart={field_text.start_composing(:maker)}
+      on.compositionend={field_text.end_composing()}
       on.pick={typing.pick_maker(value)}
       on.focus={cursor.note(:maker)}
     >
@@ -77,13 +84,13 @@ view LengthField(field: Field, label: Str, last: Length?) {
         autofocus={cursor.field == field}
         placeholder={last.map(eighths => inches.show(eighths))}
         aria-invalid={typing.stuck_at == field}
-        value={typing.text_in(field)}
-        on.beforeinput={catch_points_key(field, event)}
-        on.input={typing.take_text(field, value)}
-        on.compositionstart={typing.start_composing(field)}
-        on.compositionend={typing.end_composing()}
+        value={field_text.shown(field)}
+        on.beforeinput={points_key.catch_text(field, event)}
+        on.input={field_text.change(field, value)}
+        on.compositionstart={field_text.start_composing(field)}
+        on.compositionend={field_text.end_composing()}
         on.focus={cursor.note(field)}
-        on.keydown={press_in(field, event)}
+        on.keydown={keyboard.catch_enter(field, event)}
       />
     </label>
     if inches.read(text) is some(eighths) { <span class="reading">{wording.length(eighths)}</span> }
@@ -99,7 +106,7 @@ view PointsField() {
       type="checkbox"
       checked={typing.is_marked}
       on.change={typing.set_points(checked)}
-      on.keydown={press_in(none, event)}
+      on.keydown={keyboard.catch_enter(none, event)}
     />
     if @is_repeated { "Points again" } else { "Has points" }
     <kbd aria-hidden="true">"+"</kbd>
@@ -166,28 +173,4 @@ view Hint() {
   } else {
     <p class="hint">"Inches, a space, then eighths: " <b>"12 3"</b> " is 12⅜”. Enter moves on."</p>
   }
-}
-
-fn press_in(field: Field?, event: KeyEvent) {
-  marks_points =
-    field is some(typed_in) and typed_in.is_points_key(event.key) and not (event.ctrl or event.meta)
-  if (event.key != "Enter" and not marks_points) or keyboard.is_bag_key(event) { return }
-  event.prevent_default()
-
-  // The page's shortcuts would count a plus as a second tap.
-  event.stop_propagation()
-
-  // A key that's held down would otherwise hand in a stack of blocks that don't exist.
-  if event.repeat { return }
-  if marks_points { typing.tap_points() } else { typing.enter(field) }
-}
-
-// A points key that comes as text is stopped if it can be, or it would replace what's selected.
-fn catch_points_key(field: Field, event: TextEvent) {
-  if not field.is_points_key(event.text) or browser.event_of(event.handle)?.cancelable != true {
-    return
-  }
-
-  event.prevent_default()
-  typing.tap_points()
 }

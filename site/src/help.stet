@@ -13,7 +13,7 @@ pub fn close() {
   cursor.restore()
 }
 
-// The fields handle these keys themselves, so they're listed here only to be shown.
+// These keys depend on the field, so they aren't commands, and are listed here only to be shown.
 const field_keys: List<Command<Int>> = [
   Command {
     id: 1,

@@ -1,8 +1,10 @@
-// The keys that work anywhere on the sorting screen.
+// The keys of the sorting screen: its shortcuts, Enter, and typing that has missed its field.
 import widgets/shortcuts { Command }
 import ./bagging
 import ./cursor
 import ./help
+import ./points_key
+import ./rules/draft { Field }
 import ./typing
 
 pub type Shortcut = points | undo | bag | clear | help
@@ -29,11 +31,9 @@ live available = @commands.filter(command => command.id != :undo or typing.draft
 
 var listener = shortcuts.Listener()
 
+// Hears every key that no control has kept for itself. A shortcut that's held down counts once.
 pub fn press(event: KeyEvent) {
-  // The cursor is nearly always in a field, so these keys work there too, and aren't typed. A plus
-  // sign is the same key whether or not this keyboard needs Shift for it.
-  key = KeyEvent { ..event, in_text_field: false, shift: event.shift and event.key != "+" }
-  shortcut = @listener.press(key, @available) else return catch_stray(event)
+  shortcut = take_shortcut(event) else return catch_stray(event)
   if event.repeat { return }
 
   match shortcut {
@@ -43,6 +43,19 @@ pub fn press(event: KeyEvent) {
     :clear => typing.start_over()
     :help => help.open()
   }
+}
+
+// A key that's taken as a shortcut is cancelled, so it isn't typed too.
+fn take_shortcut(event: KeyEvent) -> Shortcut? {
+  if points_key.is_pressed_in_field(event) {
+    event.prevent_default()
+    return :points
+  }
+
+  // The cursor is nearly always in a field, so the commands work there too. A plus sign is the same
+  // key whether or not this keyboard needs Shift for it.
+  key = KeyEvent { ..event, in_text_field: false, shift: event.shift and event.key != "+" }
+  @listener.press(key, @available)
 }
 
 // The focus may still be on a control, such as the tabs. A key that types or erases is then sent to
@@ -58,10 +71,20 @@ fn catch_stray(event: KeyEvent) {
   }
 }
 
+// Each field calls this, and so does Has points, for which `pressed_in` is none.
+pub fn catch_enter(pressed_in: Field?, event: KeyEvent) {
+  if event.key != "Enter" or is_bag_key(event) { return }
+  event.prevent_default()
+  event.stop_propagation()
+
+  // A key that's held down would otherwise hand in a stack of blocks that don't exist.
+  if not event.repeat { typing.enter(pressed_in) }
+}
+
 // Enter and Space work a button, which calls this so that they aren't taken for stray typing.
 pub fn keep_own_keys(event: KeyEvent) {
   if event.key is "Enter" | " " and not is_bag_key(event) { event.stop_propagation() }
 }
 
 // Whatever takes Enter for itself has to let this one by.
-pub fn is_bag_key(event: KeyEvent) -> Bool { shortcuts.keys_of(event) == "mod+enter" }
+fn is_bag_key(event: KeyEvent) -> Bool { shortcuts.keys_of(event) == "mod+enter" }
