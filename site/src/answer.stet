@@ -4,6 +4,7 @@ import ./caption { Caption }
 import ./cutting_mat { CuttingMat }
 import ./rules/day { Bagging, Entry, UndoRefusal }
 import ./rules/fit { Block, Dimensions }
+import ./rules/undo_memory { Removal }
 import ./rules/wording
 import ./store
 import ./typing
@@ -40,7 +41,7 @@ view Welcome() {
   </div>
 }
 
-view Undone(removal: store.Removal) {
+view Undone(removal: Removal) {
   place = removal.pile_name else "the spare basket"
   keeps_points = removal.entry.block.has_points and typing.is_correction and typing.is_marked
 

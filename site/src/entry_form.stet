@@ -136,7 +136,7 @@ view UndoButton() {
   <button
     type="button"
     class="undo"
-    disabled={store.day.last_today() is none and store.day.undo_refusal() is none}
+    disabled={not store.undo_has_answer}
     on.click={if event.click_count <= 1 { typing.undo() } else { cursor.restore() }}
   >
     <Icon name={icons.undo_2}/>

@@ -4,6 +4,7 @@ import storage
 import ./rules/day { Bagging, Day, Entry, UndoRefusal }
 import ./rules/fit { Allowance, Block, Limits }
 import ./rules/pile { Pile }
+import ./rules/undo_memory { Removal, UndoMemory }
 
 // The :unsent area outlasts a browser that's killed, as it may be when a battery runs out.
 live saved = storage.slot("day", starting_day(), area: :unsent, on.outside_change: catch_up())
@@ -11,24 +12,11 @@ live saved = storage.slot("day", starting_day(), area: :unsent, on.outside_chang
 pub live day = @saved.value
 pub live is_unreadable = @saved.is_unreadable
 
-// The pile's name is kept here, since the pile may be removed once it's empty.
-pub data Removal { entry: Entry, pile_name: Text?, entries_left: List<Entry>, sewing_day: Int }
+var last_undo = UndoMemory()
+pub live undone = @last_undo.removal
 
-// Whether no block has been sorted, undone or cleared since, and no day begun. Blocks may have been
-// moved or handed back.
-fn Removal.is_latest(self, now: Day) -> Bool {
-  left = @entries_left.filter(entry => not now.handed_back.has(entry.number))
-  left.map(entry => entry.block) == now.entries.map(entry => entry.block)
-    and @entry.number == now.next_number
-    and @sewing_day == now.sewing_day
-}
-
-// What Undo has just removed, until the next block, undo or day.
-pub var undone: Removal? = none
-
-// Why Undo has just changed nothing, until the next block or bag.
-var refused: UndoRefusal? = none
-var last_bag_at_refusal = 0
+// Whether Undo has a block to remove, or else a reason to give for leaving it.
+pub live undo_has_answer = @day.last_today() is not none or @day.undo_refusal() is not none
 
 // The block that Enter repeats. After an undo it's the one that was removed, so that it can be
 // corrected without being credited to the person before.
@@ -44,8 +32,15 @@ pub type News =
   | not_undone(UndoRefusal)
   | handed_back(number: Int)
 
-pub live news: News = if @refused is some(refusal) {
-  :not_undone(refusal)
+// Several of these can hold at once, and the first is what the volunteer reads.
+//
+// - A refusal is ended by a bag, and a bag's answer by a removal. So if either is here, it's newer
+//   than the bag or the removal below it.
+// - A hand-back may be newer than a bag or a removal, but gives way to them. The spares are still
+//   to be fetched, and Enter would still put the undone block back.
+// - The last block is what's left to show when nothing else has happened since.
+pub live news: News = if @last_undo.refusal is some(refusal) {
+  :not_undone(refusal.why)
 } else if @day.bagging is some(bagging) {
   :bagged(bagging)
 } else if @undone is some(removal) {
@@ -74,15 +69,9 @@ fn starting_day() -> Day {
 }
 
 // Another tab has changed the day.
-fn catch_up() {
-  if @undone is some(removal) and not removal.is_latest(@day) { @undone = none }
-  if @refused != @day.undo_refusal() or @last_bag_at_refusal != @day.last_bag { @refused = none }
-}
+fn catch_up() { @last_undo.catch_up(@day) }
 
-fn forget_undo() {
-  @undone = none
-  @refused = none
-}
+fn forget_undo() { @last_undo = UndoMemory() }
 
 pub fn hand_in(block: Block) {
   forget_undo()
@@ -91,17 +80,11 @@ pub fn hand_in(block: Block) {
 
 // Does nothing if another tab has got ahead of this one, whose last block then isn't the last.
 pub fn undo() {
-  if @day.undo_refusal() is some(refusal) {
-    @refused = refusal
-    @last_bag_at_refusal = @day.last_bag
-    return
-  }
-
-  if @day.last_today() is none { return }
+  if not @undo_has_answer { return }
+  if @day.undo_refusal() is some(why) { return @last_undo.note_refusal(why, @day) }
   shown = copy @day.entries
   entry = @saved.change(it => if it.entries == shown { it.undo() } else { none }) else return
-  pile_name: Text? = entry.placement.map(place => @day.pile(place.pile_id).name)
-  @undone = Removal { entry, pile_name, entries_left: @day.entries, sewing_day: @day.sewing_day }
+  @last_undo.note_removal(entry, @day)
 }
 
 // Returns false, and does nothing, if another tab has changed the block since it was `shown`.
@@ -117,7 +100,7 @@ pub fn rescue(index: Int) {
 // quilt.
 pub fn bag(id: Int, shown: Day) {
   (pile, entries) = (copy shown.piles.get(id), shown.entries_in(id))
-  @refused = none
+  @last_undo.note_bagging()
   @saved.change(it => if it.piles.get(id) == pile and it.entries_in(id) == entries { it.bag(id) })
 }
 
