@@ -108,7 +108,7 @@ view HandedBack(number: Int) {
 view NotUndone(refusal: UndoRefusal) {
   <div class="answer dye-wicker">
     <div id="words" class="words">
-      <h2 class="long">{wording.not_undone(refusal)}</h2>
+      <h2 class="long">{wording.undo_refusal(refusal)}</h2>
       <p class="more">"Nothing has changed."</p>
     </div>
   </div>

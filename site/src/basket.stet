@@ -15,18 +15,18 @@ pub view Basket() {
   // double click can't land on the next block's button.
   var moved = Set<Int>()
 
-  fn move(index: Int) {
-    @moved.add(store.day.entries[index].number)
-    store.rescue(index)
+  fn move(entry: Entry) {
+    @moved.add(entry.number)
+    store.move_spare(entry)
   }
 
   <section class="sheet">
     <h2>"The spare basket"</h2>
     <NewPileIdea/>
     <ul class="list" tabindex="-1">
-      for index, entry in store.day.entries key entry.number {
+      for entry in store.day.entries key entry.number {
         if entry.placement is none or @moved.has(entry.number) {
-          <Spare entry={entry} on.move={move(index)}/>
+          <Spare entry={entry} on.move={move(entry)}/>
         }
       }
     </ul>

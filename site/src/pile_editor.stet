@@ -18,7 +18,7 @@ pub view PileEditor(id: Int?, initial: PileDraft, on.close) {
     store.save_pile(id, @draft.to_pile(others)) catch error {
       @problem = match error {
         Mistake(mistake) => mistake.message
-        PileRefusal(refusal) => wording.refusal(refusal)
+        PileRefusal(refusal) => wording.pile_refusal(refusal)
       }
 
       return
@@ -37,7 +37,7 @@ pub view PileEditor(id: Int?, initial: PileDraft, on.close) {
         <label>"Block height" <input disabled={@has_blocks} value={edit @draft.height}/></label>
         <small>
           if @has_blocks {
-            {wording.refusal(:has_blocks)}
+            {wording.pile_refusal(:has_blocks)}
           } else {
             "Type 12 4 for 12½”, and include the seams."
           }

@@ -90,10 +90,11 @@ pub fn undo() {
 // Returns false, and does nothing, if another tab has changed the block since it was `shown`.
 pub fn hand_back(shown: Entry) -> Bool { @saved.change(it => it.hand_back(shown)) }
 
-// Does nothing if another tab has since put a different block at this position.
-pub fn rescue(index: Int) {
-  shown = copy @day.entries[index]
-  @saved.change(it => if it.entries.get(index) == shown { it.rescue(index) })
+// Does nothing if, since the block was `shown`, another tab has changed it or removed one before
+// it.
+pub fn move_spare(shown: Entry) {
+  row = @day.entries.find(shown) else return
+  @saved.change(it => if it.entries.get(row) == shown { it.move_spare(shown.number) })
 }
 
 // Does nothing if another tab has changed the pile since it was `shown`, as it may be another

@@ -127,6 +127,16 @@ test "a tab that has fallen behind doesn't move a spare that it hasn't shown" {
   expect saved_day(tab).entries == [Entry { number: 1, block: plain(30, 30), placement: none }]
 }
 
+test "a tab that has fallen behind moves no spare once an earlier one has gone" {
+  tab = open_tab("/")
+  stack(tab, "14", 3)
+  clicks(tab, "Set up,2”,Spares (3)")
+  change_elsewhere(tab, (edit other) => { _ = other.hand_back(copy other.entry(1)) })
+  tab.click("Move No. 2")
+  expect tab.texts(css(".spare"))
+    == ["No. 2 Ann, 14 × 14” Now fits Indigo", "No. 3 Ann, 14 × 14” Now fits Indigo"]
+}
+
 test "a pile isn't removed if another tab has just put a block in it" {
   tab = open_tab("/")
   keys(tab, "Ann\n12\n12\n")

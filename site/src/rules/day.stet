@@ -508,27 +508,27 @@ pub fn Day.set_limits(edit self, limits: Limits) {
   @limits = limits
 }
 
-// Moves a spare into a pile, if there's now one that can take it.
-pub fn Day.rescue(edit self, index: Int) {
+// Moves the spare with this number into a pile, if there's now one that can take it.
+pub fn Day.move_spare(edit self, number: Int) {
   claim never panics
   claim identical(@piles, old @piles) and @limits == old @limits
   claim @entries.size == old @entries.size
   claim every at, before in old @entries {
-    if at == index and before.placement is none {
+    if before.number == number and before.placement is none {
       @entries[at] == Entry { ..before, placement: old @find_place(before.block) }
     } else {
       @entries[at] == before
     }
   }
 
-  entry = @entries.get(index) else return
-  if entry.placement is not none { return }
-  placement = @find_place(entry.block)
-  @entries[index].placement = placement
+  at = @entries.find_where(entry => entry.number == number) else return
+  if @entries[at].placement is not none { return }
+  placement = @find_place(@entries[at].block)
+  @entries[at].placement = placement
 }
 
 // Puts a full pile's blocks in the next bag, and leaves the pile in its place for the next quilt.
-// That begins with the spares that `rescue` would move to it.
+// That begins with the spares that `move_spare` would move to it.
 pub fn Day.bag(edit self, pile_id: Int) {
   spec was_full = old @is_full(pile_id)
   spec number = old @last_bag + 1
@@ -589,12 +589,14 @@ fn Day.pack(edit self, pile_id: Int) {
 fn Day.fetch(edit self, pile_id: Int, needs_trimming: Bool) {
   claim @has_only_fetched(old self, pile_id)
 
-  for index in 0..@entries.size {
+  for at in 0..@entries.size {
     invariant @has_only_fetched(old self, pile_id)
 
-    if @entries[index].placement is not none { continue }
-    place = @find_place(@entries[index].block) else continue
-    if place.pile_id == pile_id and (place.finish != :as_is) == needs_trimming { @rescue(index) }
+    if @entries[at].placement is not none { continue }
+    place = @find_place(@entries[at].block) else continue
+    if place.pile_id == pile_id and (place.finish != :as_is) == needs_trimming {
+      @move_spare(@entries[at].number)
+    }
   }
 }
 

@@ -88,7 +88,7 @@ test "a spare is only moved when it's asked for, and only while there's room" {
   for _ in 0..3 { day.hand_in(pointed(102, 102)) }
   day.set_limits(Limits { tolerance: 2 })
   expect pile_ids(day) == [0, 0, 0]
-  for index in [2, 2, 0, 1, 7] { day.rescue(index) }
+  for number in [3, 3, 1, 2, 8] { day.move_spare(number) }
   expect pile_ids(day) == [1, 0, 1]
 }
 
@@ -132,7 +132,7 @@ test "with any piles full, each size is handed in or moved as it would be by han
       expected = earlier + [sort_by_hand(earlier, width, height, false)]
       day.hand_in(plain(width, height))
       expect pile_ids(day) == expected
-      day.rescue(earlier.size)
+      day.move_spare(earlier.size + 1)
       expect pile_ids(day) == expected
       _ = day.undo()
     }
@@ -370,7 +370,7 @@ test "long runs of blocks, undos, moves, bags, hand-backs and days agree with a 
       }
       85..=94 => {
         at = rng.below(paper.rows.size + 1)
-        day.rescue(at)
+        day.move_spare(paper.rows.get(at)?.number else day.next_number)
         if paper.rows.get(at)?.pile == 0 {
           paper.rows[at].pile = paper.pile_for(paper.rows[at].block)
         }

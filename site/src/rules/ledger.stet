@@ -24,8 +24,8 @@ pub fn lines(day: Day) -> List<Line> { day.entries.map(entry => line(day, entry)
 pub fn to_csv(day: Day) -> Text {
   var out = csv.Writer.for_people(',')
   out.write_row(["No.", "Maker", "Width", "Height", "Points", "Pile", "Trim or reason"])
-  for index, row in lines(day) {
-    size = day.entries[index].block.size
+  for entry in day.entries {
+    (row, size) = (line(day, entry), entry.block.size)
     (width, height) = (inches.show_decimal(size.width), inches.show_decimal(size.height))
     out.write_row(["{row.number}", row.maker, width, height, row.points, row.pile, row.advice])
   }

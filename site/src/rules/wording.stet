@@ -39,7 +39,7 @@ pub fn to_fetch(numbers: [Int]) -> Text {
   }
 }
 
-pub fn not_undone(why: UndoRefusal) -> Text {
+pub fn undo_refusal(why: UndoRefusal) -> Text {
   match why {
     :handed_back(number) => "No. {number} was handed back, and can’t be undone"
     :in_bag(number, bag_number) => "No. {number} is in Bag {bag_number}, and can’t be undone"
@@ -114,7 +114,7 @@ pub fn tally(pile: Pile, count: Int) -> Text {
   }
 }
 
-pub fn refusal(why: PileRefusal) -> Text {
+pub fn pile_refusal(why: PileRefusal) -> Text {
   match why {
     :gone => "This pile has been removed in another tab."
     :has_blocks => "A pile’s size can’t change once it has blocks."
