@@ -58,6 +58,7 @@ pub type Day {
   pub readonly last_gone: Int? = none,
   next_pile_id: Int = 1,
 }
+  // --- Blocks and their piles ---
   // No block is in a pile or a bag that it's too small for, none is left too large to sew in, and
   // none with points is to be trimmed.
   claim every entry in @entries {
@@ -74,59 +75,7 @@ pub type Day {
   // allow(slow-guard): A table has only a handful of piles.
   claim every id, pile in @piles { @entries.count(entry => entry.is_in(id)) <= pile.capacity() }
   claim every id, _ in @piles { id < @next_pile_id }
-  // A bag holds exactly one quilt's blocks.
-  // allow(slow-guard): A day has only a handful of bags.
-  claim every number, pile in @bags {
-    @entries.count(entry => entry.bag == number) == pile.capacity()
-  }
-  claim every number, _ in @bags { number <= @last_bag }
-  claim if @bagging is some(latest) { @bags.has(latest.bag) }
-  claim if @last_gone is some(number) { @handed_back.has(number) }
   claim @limits.tolerance <= most_tolerance
-  // No two blocks have the same number, even if one has been handed back.
-  claim every at in 1..@entries.size { @entries[at - 1].number < @entries[at].number }
-  claim every entry in @entries {
-    entry.number < @next_number and not @handed_back.has(entry.number)
-  }
-  claim 1 <= @first_number <= @next_number and not @handed_back.has(@next_number)
-  // Today's numbers skip only those that were handed back.
-  claim has_no_gaps(@entries, @handed_back, @first_number, @next_number)
-  claim every method except [clear_blocks] {
-    every number in old @handed_back { @handed_back.has(number) }
-  }
-  // A number is only given back by Undo, and by clearing all the blocks.
-  claim every method except [undo, clear_blocks] { @next_number >= old @next_number }
-  claim every method except [clear_blocks] { @last_bag >= old @last_bag }
-  claim every method except [start_next_day, clear_blocks] { @first_number == old @first_number }
-  // A sorted block may already have been cut. So only Undo, handing back, the next day and
-  // clearing take one away, and nothing changes its number, its pile, its trim or its pile's size.
-  claim every method except [undo, hand_back, start_next_day, clear_blocks] {
-    every at, before in old @entries {
-      @entries.get(at)?.block == before.block
-        and @entries[at].number == before.number
-        and if before.placement is some(placement) {
-          @entries[at].placement == placement
-            and @pile_of(@entries[at])?.block_size == (old self).pile_of(before)?.block_size
-        }
-    }
-  }
-  // Once today's last block has been handed back, no earlier one is taken in its place, and that
-  // lasts until another is sorted.
-  claim every method except [hand_back, start_next_day, clear_blocks] {
-    old @last_gone is none or @entries.size >= old @entries.size
-  }
-  claim every method except [hand_in, hand_back, start_next_day, clear_blocks] {
-    @last_gone == old @last_gone
-  }
-  // Only bagging makes a bag.
-  claim every method except [bag, pack] {
-    every number, _ in @bags { (old @bags).has(number) }
-  }
-  // Nothing changes a bag, or any block in it.
-  claim every method except [start_next_day, clear_blocks] {
-    (every number, pile in old @bags { @bags.get(number) == pile })
-      and every before in old @entries { before.bag is none or @entries.has(before) }
-  }
   // However a block comes to join a pile, it's held to the limits of that moment. Handing back and
   // the next day move blocks up the list, and have their own claims that they change none.
   claim every method except [hand_back, start_next_day] {
@@ -145,6 +94,64 @@ pub type Day {
           or every _, pile in @piles { not is_usable_whole(entry.block, pile.block_size, @limits) }
       }
     }
+  }
+  // A sorted block may already have been cut. So only Undo, handing back, the next day and
+  // clearing take one away, and nothing changes its number, its pile, its trim or its pile's size.
+  claim every method except [undo, hand_back, start_next_day, clear_blocks] {
+    every at, before in old @entries {
+      @entries.get(at)?.block == before.block
+        and @entries[at].number == before.number
+        and if before.placement is some(placement) {
+          @entries[at].placement == placement
+            and @pile_of(@entries[at])?.block_size == (old self).pile_of(before)?.block_size
+        }
+    }
+  }
+
+  // --- Bags ---
+  // A bag holds exactly one quilt's blocks.
+  // allow(slow-guard): A day has only a handful of bags.
+  claim every number, pile in @bags {
+    @entries.count(entry => entry.bag == number) == pile.capacity()
+  }
+  claim every number, _ in @bags { number <= @last_bag }
+  claim if @bagging is some(latest) { @bags.has(latest.bag) }
+  claim every method except [clear_blocks] { @last_bag >= old @last_bag }
+  // Only bagging makes a bag.
+  claim every method except [bag, pack] {
+    every number, _ in @bags { (old @bags).has(number) }
+  }
+  // Nothing changes a bag, or any block in it.
+  claim every method except [start_next_day, clear_blocks] {
+    (every number, pile in old @bags { @bags.get(number) == pile })
+      and every before in old @entries { before.bag is none or @entries.has(before) }
+  }
+
+  // --- Numbers ---
+  // No two blocks have the same number, even if one has been handed back.
+  claim every at in 1..@entries.size { @entries[at - 1].number < @entries[at].number }
+  claim every entry in @entries {
+    entry.number < @next_number and not @handed_back.has(entry.number)
+  }
+  claim 1 <= @first_number <= @next_number and not @handed_back.has(@next_number)
+  // Today's numbers skip only those that were handed back.
+  claim has_no_gaps(@entries, @handed_back, @first_number, @next_number)
+  claim every method except [clear_blocks] {
+    every number in old @handed_back { @handed_back.has(number) }
+  }
+  // A number is only given back by Undo, and by clearing all the blocks.
+  claim every method except [undo, clear_blocks] { @next_number >= old @next_number }
+  claim every method except [start_next_day, clear_blocks] { @first_number == old @first_number }
+
+  // --- Today's last block, once it has been handed back ---
+  claim if @last_gone is some(number) { @handed_back.has(number) }
+  // Once today's last block has been handed back, no earlier one is taken in its place, and that
+  // lasts until another is sorted.
+  claim every method except [hand_back, start_next_day, clear_blocks] {
+    old @last_gone is none or @entries.size >= old @entries.size
+  }
+  claim every method except [hand_in, hand_back, start_next_day, clear_blocks] {
+    @last_gone == old @last_gone
   }
 
 pub Day is Json {
@@ -300,11 +307,6 @@ pub fn Day.find_place(self, block: Block) -> Placement? {
     }
   }
 
-  // A block is never cut if a pile, full or not, would take it whole.
-  claim if result is some(found) and found.finish != :as_is {
-    every _, other in @piles { not is_usable_whole(block, other.block_size, @limits) }
-  }
-
   open = @piles.keys()
     .filter(id => @finish_for(@pile(id).block_size, block) is not none and @still_needed(id) > 0)
   pile_id = try open.min_by(id => block.size.distance(@pile(id).block_size))
@@ -450,7 +452,7 @@ fn Day.after_hand_back_and_undo(self, shown: Entry) -> Day? {
 }
 
 // Whatever came before, handing back the last block and pressing Undo loses no other.
-pub proof fn undo_spares_earlier_blocks(day: Day, last: Entry, after: Day) {
+pub proof fn undo_after_hand_back_loses_no_other_block(day: Day, last: Entry, after: Day) {
   require day.last_today() == last and day.after_hand_back_and_undo(last) == some(after)
   claim every entry in day.entries { entry == last or after.entries.has(entry) }
 }
@@ -645,11 +647,6 @@ pub fn Day.clear_blocks(edit self) {
     and @limits == old @limits
     and @next_pile_id == old @next_pile_id
 
-  self = Day {
-    piles: @piles,
-    limits: @limits,
-    next_pile_id: @next_pile_id,
-    handed_back: Set(),
-    last_gone: none,
-  }
+  // Only the set-up is kept. Every other field takes its default, as will any that's added later.
+  self = Day { piles: @piles, limits: @limits, next_pile_id: @next_pile_id }
 }
