@@ -27,7 +27,7 @@ h2.long { font-size: calc(6.6 * var(--letter)); }
 
 .about, .more { font-size: max(1.1rem, 2 * var(--letter)); line-height: 1.4; }
 
-.about b {
+.about :global(b) {
   margin-inline-end: 0.3em;
   padding: 0.1em 0.5em;
   border-radius: 0.3em;

@@ -1,6 +1,7 @@
 // The spare basket: why each block is there, and how it might still get into a quilt.
 import ./advice { Advice }
 import ./caption { Caption }
+import ./colors
 import ./hand_back { HandBack }
 import ./patchwork { Patch, patch_side }
 import ./pile_editor { PileEditor }
@@ -37,14 +38,12 @@ pub view Basket() {
 }
 
 view Spare(entry: Entry, on.move) {
-  dye = store.day.pile_of(entry)?.dye
-
-  <li class="dye-{dye?.name else "wicker"}">
+  <li class="dye-{colors.of_block(entry)}">
     <svg viewBox="0 0 {patch_side} {patch_side}" aria-hidden="true">
       <Patch block={entry.block}/>
     </svg>
     <div class="spare">
-      <p><b>"No. {entry.number}"</b> " " <Caption block={entry.block}/></p>
+      <p><Caption entry={entry}/></p>
       <p class="why">
         if entry.placement is not none { "✓ Moved to {wording.destination(store.day, entry)}. " }
         <Advice entry={entry}/>

@@ -30,7 +30,7 @@ action ask_to_hand_back(entry: Entry) {
 fn is_agreed(entry: Entry) -> Bool {
   claim if result { dialog.confirm returned true }
 
-  place = store.day.pile_of(entry)?.name else "the spare basket"
+  place = wording.place(store.day, entry)
   size = wording.dimensions(entry.block.size)
   await dialog.confirm(
     "Hand back No. {entry.number} to {entry.block.maker}?",

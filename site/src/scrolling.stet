@@ -4,6 +4,10 @@ import browser
 import page
 import ./rules/draft { Field }
 
+// answer.stet gives these ids to the whole answer, and to the words in it.
+pub const answer_id = "answer"
+pub const words_id = "words"
+
 pub fn show_field(field: Field) { Window.scroll_into_view(field.name) }
 
 pub action show_answer() {
@@ -12,9 +16,9 @@ pub action show_answer() {
   // If the page has to move for the words, it shows their frame too. A page that isn't scrolled
   // isn't measured, since that would move every page test to Chromium.
   await next_draw()
-  if window.scroll_y > 0.0 and page.rect("#words") is some(words) and words.y < 0.0 {
-    Window.scroll_into_view("answer")
+  if window.scroll_y > 0.0 and page.rect("#{words_id}") is some(words) and words.y < 0.0 {
+    Window.scroll_into_view(answer_id)
   }
 
-  Window.scroll_into_view("words")
+  Window.scroll_into_view(words_id)
 }

@@ -26,7 +26,7 @@ li {
   break-inside: avoid;
 }
 
-li b { display: inline-block; min-width: 3.6em; }
+li :global(b) { display: inline-block; min-width: 3.6em; }
 
 .trim { margin-inline-start: auto; }
 

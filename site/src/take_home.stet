@@ -54,7 +54,7 @@ view Sheet(title: Str, pile: Pile, entries: List<Entry>) {
     <ul>
       for entry in entries key entry.number {
         <li class.to-trim={entry.placement?.finish is some(:trim(_, _))}>
-          <span><b>"No. {entry.number}"</b> " " <Caption block={entry.block}/> " "</span>
+          <span><Caption entry={entry}/> " "</span>
           <span class="trim"><Advice entry={entry}/></span>
         </li>
       }

@@ -1,9 +1,10 @@
 // What one tab remembers of Undo. It isn't saved, so a reload forgets it all, as do the next block,
 // the next day and clearing.
 import ./day { Day, Entry, UndoRefusal }
+import ./wording
 
-// The pile's name is kept here, since the pile may be removed once it's empty.
-pub data Removal { entry: Entry, pile_name: Text?, entries_left: List<Entry>, sewing_day: Int }
+// `place` is where the block was. It's kept here, since a pile may be removed once it's empty.
+pub data Removal { entry: Entry, place: Text, entries_left: List<Entry>, sewing_day: Int }
 
 // Whether no block has been sorted, undone or cleared since, and no day begun. Blocks may have been
 // moved or handed back.
@@ -33,8 +34,8 @@ pub fn UndoMemory.new() -> UndoMemory { UndoMemory {} }
 
 // `now` is the day without that entry.
 pub fn UndoMemory.note_removal(edit self, entry: Entry, now: Day) {
-  pile_name: Text? = entry.placement.map(place => now.pile(place.pile_id).name)
-  @removal = Removal { entry, pile_name, entries_left: now.entries, sewing_day: now.sewing_day }
+  place = wording.place(now, entry)
+  @removal = Removal { entry, place, entries_left: now.entries, sewing_day: now.sewing_day }
 }
 
 pub fn UndoMemory.note_refusal(edit self, why: UndoRefusal, now: Day) {

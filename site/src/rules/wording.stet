@@ -65,6 +65,9 @@ pub fn destination(day: Day, entry: Entry) -> Text {
   if entry.bag is some(number) { bag(number, pile) } else { pile.name }
 }
 
+// Where to find a block that isn't in a bag, as it's said within a sentence.
+pub fn place(day: Day, entry: Entry) -> Text { day.pile_of(entry)?.name else "the spare basket" }
+
 // How to trim a block that's in a pile, or why it's in the spare basket.
 pub fn advice(day: Day, entry: Entry) -> Text {
   placement = entry.placement else return reason(day, entry.block)
@@ -84,7 +87,7 @@ pub fn progress(day: Day, entry: Entry) -> Text? {
 }
 
 fn reason(day: Day, spare: Block) -> Text {
-  if day.find_place(spare) is some(place) { return "Now fits {day.pile(place.pile_id).name}" }
+  if day.find_place(spare) is some(found) { return "Now fits {day.pile(found.pile_id).name}" }
   miss = spares.nearest_miss(day, spare) else return "There are no piles yet"
   name = day.pile(miss.pile_id).name
   match miss.fit {
