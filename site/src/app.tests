@@ -1,7 +1,24 @@
 import test_tabs { css, open_tab }
-import ./volunteer { keys }
+import ./volunteer { answer, keys }
 
 with test_tabs
+
+test "the example in README.md runs as it's shown" {
+  tab = open_tab("/")
+  trim = "Trim ⅜” off width, ¼” off height"
+  star = "No. 3 Bea, 13 × 13”, with points"
+  keys(tab, "Ann\n12 7\n12 6\n")
+  expect answer(tab)[..3] == ["No. 1 Ann, 12⅞ × 12¾”", "Indigo", trim]
+  keys(tab, "\n")
+  expect answer(tab)[..3] == ["No. 2 Ann, 12⅞ × 12¾”", "Indigo", trim]
+  keys(tab, "Bea\n13\n13+\n")
+  expect answer(tab)
+    == [star, "Spare basket", "½” too big for Indigo, and trimming would cut its points"]
+  tab.press("ctrl+z")
+  expect answer(tab)[..3] == [star, "Undone", "Take it back out of the spare basket"]
+  keys(tab, "12 4\n12 4\n")
+  expect answer(tab)[..3] == ["No. 3 Bea, 12½ × 12½”, with points", "Indigo", "No trimming"]
+}
 
 test "on a laptop every pile is in view, and the fields stay put whatever the answer" {
   set_time_limit(120s)

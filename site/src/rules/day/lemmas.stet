@@ -1,4 +1,4 @@
-// Lemmas for `hand_in`, which show that the next number never overflows.
+// Lemmas for `hand_in`, which show that the block numbers can't run out.
 part of day
 
 spec fn count_below(numbers: [Int], limit: Int) -> Int { numbers.count(number => number < limit) }
